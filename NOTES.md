@@ -1,0 +1,22 @@
+# Notes
+
+## Open questions about the spec
+- **Is the tension held, or is the cable tied off?** The spec gives "tension at one end". It's taken
+  to be held there under load, as by a counterweight. A cable that's tied off at that tension gets
+  tighter under load, so it sags less than shown, but pulls harder on the towers.
+- **Does the load roll on the cable, or grip it?** It's taken to roll, with a haul rope that holds
+  it against the slope.
+- **Is clearance measured from the cable, or from the bottom of the load?** From the cable, straight
+  down, since the spec gives no size for the load. The rigger adds its depth to her clearance.
+- **Can the cable lift off an end tower?** It's taken to be fastened there. She's told of an upward
+  pull on an end, but that doesn't fail the plan.
+
+## Rules that must always hold
+1. Every stretch where the cable can come closer to the ground than my clearance is flagged,
+   wherever the load is, and even between survey points.
+2. The worst clearance that I'm shown for a span is never more than the real one.
+3. I'm never shown an answer unless the forces balance at every tower and at the load.
+4. A span that won't solve is named.
+5. If the cable would lift off a tower, I'm told.
+6. No answer rests on a result from the C library that isn't finite and consistent.
+7. Every plan states what it assumes about stretch and friction.
