@@ -1,0 +1,146 @@
+// Reads the rigger's description of a site. README.md has the format.
+import ./terrain { Ground, Point }
+
+// Standard gravity, in newtons per kilogram.
+pub const gravity = 9.80665
+
+// Far beyond any cableway, and small enough that floats keep lengths to well under a millimeter.
+const largest_number = 1e6
+const smallest_positive = 0.001
+
+pub type End = first | last
+
+// Lengths are in meters, and forces in newtons.
+pub data Tower { name: Text, top: Point, height: F64 }
+
+pub data Site {
+  ground: Ground,
+  towers: List<Tower>,  // in order along the line, and all on surveyed ground
+  cable_weight: F64,    // for each meter of cable
+  tension: F64,
+  tensioned_end: End,
+  load: F64,
+  clearance: F64,
+} where towers.size >= 2
+
+pub data Mistake { line: Int?, message: Text }
+
+table Keyword | example: Str {
+  cable       | "cable 1.9 kg/m"
+  tension     | "tension 90 kN at last"
+  load        | "load 1200 kg"
+  clearance   | "clearance 4 m"
+  tower       | "tower DISTANCE HEIGHT [NAME]"
+  ground      | "ground DISTANCE ELEVATION"
+}
+
+// A tower whose elevation isn't known yet, since the survey may come after it.
+type TowerLine { line: Int, x: F64, height: F64, name: Text }
+
+type Draft {
+  line: Int = 0,
+  points: List<Point> = [],
+  towers: List<TowerLine> = [],
+  cable_weight: F64? = none,
+  tension: (F64, End)? = none,
+  load: F64? = none,
+  clearance: F64? = none,
+}
+
+pub fn parse(text: Str) -> Site {
+  var draft = Draft {}
+  for line in text.trim_prefix("\u{feff}").lines() {
+    draft.line += 1
+    (content, _) = line.cut('#')
+    words = content.words().list()
+    if not words.is_empty() { draft.read_line(words) }
+  }
+
+  draft.finish()
+}
+
+fn Draft.read_line(edit self, words: [Str]) {
+  keyword = Keyword.from_name(words[0])
+    else fail @mistake("expected cable, tension, load, clearance, tower or ground")
+  if @has_setting(keyword) { fail @mistake("{keyword.name} is given twice") }
+
+  match (keyword, words[1..]) {
+    (:cable, [mass, "kg/m"]) =>
+      @cable_weight = @number(mass, "the cable's weight", smallest_positive) * gravity
+    (:tension, [force, "kN", "at", place]) => {
+      end = End.from_name(place) else fail @mistake("the tension must be at first or at last")
+      @tension = (@number(force, "the tension", smallest_positive) * 1000.0, end)
+    }
+    (:load, [mass, "kg"]) => @load = @number(mass, "the load", 0.0) * gravity
+    (:clearance, [length, "m"]) => @clearance = @number(length, "the clearance", 0.0)
+    (:tower, [distance, height, ..]) => @add_tower(distance, height, words[3..].join(" "))
+    (:ground, [distance, elevation]) => @add_point(distance, elevation)
+    else => fail @mistake("expected a line like: {keyword.example}")
+  }
+}
+
+fn Draft.has_setting(self, keyword: Keyword) -> Bool {
+  match keyword {
+    :cable => @cable_weight is not none
+    :tension => @tension is not none
+    :load => @load is not none
+    :clearance => @clearance is not none
+    :tower | :ground => false
+  }
+}
+
+// Lines that are out of order are refused and not sorted, since the usual cause is a typing slip.
+fn Draft.add_tower(edit self, distance: Str, height: Str, name: Str) {
+  x = @number(distance, "the distance")
+  if @towers.last() is some(previous) and x <= previous.x {
+    fail @mistake("each tower must be further along than the one before")
+  }
+
+  @towers.push(TowerLine { line: @line, x, height: @number(height, "the height", 0.0), name })
+}
+
+fn Draft.add_point(edit self, distance: Str, elevation: Str) {
+  x = @number(distance, "the distance")
+  if @points.last() is some(previous) and x <= previous.x {
+    fail @mistake("each ground point must be further along than the one before")
+  }
+
+  @points.push(Point { x, y: @number(elevation, "the elevation") })
+}
+
+fn Draft.number(self, word: Str, what: Str, least: F64 = -largest_number) -> F64 {
+  if word.to_float() is some(number) and least <= number <= largest_number { return number }
+  fail @mistake("{what} must be a number from {least} to {largest_number}")
+}
+
+fn Draft.mistake(self, message: Str) -> Mistake { Mistake { line: @line, message } }
+
+fn Draft.finish(self) -> Site {
+  cable_weight = @cable_weight else fail missing(:cable)
+  (tension, tensioned_end) = @tension else fail missing(:tension)
+  load = @load else fail missing(:load)
+  clearance = @clearance else fail missing(:clearance)
+  if @points.size < 2 {
+    fail Mistake { line: none, message: "two ground points are needed" }
+  }
+
+  if @towers.size < 2 {
+    fail Mistake { line: none, message: "two towers are needed" }
+  }
+
+  ground = Ground { points: @points }
+  towers = @towers.map(tower => tower.stand_on(ground))
+  Site { ground, towers, cable_weight, tension, tensioned_end, load, clearance }
+}
+
+fn missing(keyword: Keyword) -> Mistake {
+  Mistake { line: none, message: "a line is missing, like: {keyword.example}" }
+}
+
+fn TowerLine.stand_on(self, ground: Ground) -> Tower {
+  if not ground.covers(@x) {
+    fail Mistake { line: @line, message: "this tower is outside the ground survey" }
+  }
+
+  Tower { name: @name, top: Point { x: @x, y: ground.height_at(@x) + @height }, height: @height }
+}

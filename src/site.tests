@@ -1,0 +1,71 @@
+const sample = """
+  cable 2 kg/m
+  tension 50 kN at last  # the counterweight
+  load 1000 kg
+  clearance 4 m
+
+  tower 0 10 Lower  landing
+  tower 50 12
+  ground 0 100
+  ground 100 140
+  """
+
+test "a site is read in meters and newtons, with towers standing on the ground" {
+  expect parse(each(sample, "\u{feff}" + sample.replace("\n", "\r\n"))) == Site {
+    ground: Ground { points: [Point { x: 0.0, y: 100.0 }, Point { x: 100.0, y: 140.0 }] },
+    towers: [
+      Tower { name: "Lower landing", top: Point { x: 0.0, y: 110.0 }, height: 10.0 },
+      Tower { name: "", top: Point { x: 50.0, y: 132.0 }, height: 12.0 },
+    ],
+    cable_weight: 19.6133,
+    tension: 50_000.0,
+    tensioned_end: :last,
+    load: 9806.65,
+    clearance: 4.0,
+  }
+}
+
+// Returns what's said of the sample once `before` is replaced by `after`.
+fn complaint(before: Str, after: Str) -> Text {
+  _ = parse(sample.replace(before, after)) catch mistake {
+    return if mistake.line is some(line) { "{line}: {mistake.message}" } else { mistake.message }
+  }
+
+  "accepted"
+}
+
+test "a number that's out of range is refused" {
+  expect complaint("2 kg/m", each("0", "-1", "nan", "inf", "1e7", "2,5") + " kg/m")
+    == "1: the cable's weight must be a number from 0.001 to 1000000"
+  expect complaint("50 kN", "0 kN") == "2: the tension must be a number from 0.001 to 1000000"
+  expect complaint("1000 kg", "-1 kg") == "3: the load must be a number from 0 to 1000000"
+  expect complaint("4 m", "-1 m") == "4: the clearance must be a number from 0 to 1000000"
+  expect complaint("50 12", "50 -1") == "7: the height must be a number from 0 to 1000000"
+  expect complaint("140", "-1e7") == "9: the elevation must be a number from -1000000 to 1000000"
+}
+
+test "a line that's malformed, repeated or missing is refused" {
+  expect complaint("1000 kg", "1000 lb") == "3: expected a line like: load 1200 kg"
+  expect complaint("last", "top") == "2: the tension must be at first or at last"
+  expect complaint("load", "lode") == "3: expected cable, tension, load, clearance, tower or ground"
+  expect complaint("clearance 4 m", "load 5 kg") == "4: load is given twice"
+  expect complaint("clearance 4 m", "") == "a line is missing, like: clearance 4 m"
+  expect complaint("tower 50 12", "") == "two towers are needed"
+  expect complaint("ground 0 100", "") == "two ground points are needed"
+}
+
+test "towers and ground points must be in order, and towers on the survey" {
+  expect complaint("tower 50", each("tower 0", "tower -5"))
+    == "7: each tower must be further along than the one before"
+  expect complaint("ground 100", each("ground 0", "ground -5"))
+    == "9: each ground point must be further along than the one before"
+  expect complaint("tower 50", "tower 100.1") == "7: this tower is outside the ground survey"
+  expect complaint("tower 50", "tower 100") == "accepted"
+}
+
+test "damaged input is read or refused, and never panics" (position: u16, new_byte: u8?) {
+  var input = copy sample.bytes
+  index = Int(position) % input.size
+  if new_byte is some(byte) { input[index] = byte } else { input.truncate(index) }
+  _ = parse(input.utf8_lossy()) catch _ { return }
+}

@@ -1,0 +1,34 @@
+// The side view's coordinates, and the ground in it.
+
+// In meters: x is the horizontal distance along the line, and y is the elevation.
+pub data Point { x: F64, y: F64 }
+
+// A straight line between two points, of which `from` has the smaller x.
+pub data Segment { from: Point, to: Point }
+
+pub fn Segment.height_at(self, x: F64) -> F64 {
+  @from.y + (@to.y - @from.y) * ((x - @from.x) / (@to.x - @from.x))
+}
+
+// The ground runs straight from each survey point to the next.
+pub data Ground { points: List<Point> }
+  where points.size >= 2 and every i in 1..points.size { points[i - 1].x < points[i].x }
+
+pub fn Ground.covers(self, x: F64) -> Bool { @points[0].x <= x <= @points[@points.size - 1].x }
+
+pub fn Ground.height_at(self, x: F64) -> F64 {
+  require @covers(x)
+
+  next = @points.partition_point(point => point.x < x)
+  if @points[next].x == x { return @points[next].y }
+  Segment { from: @points[next - 1], to: @points[next] }.height_at(x)
+}
+
+test "the ground is straight between survey points" {
+  ground = Ground {
+    points: [Point { x: 0.0, y: 10.0 }, Point { x: 8.0, y: 14.0 }, Point { x: 10.0, y: 0.0 }],
+  }
+
+  expect [0.0, 2.0, 8.0, 9.0, 10.0].map(x => ground.height_at(x)) == [10.0, 11.0, 14.0, 7.0, 0.0]
+  expect not ground.covers(each(-0.1, 10.1))
+}
