@@ -1,0 +1,52 @@
+// Hyperbolic functions from the C library, with every result checked before it's used.
+import ./libm { Libm }
+
+// Up to here cosh and its square are finite, so an infinity from the library is a fault.
+const largest_angle = 300.0
+
+// The library is good to a few parts in 1e16.
+const tolerance = 1e-13
+
+pub type Fault =
+  | out_of_range(F64)  // The library wasn't asked.
+  | wrong_cosh_or_sinh(F64)
+  | wrong_asinh(F64)
+
+// A hyperbolic angle. As the direction of a cable, its sinh is the slope, and its cosh is the ratio
+// of the tension to the horizontal pull.
+pub type Angle { pub readonly value: F64, pub readonly cosh: F64, pub readonly sinh: F64 }
+  claim @cosh.is_finite() and @sinh.is_finite()
+  claim is_consistent(@value, @cosh, @sinh)
+
+pub fn Angle.of(value: F64) -> Angle {
+  claim if succeeds { result.value == value }
+
+  if not (value.abs() <= largest_angle) { fail Fault.out_of_range(value) }
+  cosh = Libm.cosh(value)
+  sinh = Libm.sinh(value)
+  if not (cosh.is_finite() and sinh.is_finite() and is_consistent(value, cosh, sinh)) {
+    fail Fault.wrong_cosh_or_sinh(value)
+  }
+
+  Angle { value, cosh, sinh }
+}
+
+pub fn Angle.from_slope(slope: F64) -> Angle {
+  claim if succeeds { agrees(result.sinh, slope) }
+
+  if not (slope.abs() <= 1e100) { fail Fault.out_of_range(slope) }
+  value = Libm.asinh(slope)
+  if not (value.abs() <= largest_angle) { fail Fault.wrong_asinh(slope) }
+  angle = Angle.of(value)
+  if not agrees(angle.sinh, slope) { fail Fault.wrong_asinh(slope) }
+  angle
+}
+
+fn is_consistent(x: F64, cosh: F64, sinh: F64) -> Bool {
+  // The last test holds a tiny sinh to its sign and size, which the other two can't see.
+  agrees(1.0 + sinh * sinh, cosh * cosh)
+    and agrees(cosh + sinh.abs(), x.abs().exp())
+    and if x == 0.0 { sinh == 0.0 } else { 1.0 - tolerance <= sinh / x <= cosh + tolerance }
+}
+
+fn agrees(found: F64, expected: F64) -> Bool { found.is_near(expected, tolerance * expected.abs()) }
