@@ -1,0 +1,91 @@
+// A slow model of a span, which shares no formula with the program and uses no hyperbolic function.
+// It steps along the cable by Runge-Kutta: the weight across the cable bends it, and the weight
+// along it changes its tension.
+import math { pi }
+import random
+import ./span { Span }
+import ./terrain { Point }
+
+// The angle is in radians above the horizontal.
+pub data State { y: F64, angle: F64, tension: F64 }
+
+fn State.moved(self, rate: State, dx: F64) -> State {
+  State {
+    y: @y + rate.y * dx,
+    angle: @angle + rate.angle * dx,
+    tension: @tension + rate.tension * dx,
+  }
+}
+
+fn State.rate(self, weight: F64) -> State {
+  State { y: @angle.tan(), angle: weight / @tension, tension: weight * @angle.tan() }
+}
+
+fn State.follow(self, weight: F64, distance: F64) -> State {
+  var state = copy self
+  dx = distance / 200.0
+  for _ in 0..200 {
+    a = state.rate(weight)
+    b = state.moved(a, dx / 2.0).rate(weight)
+    c = state.moved(b, dx / 2.0).rate(weight)
+    d = state.moved(c, dx).rate(weight)
+    state = state.moved(a, dx / 6.0).moved(b, dx / 3.0).moved(c, dx / 3.0).moved(d, dx / 6.0)
+  }
+
+  state
+}
+
+// Returns the cable's state at x, if it leaves the first tower at the angle `aim`.
+pub fn state_at(span: Span, load_x: F64, aim: F64, x: F64) -> State {
+  start = State { y: span.from.y, angle: aim, tension: span.from_tension }
+  before = start.follow(span.cable_weight, min(x, load_x) - span.from.x)
+  if x < load_x { return before }
+
+  // Square to the carriage's track, 2 T sin(half) = load cos(angle + half).
+  half =
+    (span.load * before.angle.cos()).atan2(2.0 * before.tension + span.load * before.angle.sin())
+  State { ..before, angle: before.angle + 2.0 * half }.follow(span.cable_weight, x - load_x)
+}
+
+// Returns the highest angle at which the cable reaches the second tower.
+pub fn find_aim(span: Span, load_x: F64) -> F64? {
+  var high = (span.to.y - span.from.y).atan2(span.to.x - span.from.x)
+  while not lands_short(span, load_x, high - 0.01) {
+    high -= 0.01
+    if high < 0.1 - pi / 2.0 { return none }
+  }
+
+  var low = high - 0.01
+  for _ in 0..35 {
+    middle = (low + high) / 2.0
+    if lands_short(span, load_x, middle) { low = middle } else { high = middle }
+  }
+
+  low
+}
+
+fn lands_short(span: Span, load_x: F64, aim: F64) -> Bool {
+  state_at(span, load_x, aim, span.to.x).y <= span.to.y
+}
+
+// A span that starts at the origin.
+pub fn make_span(length: F64, rise: F64, tension: F64, cable_weight: F64, load: F64) -> Span {
+  Span {
+    from: Point { x: 0.0, y: 0.0 },
+    to: Point { x: length, y: rise },
+    from_tension: tension,
+    to_tension: tension + cable_weight * rise,
+    cable_weight,
+    load,
+  }
+}
+
+// A span that solves, from taut to quite slack, and up to 45 degrees uphill or downhill.
+pub fn random_span(edit rng: random.Rng) -> Span {
+  length = 20.0 + 600.0 * rng.float()
+  rise = length * (2.0 * rng.float() - 1.0)
+  weight = 5.0 + 50.0 * rng.float()
+  least_tension = weight * length * (1.5 + 30.0 * rng.float().powi(3))
+  load = least_tension * 0.4 * rng.float()
+  make_span(length, rise, least_tension + weight * max(-rise, 0.0), weight, load)
+}

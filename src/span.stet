@@ -1,0 +1,103 @@
+// Finds how one span hangs with the load at one place, and checks that the forces balance.
+import ./catenary { Arc }
+import ./force { Force, balance_tolerance }
+import ./hyperbolic { Angle, Fault }
+import ./search
+import ./terrain { Point }
+
+// In meters. The search aims far closer to the far tower than the check asks.
+const search_tolerance = 1e-9
+const miss_tolerance = 1e-5
+
+// The search starts along the chord and turns down by this hyperbolic angle, to all but vertical.
+const search_range = 40.0
+
+// The cable between two tower tops. Its tensions there don't depend on where the load is.
+pub data Span {
+  from: Point,
+  to: Point,
+  from_tension: F64,
+  to_tension: F64,
+  cable_weight: F64,
+  load: F64,
+}
+
+pub type Trouble = no_tension | cable_too_heavy | load_too_heavy(x: F64) | unbalanced(x: F64)
+
+// A span in equilibrium, as two arcs that meet at the load.
+pub type Shape { pub readonly span: Span, pub readonly left: Arc, pub readonly right: Arc }
+  claim is_balanced(@span, @left, @right)
+
+pub fn Shape.load_x(self) -> F64 { @left.to.x }
+
+pub fn Shape.height_at(self, x: F64) -> F64 {
+  if x <= @load_x() { @left.height_at(x) } else { @right.height_at(x) }
+}
+
+// Returns the cable with no load on it.
+pub fn Span.hang_empty(self) -> Arc {
+  shape = Span { ..self, load: 0.0 }.hang(@from.x) catch Trouble.load_too_heavy(_) {
+    fail Trouble.cable_too_heavy
+  }
+
+  shape.right
+}
+
+// Aims the cable from the first tower, lower and lower, until it lands on the second.
+pub fn Span.hang(self, load_x: F64) -> Shape {
+  claim if succeeds { identical(result.span, self) }
+
+  if not (@from_tension > 0.0 and @to_tension > 0.0) { fail Trouble.no_tension }
+  chord = Angle.from_slope((@to.y - @from.y) / (@to.x - @from.x)).value
+  aim = search.highest_root(chord - search_range, chord, search_tolerance, angle => {
+    if @shoot(angle, load_x) is some((_, right)) { right.to.y - @to.y } else { F64.infinity() }
+  }) else fail Trouble.load_too_heavy(load_x)
+
+  (left, right) = @shoot(aim, load_x) else panic("the search ends at an angle that has a shape")
+  if not is_balanced(self, left, right) { fail Trouble.unbalanced(load_x) }
+  Shape { span: self, left, right }
+}
+
+// Follows the cable across the span. Returns none if it can't hold the load, or isn't stable.
+fn Span.shoot(self, aim: F64, load_x: F64) -> (Arc, Arc)? {
+  {
+    left = Arc.hang(@from, Angle.of(aim), @from_tension, @cable_weight, load_x)
+    tension = left.pull * left.end.cosh
+
+    // A rolling load leaves the tension alone, and turns the cable by 2 atanh(load / 2 tension).
+    share = @load / (2.0 * tension)
+    if share >= 1.0 or not left.is_taut() { return none }
+    half_kink = Angle.from_slope(share / (1.0 - share * share).sqrt())
+    onward = Angle.of(left.end.value + 2.0 * half_kink.value)
+
+    right = Arc.hang(left.to, onward, tension, @cable_weight, @to.x)
+    if right.is_taut() { (left, right) } else { none }
+  } catch Fault.out_of_range(_) {
+    none
+  }
+}
+
+// This adds up plain force vectors, and so doesn't rely on the formulas that `shoot` uses.
+pub fn is_balanced(span: Span, left: Arc, right: Arc) -> Bool {
+  left.from == span.from
+    and left.to == right.from
+    and right.to.x == span.to.x
+    and right.to.y.is_near(span.to.y, miss_tolerance)
+    and has_tension(left.pull_on_start(), span.from_tension)
+    and has_tension(right.pull_on_end(), span.to_tension)
+    and holds_load(left.pull_on_end(), right.pull_on_start(), span.load)
+}
+
+fn has_tension(pull: Force, tension: F64) -> Bool {
+  pull.magnitude().is_near(tension, balance_tolerance * tension)
+}
+
+// The haul rope pulls along the carriage's track, which bisects the cable's two directions, and
+// takes the part of the load's weight that's along it.
+fn holds_load(back: Force, onward: Force, load: F64) -> Bool {
+  along = onward.times(1.0 / onward.magnitude()).plus(back.times(-1.0 / back.magnitude()))
+  track = along.times(1.0 / along.magnitude())
+  haul = track.times(load * track.y)
+  left_over = back.plus(onward).plus(haul).plus(Force { x: 0.0, y: -load })
+  left_over.magnitude() <= balance_tolerance * back.magnitude()
+}
