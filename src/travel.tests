@@ -1,0 +1,59 @@
+import random
+import ./builtin_libm { BuiltinLibm }
+import ./libm { Libm }
+import ./model { make_span, random_span }
+
+with Libm = BuiltinLibm {}
+
+// Expects the cable to be above the ends and the middle of every floor.
+fn expect_above(cells: [Cell], shape: Shape) {
+  for cell in cells {
+    Segment { from, to } = cell.floor
+    for x in [from.x, (from.x + to.x) / 2.0, to.x] {
+      expect shape.height_at(x) >= cell.floor.height_at(x)
+    }
+  }
+}
+
+test "the floors cover the span, and the cable is never below them" (seed: u32) {
+  var rng = random.new(seed)
+  span = random_span(edit rng)
+  cells = Travel.along(span).cells()
+  expect cells[0].floor.from.x == span.from.x and cells[cells.size - 1].floor.to.x == span.to.x
+  for i in 1..cells.size { expect cells[i - 1].floor.to.x == cells[i].floor.from.x }
+  for _ in 0..5 { expect_above(cells, span.hang(span.to.x * rng.float())) }
+}
+
+test "in a slack span, the floors allow for a load that's far off" {
+  span = make_span(100.0, 0.0, 800.0, 10.0, 25.0)
+  expect span.hang(40.0).height_at(5.0) < span.hang(5.0).height_at(5.0)
+
+  cells = Travel.along(span).cells()
+  for step in 0..=300 { expect_above(cells, span.hang(F64(step) / 3.0)) }
+}
+
+test "a span that fails only between two steps doesn't solve" {
+  // Halving finds the heaviest load that every step holds.
+  var held = 0.0, too_heavy = 2000.0
+  for _ in 0..25 {
+    load = (held + too_heavy) / 2.0
+    if holds_at_steps(make_span(100.0, 37.0, 1000.0, 10.0, load)) {
+      held = load
+    } else {
+      too_heavy = load
+    }
+  }
+
+  expect held > 0.0
+  expect Travel.along(make_span(100.0, 37.0, 1000.0, 10.0, held)) fails span.Trouble.load_too_heavy(
+    _
+  )
+}
+
+fn holds_at_steps(line: Span) -> Bool {
+  for i in 0..=first_steps {
+    _ = line.hang(line.to.x * F64(i) / F64(first_steps)) catch span.Trouble(_) { return false }
+  }
+
+  true
+}
