@@ -24,6 +24,35 @@ pub fn Ground.height_at(self, x: F64) -> F64 {
   Segment { from: @points[next - 1], to: @points[next] }.height_at(x)
 }
 
+// Returns how far `line` is above the ground, as a graph whose y is that gap. The graph bends at
+// each survey point and is straight in between, so its corners hold its least and greatest values.
+pub fn Ground.gaps_under(self, line: Segment) -> List<Segment> {
+  first = @points.partition_point(point => point.x <= line.from.x)
+  end = @points.partition_point(point => point.x < line.to.x)
+  var corners = List<Point>()
+  corners.push(Point { x: line.from.x, y: line.from.y - @height_at(line.from.x) })
+  for point in @points[first..end] {
+    corners.push(Point { x: point.x, y: line.height_at(point.x) - point.y })
+  }
+
+  corners.push(Point { x: line.to.x, y: line.to.y - @height_at(line.to.x) })
+  segments(corners)
+}
+
+// Joins each point to the next.
+pub fn segments(points: [Point]) -> List<Segment> {
+  var joined = List<Segment>()
+  for i in 1..points.size { joined.push(Segment { from: points[i - 1], to: points[i] }) }
+  joined
+}
+
+test "the gap under a line has a corner at each survey point" {
+  ground = Ground { points: [0.0, 4.0, 6.0, 8.0].map(x => Point { x, y: x * x }) }
+  line = Segment { from: Point { x: 2.0, y: 50.0 }, to: Point { x: 6.0, y: 30.0 } }
+  expect ground.gaps_under(line)
+    == segments([Point { x: 2.0, y: 42.0 }, Point { x: 4.0, y: 24.0 }, Point { x: 6.0, y: -6.0 }])
+}
+
 test "the ground is straight between survey points" {
   ground = Ground {
     points: [Point { x: 0.0, y: 10.0 }, Point { x: 8.0, y: 14.0 }, Point { x: 10.0, y: 0.0 }],
