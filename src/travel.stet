@@ -17,7 +17,7 @@ const margin = 1e-5
 // The span's shapes in order of the load's position, from one tower to the other. They include each
 // shape in which the cable leaves a tower more steeply than it does with the load a little to
 // either side. So between two neighbors, it's never steeper than in both.
-pub type Travel { pub readonly shapes: List<Shape> }
+pub type Travel { span: Span, pub readonly shapes: List<Shape> }
 
 // The part of a span between two neighboring positions of the load.
 pub data Cell {
@@ -27,18 +27,18 @@ pub data Cell {
 }
 
 pub fn Travel.along(span: Span) -> Travel {
-  var travel = Travel { shapes: [] }
+  var travel = Travel { span, shapes: [] }
   length = span.to.x - span.from.x
   inside = List.filled_by(first_steps, i => span.from.x + length * F64(i) / F64(first_steps))
-  travel.add(span, inside + [span.to.x])
+  travel.add(inside + [span.to.x])
 
-  steepest = travel.valleys(span, start_angle) + travel.valleys(span, end_angle)
-  travel.add(span, steepest)
+  steepest = travel.valleys(start_angle) + travel.valleys(end_angle)
+  travel.add(steepest)
   travel
 }
 
-pub fn Travel.add(edit self, span: Span, positions: [F64]) {
-  for x in positions { @shapes.push(span.hang(x)) }
+pub fn Travel.add(edit self, positions: [F64]) {
+  for x in positions { @shapes.push(@span.hang(x)) }
   @shapes.sort_by(shape => shape.load_x())
   @shapes.dedup_by(shape => shape.load_x())
 }
@@ -50,14 +50,14 @@ fn end_angle(shape: Shape) -> F64 { -shape.right.end.value }
 // Returns the load's position at each local minimum of `angle`. As the tension nears the least that
 // will do, the minimum sharpens at the position that fails first, so this also runs into a failure
 // that's between two steps.
-fn Travel.valleys(self, span: Span, angle: fn(Shape) -> F64) -> List<F64> {
+fn Travel.valleys(self, angle: fn(Shape) -> F64) -> List<F64> {
   var positions = List<F64>()
   for i, shape in @shapes {
     before = @shapes[max(i - 1, 0)]
     after = @shapes[min(i + 1, @shapes.size - 1)]
     if angle(shape) <= min(angle(before), angle(after)) {
       positions.push(
-        search.valley_bottom(before.load_x(), after.load_x(), x => angle(span.hang(x)))
+        search.valley_bottom(before.load_x(), after.load_x(), x => angle(@span.hang(x)))
       )
     }
   }

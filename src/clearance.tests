@@ -1,0 +1,98 @@
+import random
+import ./builtin_libm { BuiltinLibm }
+import ./libm { Libm }
+import ./model { make_span, random_span }
+import ./span { Span }
+
+with Libm = BuiltinLibm {}
+
+fn survey(points: [(F64, F64)]) -> Ground {
+  Ground { points: points.map(((x, y)) => Point { x, y }) }
+}
+
+fn judge_span(span: Span, ground: Ground, required: F64) -> Clearance {
+  var travel = Travel.along(span)
+  judge(edit travel, ground, required)
+}
+
+fn Clearance.is_flagged(self, x: F64) -> Bool {
+  @low_stretches.any(stretch => stretch.from <= x <= stretch.to)
+}
+
+// By the handbook's parabola, the load sinks by 0.0011 x (100 - x), which is 2.75 m at midspan.
+fn level_span() -> Span { make_span(100.0, 0.0, 50_000.0, 10.0, 5000.0) }
+
+test "a dip between two survey points is flagged" {
+  found = judge_span(level_span(), survey([(0.0, -6.0), (100.0, -6.0)]), 4.0)
+  expect found.worst.y.is_near(3.25, 0.01) and found.worst.x.is_near(50.0, 2.0)
+  expect found.shape.load_x().is_near(50.0, 2.0)
+  [stretch] = found.low_stretches else panic("expected one stretch")
+  expect stretch.from.is_near(23.9, 0.2) and stretch.to.is_near(76.1, 0.2)
+}
+
+test "a rock that's narrower than the load's steps is flagged" {
+  ground = survey([(0.0, -20.0), (30.0, -20.0), (30.01, -6.0), (30.02, -20.0), (100.0, -20.0)])
+  found = judge_span(level_span(), ground, 4.0)
+  expect found.worst.x == 30.01 and found.worst.y.is_near(3.69, 0.01)
+  expect found.low_stretches.size == 1 and found.is_flagged(30.01) and not found.is_flagged(30.0)
+}
+
+test "a shortfall of a hair is flagged, and a centimeter to spare isn't" {
+  ground = survey([(0.0, -6.0), (100.0, -6.0)])
+  real = level_span().hang(50.0).height_at(50.0) + 6.0
+  expect judge_span(level_span(), ground, real + 1e-9).is_flagged(50.0)
+  expect judge_span(level_span(), ground, real - 0.01).low_stretches.is_empty()
+}
+
+test "a cable that would be in the ground has a negative clearance" {
+  found = judge_span(level_span(), survey([(0.0, -1.0), (100.0, -1.0)]), 0.0)
+  expect found.worst.y.is_near(-1.75, 0.01) and found.is_flagged(50.0)
+}
+
+// Bumpy ground that the cable comes near in several places.
+fn random_ground(edit rng: random.Rng, span: Span) -> Ground {
+  shape = span.hang(span.to.x * rng.float())
+  xs = List.filled_by(rng.below(8), _ => span.to.x * rng.float()) + [0.0, span.to.x]
+  survey(xs.sorted().map(x => (x, shape.height_at(x) - 3.0 - 0.1 * span.to.x * rng.float())))
+}
+
+test "the clearance is never overstated, and at most 5 mm understated" (seed: u32) {
+  var rng = random.new(seed)
+  span = random_span(edit rng)
+  ground = random_ground(edit rng, span)
+  required = 10.0 * rng.float()
+  found = judge_span(span, ground, required)
+
+  places = List.filled_by(40, _ => span.to.x * rng.float()) + ground.points.map(point => point.x)
+  for load_x in places + [found.worst.x] {
+    shape = span.hang(load_x)
+    for x in [load_x, found.worst.x, span.to.x * rng.float()] {
+      gap = shape.height_at(x) - ground.height_at(x)
+      expect gap >= found.worst.y
+      expect gap >= required or found.is_flagged(x)
+    }
+  }
+
+  // The slow model comes that near the ground, with the load where it's said to be.
+  load_x = found.shape.load_x()
+  aim = model.find_aim(span, load_x) else panic("the model found no shape")
+  height = model.state_at(span, load_x, aim, found.worst.x).y
+  expect 0.0 <= height - ground.height_at(found.worst.x) - found.worst.y <= 0.005 + 1e-5
+}
+
+test "a span is judged alike from either end" (seed: u32) {
+  var rng = random.new(seed)
+  span = random_span(edit rng)
+  ground = random_ground(edit rng, span)
+  mirrored = Span {
+    ..span,
+    from: Point { x: -span.to.x, y: span.to.y },
+    to: span.from,
+    from_tension: span.to_tension,
+    to_tension: span.from_tension,
+  }
+
+  mirrored_ground = survey(ground.points.reversed().map(point => (-point.x, point.y)))
+  expect judge_span(span, ground, 4.0).worst.y
+    .is_near(judge_span(mirrored, mirrored_ground, 4.0).worst.y, precision)
+}
