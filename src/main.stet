@@ -1,8 +1,10 @@
 // cableway SITE
 import cli
 import io
-import system
+import ./plan
+import ./report
 import ./site
+import ./wording
 
 // Works out how a cable hangs across towers, and where a traveling load brings it too low.
 data Options { site: cli.File }
@@ -10,30 +12,37 @@ data Options { site: cli.File }
 Options is cli.Cli { site as "SITE" }
 
 table Outcome | exit_code: u8 {
-  clear       | 0
+  passes      | 0
+  fails_check | 1
   bad_file    | 2
+  unsolved    | 3
 }
 
 fn run(options: Options) -> Outcome {
   layout = site.parse(io.read_text(options.site.path()))
-  Console.print("{layout.towers.size} towers on {layout.ground.points.size} survey points")
-  :clear
+  solved = plan.solve(layout) catch unsolved {
+    for problem in unsolved.problems { complain(wording.problem(layout, problem)) }
+    return :unsolved
+  }
+
+  io.write_stdout(report.write(solved))
+  if solved.passes() { :passes } else { :fails_check }
 }
 
-fn complain(outcome: Outcome, message: Str) -> u8 {
-  io.report(outcome.exit_code, "cableway: {system.unquoted_line(message)}")
-}
+fn complain(message: Str) { io.print_error("cableway: {message}") }
 
 fn main() -> u8 {
   options = cli.read<Options>("cableway") catch e { return cli.report(e) }
   outcome = run(options) catch failure {
-    return match failure {
-      io.Error(error) => complain(:bad_file, "{error}")
+    match failure {
+      io.Error(error) => complain("{error}")
       site.Mistake(mistake) => {
         place = if mistake.line is some(line) { "line {line}: " } else { "" }
-        complain(:bad_file, "{place}{mistake.message}")
+        complain("{place}{mistake.message}")
       }
     }
+
+    :bad_file
   }
 
   outcome.exit_code

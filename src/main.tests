@@ -1,4 +1,4 @@
-// These tests run the real main on a simulated machine.
+// These tests run the real main, with the real C library, on a simulated machine.
 import server/scenarios { CommandResult, run_command }
 
 const level = """
@@ -16,15 +16,74 @@ fn with_site(text: Str, scene: fn()) {
   scenarios.run(main, autostart: false, files: [("site", text)], scene)
 }
 
-test "a site is read" with scenarios {
+fn run_site() -> CommandResult { run_command("site") }
+
+test "a line that passes gets its clearance, its forces and the assumptions" with scenarios {
+  // By the handbook's parabola, the sag is 0.245 m from the cable and 2.452 m from the load.
+  expected = """
+    Cable 1 kg/m, held at 50 kN at tower 1 (West). Load 500 kg. Clearance 4 m.
+
+    PASSES: the cable keeps its clearance everywhere, and stays on every tower.
+
+    Worst clearance as the load travels, in meters
+    Span  From     To  Clearance    At  Load at  Verdict
+    1-2    0.0  100.0       7.29  50.0     50.0  ok
+
+    Force on each tower, in kN (along is toward the last tower)
+                Cable   Empty  Empty         Traveling     Traveling  Greatest
+    Tower     tension   along   down             along          down     force  Verdict
+    1 (West)    50.00   50.00   0.49    49.71 to 50.00  0.49 to 5.39     50.29  ok
+    2 (East)    50.00  -50.00   0.49  -50.00 to -49.71  0.49 to 5.39     50.29  ok
+
+    Assumptions
+    """
   with_site(level, () => {
-    expect run_command("site") == CommandResult { stdout: "2 towers on 2 survey points\n" }
+    result = run_site()
+    expect result
+      == CommandResult { stdout: expected + "\n" + wording.assumptions.join("\n") + "\n" }
+    expect result.stdout.contains("Stretch: none") and result.stdout.contains("Friction: none")
+  })
+}
+
+test "a low stretch between survey points is flagged" with scenarios {
+  with_site(level.replace("clearance 4", "clearance 8"), () => {
+    result = run_site()
+    expect result.exit_code == 1
+    expect result.stdout.contains("as planned.\nTOO LOW: span 1-2, from 24.4 m to 75.6 m.\n\n")
+    expect result.stdout.contains("Stretch: none") and result.stdout.contains("Friction: none")
+  })
+}
+
+test "a tower that the cable lifts off is named" with scenarios {
+  with_site(level.replace("tower 100", "tower 50 8 Dip\ntower 100"), () => {
+    result = run_site()
+    expect result.exit_code == 1
+    expect result.stdout.contains("LIFT-OFF: the cable lifts off tower 2 (Dip).")
+    expect result.stdout.contains("held down there, against 3.51 kN.")
+  })
+}
+
+test "an end tower that's pulled up gets a note, and passes" with scenarios {
+  with_site(level.replace("100 10 East", "100 30 East"), () => {
+    result = run_site()
+    expect result.exit_code == 0
+    expect result.stdout.contains("Note: the cable pulls end tower 1 (West) upward")
+  })
+}
+
+test "a span that won't solve is named, and no answer is shown" with scenarios {
+  with_site(level.replace("50 kN", "0.5 kN").replace("West", "W\u{1b}[2J"), () => {
+    expect run_site() == CommandResult {
+      exit_code: 3,
+      stderr: "cableway: span 1-2, from tower 1 (W\u{fffd}[2J) to 2 (East), won't solve: "
+        + "the tension is too low to hold up even the empty cable\n",
+    }
   })
 }
 
 test "a mistake is reported with its line, and a missing file by its name" with scenarios {
   with_site(level.replace("500 kg", "500"), () => {
-    expect run_command("site") == CommandResult {
+    expect run_site() == CommandResult {
       exit_code: 2,
       stderr: "cableway: line 3: expected a line like: load 1200 kg\n",
     }

@@ -1,0 +1,124 @@
+// Solves the whole line: carries the tension across the towers, and judges each span and tower.
+import ./catenary { Arc }
+import ./clearance { Clearance }
+import ./force
+import ./hyperbolic
+import ./site { Site }
+import ./span { Span }
+import ./support { Side, Support }
+import ./travel { Travel }
+
+pub data SolvedSpan { empty: Arc, travel: Travel, clearance: Clearance }
+
+// Span i runs from tower i to tower i + 1.
+pub type Plan {
+  pub readonly site: Site,
+  pub readonly spans: List<SolvedSpan>,
+  pub readonly supports: List<Support>,
+}
+  claim @spans.size + 1 == @site.towers.size and @supports.size == @site.towers.size
+  claim every solved in @spans {
+    solved.clearance.low_stretches.is_empty() == (solved.clearance.worst.y >= @site.clearance)
+  }
+
+pub type Problem =
+  | span(index: Int, span.Trouble)
+  | arithmetic(span_index: Int, hyperbolic.Fault)
+  | unbalanced_tower(index: Int)
+
+pub data Unsolved { problems: List<Problem> }
+
+pub fn solve(site: Site) -> Plan {
+  claim if succeeds { solve_span never failed }
+
+  tensions = carry_tension(site)
+  var spans = List<SolvedSpan>(), problems = List<Problem>()
+  for i in 0..site.towers.size - 1 {
+    line = Span {
+      from: site.towers[i].top,
+      to: site.towers[i + 1].top,
+      from_tension: tensions[i],
+      to_tension: tensions[i + 1],
+      cable_weight: site.cable_weight,
+      load: site.load,
+    }
+
+    // The other spans are still tried, so that she hears of all that fail.
+    solved = solve_span(line, site) catch failure {
+      problems.push(match failure {
+        span.Trouble(trouble) => :span(i, trouble)
+        hyperbolic.Fault(fault) => :arithmetic(i, fault)
+      })
+
+      continue
+    }
+
+    spans.push(solved)
+  }
+
+  if not problems.is_empty() { fail Unsolved { problems } }
+
+  var supports = List<Support>()
+  for i in 0..site.towers.size {
+    before = if i > 0 { spans[i - 1].at_end() } else { none }
+    after = if i < spans.size { spans[i].at_start() } else { none }
+    supports.push(Support.between(before, after, tensions[i], site.load) catch _ {
+      fail Unsolved { problems: [:unbalanced_tower(i)] }
+    })
+  }
+
+  Plan { site, spans, supports }
+}
+
+// Returns the tension at each tower. Neither a tower nor a rolling load changes it, so it differs
+// only by the weight of as much cable as the difference in elevation.
+fn carry_tension(site: Site) -> List<F64> {
+  held = match site.tensioned_end {
+    :first => site.towers[0]
+    :last => site.towers[site.towers.size - 1]
+  }
+
+  site.towers.map(tower => site.tension + site.cable_weight * (tower.top.y - held.top.y))
+}
+
+fn solve_span(line: Span, site: Site) -> SolvedSpan {
+  claim if succeeds {
+    result.clearance.low_stretches.is_empty() == (result.clearance.worst.y >= site.clearance)
+  }
+
+  empty = line.hang_empty()
+  var travel = Travel.along(line)
+  clearance = clearance.judge(edit travel, site.ground, site.clearance)
+  SolvedSpan { empty, travel, clearance }
+}
+
+fn SolvedSpan.at_start(self) -> Side {
+  Side {
+    empty: @empty.pull_on_start(),
+    loaded: @travel.shapes.map(shape => shape.left.pull_on_start()),
+  }
+}
+
+fn SolvedSpan.at_end(self) -> Side {
+  Side {
+    empty: @empty.pull_on_end(),
+    loaded: @travel.shapes.map(shape => shape.right.pull_on_end()),
+  }
+}
+
+pub fn Plan.passes(self) -> Bool {
+  claim if result {
+    every solved in @spans { solved.clearance.low_stretches.is_empty() }
+  }
+
+  claim if result {
+    every tower in @supports {
+      tower.is_end or every loading in tower.loadings {
+        loading.total().y < -force.balance_tolerance * tower.tension
+      }
+    }
+  }
+
+  @spans.all(solved => solved.clearance.low_stretches.is_empty())
+    and @supports.all(tower => not tower.lifts_off())
+}

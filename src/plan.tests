@@ -1,0 +1,70 @@
+import random
+import ./builtin_libm { BuiltinLibm }
+import ./libm { Libm }
+
+with Libm = BuiltinLibm {}
+
+// Towers of these heights, 100 m apart on level ground, with a cable of 1 kg/m.
+fn level_site(heights: [F64], tension: Str = "50 kN at first", load_kg: F64 = 500.0) -> Site {
+  var text = "cable 1 kg/m\ntension {tension}\nload {load_kg} kg\nclearance 4 m\n"
+  for i, height in heights { text.add("tower {100 * i} {height}\n") }
+  site.parse(text + "ground 0 0\nground {100 * heights.size} 0")
+}
+
+test "tension grows with elevation, from the end where it's held" {
+  (end, first) = each(("first", 50_000.0), ("last", 50_000.0 - 98.0665))
+  supports = solve(level_site([10.0, 30.0, 20.0], "50 kN at {end}")).supports
+  for i, gain in [0.0, 196.133, 98.0665] { expect supports[i].tension.is_near(first + gain, 1e-6) }
+}
+
+test "a tower between level spans carries a span of cable, and the load as it passes" {
+  plan = solve(level_site([10.0, 10.0, 10.0]))
+  (most, least) = plan.supports[1].range(force => force.y)
+  expect least.is_near(-980.7, 0.1) and most.is_near(-980.7 - 4903.3, 0.1)
+  expect plan.passes()
+}
+
+test "the cable lifts off a tower that's below where it would hang without it" {
+  // Over 200 m, the empty cable sags by 0.98 m.
+  expect solve(level_site([20.0, 19.03, 20.0])).passes()
+  plan = solve(level_site([20.0, 19.01, 20.0]))
+  expect plan.supports.map(tower => tower.lifts_off()) == [false, true, false]
+  expect not plan.passes()
+}
+
+test "one low span fails the plan" {
+  plan = solve(level_site([6.0, 6.0, 10.0]))
+  expect plan.spans.map(solved => solved.clearance.low_stretches.size) == [1, 0]
+  expect not solve(level_site([6.0, 6.0])).passes()
+}
+
+test "every span that won't solve is named" {
+  // The tension is 2 kN at the top, 0.53 kN lower down, and runs out before the bottom.
+  expect solve(
+    level_site([300.0, 300.0, 150.0, 150.0, 10.0], "2 kN at first", 1.0)
+  ) fails Unsolved { problems: [:span(2, :cable_too_heavy), :span(3, :no_tension)] }
+}
+
+test "a fault in the library names its span, and gives no plan" {
+  Libm.asinh.answer_next(F64.nan())
+  expect solve(level_site([10.0, 10.0, 10.0])) fails Unsolved {
+    problems: [:arithmetic(0, :wrong_asinh(_))],
+  }
+}
+
+test "the towers together carry the empty cable's weight, and no sideways force" (seed: u32) {
+  var rng = random.new(seed)
+  plan = solve(level_site(List.filled_by(2 + rng.below(3), _ => 80.0 * rng.float())))
+
+  // The cable is measured as a chain of short straight links.
+  var length = 0.0
+  for solved in plan.spans {
+    for i in 0..200 {
+      x = solved.empty.from.x + F64(i) / 2.0
+      length += (solved.empty.height_at(x + 0.5) - solved.empty.height_at(x)).hypot(0.5)
+    }
+  }
+
+  expect plan.supports.sum(tower => tower.empty.total().x).is_near(0.0, 1e-3)
+  expect plan.supports.sum(tower => tower.empty.total().y).is_near(-9.80665 * length, 1e-3)
+}
