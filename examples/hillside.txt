@@ -2,7 +2,7 @@
 cable 1.9 kg/m
 tension 90 kN at first
 load 1200 kg
-clearance 5 m
+clearance 7 m
 
 #     distance height name
 tower 0        9      Landing

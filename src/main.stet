@@ -1,15 +1,19 @@
-// cableway SITE
+// cableway SITE --drawing FILE
 import cli
 import io
+import ./drawing
 import ./plan
 import ./report
 import ./site
 import ./wording
 
 // Works out how a cable hangs across towers, and where a traveling load brings it too low.
-data Options { site: cli.File }
+data Options {
+  site: cli.File,
+  drawing: cli.File,  // save the side view here, as SVG
+}
 
-Options is cli.Cli { site as "SITE" }
+Options is cli.Cli { site as "SITE", drawing as "-d --drawing FILE" }
 
 table Outcome | exit_code: u8 {
   passes      | 0
@@ -19,12 +23,18 @@ table Outcome | exit_code: u8 {
 }
 
 fn run(options: Options) -> Outcome {
+  if io.is_same_file(options.site.path(), options.drawing.path()) {
+    complain("the drawing would overwrite the site file")
+    return :bad_file
+  }
+
   layout = site.parse(io.read_text(options.site.path()))
   solved = plan.solve(layout) catch unsolved {
     for problem in unsolved.problems { complain(wording.problem(layout, problem)) }
     return :unsolved
   }
 
+  io.save(options.drawing.path(), drawing.draw(solved))
   io.write_stdout(report.write(solved))
   if solved.passes() { :passes } else { :fails_check }
 }

@@ -1,5 +1,5 @@
 // These tests run the real main, with the real C library, on a simulated machine.
-import server/scenarios { CommandResult, run_command }
+import server/scenarios { CommandResult, read_file, run_command }
 
 const level = """
   cable 1 kg/m
@@ -16,7 +16,7 @@ fn with_site(text: Str, scene: fn()) {
   scenarios.run(main, autostart: false, files: [("site", text)], scene)
 }
 
-fn run_site() -> CommandResult { run_command("site") }
+fn run_site() -> CommandResult { run_command("site --drawing view.svg") }
 
 test "a line that passes gets its clearance, its forces and the assumptions" with scenarios {
   // By the handbook's parabola, the sag is 0.245 m from the cable and 2.452 m from the load.
@@ -42,6 +42,7 @@ test "a line that passes gets its clearance, its forces and the assumptions" wit
     expect result
       == CommandResult { stdout: expected + "\n" + wording.assumptions.join("\n") + "\n" }
     expect result.stdout.contains("Stretch: none") and result.stdout.contains("Friction: none")
+    expect (read_file("view.svg") else "").contains("PASSES")
   })
 }
 
@@ -78,6 +79,8 @@ test "a span that won't solve is named, and no answer is shown" with scenarios {
       stderr: "cableway: span 1-2, from tower 1 (W\u{fffd}[2J) to 2 (East), won't solve: "
         + "the tension is too low to hold up even the empty cable\n",
     }
+
+    expect read_file("view.svg") is none
   })
 }
 
@@ -88,7 +91,18 @@ test "a mistake is reported with its line, and a missing file by its name" with 
       stderr: "cableway: line 3: expected a line like: load 1200 kg\n",
     }
 
-    expect run_command("x")
+    expect run_command("x -d view.svg")
       == CommandResult { exit_code: 2, stderr: "cableway: \"x\": no such file or folder\n" }
+  })
+}
+
+test "the drawing can't replace the site file" with scenarios {
+  with_site(level, () => {
+    expect run_command("site -d ./site") == CommandResult {
+      exit_code: 2,
+      stderr: "cableway: the drawing would overwrite the site file\n",
+    }
+
+    expect read_file("site") == level
   })
 }

@@ -6,9 +6,13 @@ import ./hyperbolic
 import ./site { Site }
 import ./span { Span }
 import ./support { Side, Support }
+import ./terrain { Point }
 import ./travel { Travel }
 
-pub data SolvedSpan { empty: Arc, travel: Travel, clearance: Clearance }
+pub data SolvedSpan { empty: Arc, travel: Travel, clearance: Clearance, outline: Outline }
+
+// The curves to draw. They're traced here so that a fault in the C library names its span.
+pub data Outline { empty: List<Point>, lowest: List<Point>, at_worst: List<Point> }
 
 // Span i runs from tower i to tower i + 1.
 pub type Plan {
@@ -89,7 +93,14 @@ fn solve_span(line: Span, site: Site) -> SolvedSpan {
   empty = line.hang_empty()
   var travel = Travel.along(line)
   clearance = clearance.judge(edit travel, site.ground, site.clearance)
-  SolvedSpan { empty, travel, clearance }
+  lowest = travel.lowest_points()
+  outline = Outline {
+    empty: lowest.map(point => Point { ..point, y: empty.height_at(point.x) }),
+    at_worst: lowest.map(point => Point { ..point, y: clearance.shape.height_at(point.x) }),
+    lowest,
+  }
+
+  SolvedSpan { empty, travel, clearance, outline }
 }
 
 fn SolvedSpan.at_start(self) -> Side {

@@ -24,19 +24,22 @@ pub fn Ground.height_at(self, x: F64) -> F64 {
   Segment { from: @points[next - 1], to: @points[next] }.height_at(x)
 }
 
+// Returns the ground at two distances, and the survey points in between.
+pub fn Ground.between(self, from_x: F64, to_x: F64) -> List<Point> {
+  first = @points.partition_point(point => point.x <= from_x)
+  end = @points.partition_point(point => point.x < to_x)
+  var points = List<Point>()
+  points.push(Point { x: from_x, y: @height_at(from_x) })
+  points.extend(@points[first..end])
+  points.push(Point { x: to_x, y: @height_at(to_x) })
+  points
+}
+
 // Returns how far `line` is above the ground, as a graph whose y is that gap. The graph bends at
 // each survey point and is straight in between, so its corners hold its least and greatest values.
 pub fn Ground.gaps_under(self, line: Segment) -> List<Segment> {
-  first = @points.partition_point(point => point.x <= line.from.x)
-  end = @points.partition_point(point => point.x < line.to.x)
-  var corners = List<Point>()
-  corners.push(Point { x: line.from.x, y: line.from.y - @height_at(line.from.x) })
-  for point in @points[first..end] {
-    corners.push(Point { x: point.x, y: line.height_at(point.x) - point.y })
-  }
-
-  corners.push(Point { x: line.to.x, y: line.to.y - @height_at(line.to.x) })
-  segments(corners)
+  below = @between(line.from.x, line.to.x)
+  segments(below.map(point => Point { x: point.x, y: line.height_at(point.x) - point.y }))
 }
 
 // Joins each point to the next.

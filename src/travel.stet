@@ -80,6 +80,16 @@ fn Travel.steepest(self) -> (List<Size>, List<Size>) {
   (starts, ends)
 }
 
+// Returns the lowest that the cable gets over each position of the load. This is for drawing, since
+// the cable can dip a little below a line through these points.
+pub fn Travel.lowest_points(self) -> List<Point> {
+  (starts, ends) = @steepest()
+  List.filled_by(@shapes.size, i => {
+    x = @shapes[i].load_x()
+    Point { x, y: min(@shapes[starts[i]].height_at(x), @shapes[ends[i]].height_at(x)) }
+  })
+}
+
 pub fn Travel.cells(self) -> List<Cell> {
   (starts, ends) = @steepest()
   var cells = List<Cell>()

@@ -32,6 +32,13 @@ test "in a slack span, the floors allow for a load that's far off" {
   for step in 0..=300 { expect_above(cells, span.hang(F64(step) / 3.0)) }
 }
 
+test "in a taut span, the lowest points are the load's own path" {
+  travel = Travel.along(make_span(100.0, 30.0, 50_000.0, 10.0, 5000.0))
+  for i, point in travel.lowest_points() {
+    expect point.y.is_near(travel.shapes[i].left.to.y, 1e-9)
+  }
+}
+
 test "a span that fails only between two steps doesn't solve" {
   // Halving finds the heaviest load that every step holds.
   var held = 0.0, too_heavy = 2000.0

@@ -1,0 +1,176 @@
+// The plan as an SVG picture: a side view, a graph of the clearance under it, and the findings.
+import markup
+import ./chart { Chart, label }
+import ./plan { Plan, SolvedSpan }
+import ./terrain { Point }
+import ./wording
+
+const style: Html = embed "drawing_style.html"
+
+// In pixels.
+const margin = 80.0
+const line_height = 19.0
+
+pub fn draw(plan: Plan) -> Text {
+  towers = plan.site.towers
+  ground = plan.site.ground.between(towers[0].top.x, towers[towers.size - 1].top.x)
+  cable = plan.spans.flat_map(solved => solved.outline.lowest)
+  gaps = plan.spans.flat_map(solved => gaps_under(plan, solved.outline.lowest))
+
+  // The room above the towers is for their labels, and a line of many towers needs more width.
+  width = max(1040.0, 130.0 * F64(plan.spans.size))
+  everything = ground + raised(ground, plan.site.clearance) + cable
+  side = fit(everything, 0.18, Chart { ..blank(width), top: 120.0, height: 440.0 })
+  levels = [0.0, plan.site.clearance].map(y => Point { x: ground[0].x, y })
+  graph = fit(gaps + levels, 0.1, Chart { ..blank(width), top: 620.0, height: 170.0 })
+
+  verdict_style = if plan.passes() { "verdict" } else { "verdict bad" }
+  var parts: List<Html> = [
+    label(verdict_style, margin, 36.0, wording.verdict(plan)),
+    label("", margin, 58.0, wording.inputs(plan.site)),
+  ]
+  parts += legend(84.0) + side_view(plan, side, ground) + clearance_graph(plan, graph, gaps)
+
+  var y = graph.bottom() + 32.0
+  for (kind, lines) in [
+    ("bad", wording.warnings(plan)),
+    ("", wording.notes(plan)),
+    ("heading", ["Assumptions"]),
+    ("", copy wording.assumptions),
+  ] {
+    if not lines.is_empty() { y += 8.0 }
+    for line in lines {
+      y += line_height
+      parts.push(label(kind, margin, y, line))
+    }
+  }
+
+  page_width = width + 2.0 * margin
+  page_height = y + 30.0
+  picture: Html = """
+    <svg xmlns="http://www.w3.org/2000/svg" width="{page_width}" height="{page_height}" viewBox="0 0 {page_width} {page_height}">
+    {style}<rect width="100%" height="100%" fill="white"/>
+    {parts}</svg>
+
+    """
+  picture.xml()
+}
+
+fn blank(width: F64) -> Chart {
+  origin = Point { x: 0.0, y: 0.0 }
+  Chart { low: origin, high: origin, left: margin, top: 0.0, width, height: 0.0 }
+}
+
+// Sets a chart's range to hold the points, with a share of their height to spare above.
+fn fit(points: [Point], headroom: F64, frame: Chart) -> Chart {
+  var low = points[0], high = points[0]
+  for point in points {
+    low = Point { x: min(low.x, point.x), y: min(low.y, point.y) }
+    high = Point { x: max(high.x, point.x), y: max(high.y, point.y) }
+  }
+
+  range = max(high.y - low.y, 1.0)
+  beside = (high.x - low.x) * 45.0 / frame.width  // room for the end towers' labels
+  Chart {
+    ..frame,
+    low: Point { x: low.x - beside, y: low.y - 0.05 * range },
+    high: Point { x: high.x + beside, y: high.y + headroom * range },
+  }
+}
+
+fn raised(points: [Point], height: F64) -> List<Point> {
+  points.map(point => Point { x: point.x, y: point.y + height })
+}
+
+fn gaps_under(plan: Plan, points: [Point]) -> List<Point> {
+  pieces = terrain.segments(points).flat_map(line => plan.site.ground.gaps_under(line))
+  [pieces[0].from] + pieces.map(piece => piece.to)
+}
+
+fn legend(y: F64) -> List<Html> {
+  var parts = List<Html>(), x = margin
+  for (kind, meaning) in [
+    ("empty", "empty cable"),
+    ("lowest", "lowest that it gets"),
+    ("loaded", "load at its worst place"),
+    ("limit", "clearance needed"),
+  ] {
+    parts.push("<polyline class='{kind}' points='{x},{y - 4.0} {x + 28.0},{y - 4.0}'/>\n")
+    parts.push(label("", x + 36.0, y, meaning))
+    x += 210.0
+  }
+
+  parts.push("<rect class='low' x='{x}' y='{y - 11.0}' width='28' height='14'/>\n")
+  parts + [label("", x + 36.0, y, "too low")]
+}
+
+fn side_view(plan: Plan, side: Chart, ground: [Point]) -> List<Html> {
+  scale = wording.fixed(side.exaggeration(), 2)
+  heading = "Side view in meters, with heights drawn at {scale} times the scale of distances, "
+    + "and the greatest force on each tower"
+  base = [ground[ground.size - 1].x, ground[0].x].map(x => Point { x, y: side.low.y })
+
+  var parts = side.grid()
+  parts.push(label("heading", margin, side.top - 8.0, heading))
+  parts.push(side.line("earth", ground + base))
+  parts += low_bands(plan, side)
+  parts.push(side.line("ground", ground))
+  parts.push(side.line("limit", raised(ground, plan.site.clearance)))
+  for solved in plan.spans {
+    parts.push(side.line("empty", solved.outline.empty))
+    parts.push(side.line("lowest", solved.outline.lowest))
+    parts.push(side.line("loaded", solved.outline.at_worst))
+    parts.push(side.dot("load", solved.clearance.shape.left.to))
+  }
+
+  for i in 0..plan.supports.size { parts += tower(plan, side, i) }
+  parts
+}
+
+fn tower(plan: Plan, side: Chart, i: Int) -> List<Html> {
+  top = plan.site.towers[i].top
+  foot = Point { x: top.x, y: top.y - plan.site.towers[i].height }
+  (_, greatest) = plan.supports[i].range(force => force.magnitude())
+  (post, words, warning) = if plan.supports[i].lifts_off() {
+    ("lifted", "middle bad", ", lifts off")
+  } else {
+    ("tower", "middle", "")
+  }
+
+  force = "{wording.kilonewtons(greatest)} kN{warning}"
+  [
+    side.line(post, [foot, top]),
+    label(words, side.x(top.x), side.y(top.y) - 46.0, wording.tower_name(plan.site, i)),
+    label(words, side.x(top.x), side.y(top.y) - 30.0, force),
+  ]
+}
+
+fn clearance_graph(plan: Plan, graph: Chart, gaps: [Point]) -> List<Html> {
+  var parts = graph.grid() + low_bands(plan, graph)
+  heading = "Least clearance as the load travels, in meters, and the worst in each span"
+  parts.push(label("heading", margin, graph.top - 8.0, heading))
+  for (kind, y) in [("ground", 0.0), ("limit", plan.site.clearance)] {
+    parts.push(graph.line(kind, [Point { x: graph.low.x, y }, Point { x: graph.high.x, y }]))
+  }
+
+  parts.push(graph.line("lowest", gaps))
+  for solved in plan.spans { parts += worst_mark(graph, solved) }
+  parts
+}
+
+fn worst_mark(graph: Chart, solved: SolvedSpan) -> List<Html> {
+  worst = solved.clearance.worst
+  words = if solved.clearance.low_stretches.is_empty() { "middle" } else { "middle bad" }
+
+  // Two spans can be at their worst at the same tower, so each label keeps inside its own span.
+  x = graph.x(worst.x).clamp(graph.x(solved.empty.from.x) + 30.0, graph.x(solved.empty.to.x) - 30.0)
+  [
+    graph.dot("load", worst),
+    label(words, x, graph.y(worst.y) + 19.0, "{wording.clearance(worst.y)} m"),
+  ]
+}
+
+fn low_bands(plan: Plan, chart: Chart) -> List<Html> {
+  stretches = plan.spans.flat_map(solved => solved.clearance.low_stretches)
+  stretches.map(stretch => chart.band("low", stretch.from, stretch.to))
+}
