@@ -29,7 +29,7 @@ pub fn judge(edit travel: Travel, ground: Ground, required: F64) -> Clearance {
   Clearance {
     worst: flags.lowest(gaps),
     shape: travel.shapes[lowest_cell.cell.witness],
-    low_stretches: flags.low_stretches(gaps, required),
+    low_stretches: flags.low_stretches(gaps, required, ripple: precision),
   }
 }
 

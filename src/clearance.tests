@@ -30,6 +30,13 @@ test "a dip between two survey points is flagged" {
   expect stretch.from.is_near(23.9, 0.2) and stretch.to.is_near(76.1, 0.2)
 }
 
+test "one dip is one stretch, however shallow it is" {
+  ground = survey([(0.0, -6.0), (100.0, -6.0)])
+  for step in 0..40 {
+    expect judge_span(level_span(), ground, 3.251 + F64(step) / 100.0).low_stretches.size == 1
+  }
+}
+
 test "a rock that's narrower than the load's steps is flagged" {
   ground = survey([(0.0, -20.0), (30.0, -20.0), (30.01, -6.0), (30.02, -20.0), (100.0, -20.0)])
   found = judge_span(level_span(), ground, 4.0)

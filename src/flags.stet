@@ -17,25 +17,34 @@ pub fn lowest(gaps: [Gap]) -> Point {
   if gap.from.y <= gap.to.y { gap.from } else { gap.to }
 }
 
-// Returns the stretches where the gap is less than `clearance`, with those that touch joined.
-pub fn low_stretches(gaps: [Gap], clearance: F64) -> List<Stretch> {
+// Returns the stretches where the gap is less than `clearance`. Two are joined unless the gap
+// between them exceeds it by `ripple` or more, so that a jagged graph doesn't split one dip.
+pub fn low_stretches(gaps: [Gap], clearance: F64, ripple: F64 = 0.0) -> List<Stretch> {
   claim result.is_empty() == every gap in gaps { is_clear(gap, clearance) }
   claim every gap in gaps {
     is_clear(gap, clearance) or any stretch in result { flags(stretch, gap, clearance) }
   }
 
-  var stretches = List<Stretch>()
+  var stretches = List<Stretch>(), is_same_dip = false
   for gap in gaps {
-    part = low_part(gap, clearance) else continue
-    if edit stretches.last() is some(last) and last.from <= part.from <= last.to <= part.to {
-      last.to = part.to
-    } else {
-      stretches.push(part)
+    if gap.from.y >= clearance + ripple { is_same_dip = false }
+    if low_part(gap, clearance) is some(part) {
+      if is_same_dip and edit stretches.last() is some(last) and is_before(last, part) {
+        last.to = part.to
+      } else {
+        stretches.push(part)
+      }
+
+      is_same_dip = true
     }
+
+    if gap.to.y >= clearance + ripple { is_same_dip = false }
   }
 
   stretches
 }
+
+fn is_before(a: Stretch, b: Stretch) -> Bool { a.from <= b.from and a.to <= b.to }
 
 pub spec fn is_clear(gap: Segment, clearance: F64) -> Bool {
   gap.from.y >= clearance and gap.to.y >= clearance

@@ -11,6 +11,12 @@ test "a stretch runs from one crossing to the next, over any corners between" {
   expect lowest(gaps) == Point { x: 20.0, y: -1.0 }
 }
 
+test "a ripple doesn't split a stretch, and a real rise does" {
+  gaps = graph([3.0, 4.25, 3.0, 5.0, 3.0])
+  expect low_stretches(gaps, 4.0, ripple: 0.5)
+    == [Stretch { from: 0.0, to: 25.0 }, Stretch { from: 35.0, to: 40.0 }]
+}
+
 test "a gap that equals the clearance is enough" {
   expect low_stretches(graph([6.0, 4.0, 4.0, 6.0]), 4.0).is_empty()
 }
