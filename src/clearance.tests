@@ -103,3 +103,35 @@ test "a span is judged alike from either end" (seed: u32) {
   expect judge_span(span, ground, 4.0).worst.y
     .is_near(judge_span(mirrored, mirrored_ground, 4.0).worst.y, precision)
 }
+
+// A span that's steep or heavily loaded or both, with a tension that may well be too low.
+fn doubtful_span(edit rng: random.Rng) -> Span {
+  rise = 600.0 * (rng.float() - 0.5) * rng.float()
+  least_tension = 200.0 + 3000.0 * rng.float().powi(2)
+  load = 1.5 * least_tension * rng.float().powi(3)
+  make_span(100.0, rise, least_tension + 10.0 * max(-rise, 0.0), 10.0, load)
+}
+
+test "near collapse, a span is judged safely, or else the slow model can't hang it either" (
+  seed: u32,
+) {
+  var rng = random.new(seed)
+  line = doubtful_span(edit rng)
+  ground = survey([(0.0, -50.0), (100.0, line.to.y - 50.0 - 100.0 * rng.float())])
+  required = 60.0 * rng.float()
+  found = judge_span(line, ground, required) catch span.Trouble(trouble) {
+    :load_too_heavy(x) = trouble else panic("unexpected trouble: {trouble}")
+    expect model.find_aim(line, x) is none
+    return
+  }
+
+  for _ in 0..60 {
+    load_x = 100.0 * rng.float()
+    shape = line.hang(load_x)
+    for x in [load_x, found.worst.x, 100.0 * rng.float(), 100.0 * rng.float()] {
+      gap = shape.height_at(x) - ground.height_at(x)
+      expect gap >= found.worst.y
+      expect gap >= required or found.is_flagged(x)
+    }
+  }
+}

@@ -25,6 +25,11 @@ fn State.follow(self, weight: F64, distance: F64) -> State {
   var state = copy self
   dx = distance / 200.0
   for _ in 0..200 {
+    // Steps in x can't follow a cable that turns up to the vertical, which never comes down again.
+    if state.angle + dx * weight / state.tension > 1.55 or state.tension <= 0.0 {
+      return State { ..state, y: F64.infinity() }
+    }
+
     a = state.rate(weight)
     b = state.moved(a, dx / 2.0).rate(weight)
     c = state.moved(b, dx / 2.0).rate(weight)
