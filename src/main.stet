@@ -31,6 +31,7 @@ fn run(options: Options) -> Outcome {
   layout = site.parse(io.read_text(options.site.path()))
   solved = plan.solve(layout) catch unsolved {
     for problem in unsolved.problems { complain(wording.problem(layout, problem)) }
+    complain("there's no plan, so the drawing wasn't saved, and any earlier one is out of date")
     return :unsolved
   }
 

@@ -77,7 +77,9 @@ test "a span that won't solve is named, and no answer is shown" with scenarios {
     expect run_site() == CommandResult {
       exit_code: 3,
       stderr: "cableway: span 1-2, from tower 1 (W\u{fffd}[2J) to 2 (East), won't solve: "
-        + "the tension is too low to hold up even the empty cable\n",
+        + "the tension is too low to hold up even the empty cable\n"
+        + "cableway: there's no plan, so the drawing wasn't saved, "
+        + "and any earlier one is out of date\n",
     }
 
     expect read_file("view.svg") is none
