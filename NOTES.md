@@ -20,3 +20,20 @@
 5. If the cable would lift off a tower, I'm told.
 6. No answer rests on a result from the C library that isn't finite and consistent.
 7. Every plan states what it assumes about stretch and friction.
+
+## Other rules
+- Clearances are rounded down to the centimeter, so a 9 m tower shows as 8.99. The ends of a low
+  stretch are rounded outward to 0.1 m.
+- A gap that's enough by less than 5 mm may be flagged. Two low stretches in a span are joined if
+  the gap between them stays that close to the clearance.
+- The clearance applies right up to the towers, so a tower or a ground anchor that's no taller than
+  the clearance is flagged.
+- A cable that touches a tower without pressing on it counts as lifting off.
+- A load that's on a tower puts all of its weight straight down on it.
+- The force on an end tower is the cable's pull and the load's weight. It leaves out guys, a
+  backstay and the counterweight itself.
+- If any span won't solve, no figures are shown for the others, and no drawing is saved.
+- No number in a site file may be beyond a million either way. The cable's weight and the tension
+  must be at least 0.001, and the load, the clearance and a tower's height at least 0.
+- Two ground points can't be at the same distance, so a cliff needs a small step forward.
+- A setting that's given twice is refused, and so is a drawing that would replace the site file.
