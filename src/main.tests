@@ -86,6 +86,32 @@ test "a span that won't solve is named, and no answer is shown" with scenarios {
   })
 }
 
+test "every span that won't solve is named, and those that solve aren't" with scenarios {
+  // The two long spans weigh more than the tension can hold up.
+  long_spans = """
+    cable 1 kg/m
+    tension 2 kN at first
+    load 5 kg
+    clearance 4 m
+    tower 0 10
+    tower 400 10
+    tower 410 10
+    tower 900 10
+    ground 0 0
+    ground 900 0
+    """
+  reason = "won't solve: the tension is too low to hold up even the empty cable"
+  with_site(long_spans, () => {
+    expect run_site() == CommandResult {
+      exit_code: 3,
+      stderr: "cableway: span 1-2, from tower 1 to 2, {reason}\n"
+        + "cableway: span 3-4, from tower 3 to 4, {reason}\n"
+        + "cableway: there's no plan, so the drawing wasn't saved, "
+        + "and any earlier one is out of date\n",
+    }
+  })
+}
+
 test "a mistake is reported with its line, and a missing file by its name" with scenarios {
   with_site(level.replace("500 kg", "500"), () => {
     expect run_site() == CommandResult {

@@ -1,0 +1,47 @@
+import ./builtin_libm { BuiltinLibm }
+import ./libm { Libm }
+import ./sample_sites
+import ./site
+
+with Libm = BuiltinLibm {}
+
+test "the report has every finding, and a verdict on each span and tower" {
+  // By the handbook's parabola, the load sinks by about 2.07 m over the first rock, which leaves
+  // 1.93 m, and by 2.75 m over the third.
+  expected = """
+    Cable 1 kg/m, held at 50 kN at tower 7 (East). Load 500 kg. Clearance 4 m.
+
+    FAILS: this line can't be rigged as planned.
+    TOO LOW: span 1-2, from 23.9 m to 25.9 m.
+    TOO LOW: span 1-2, from 74.7 m to 75.3 m.
+    TOO LOW: span 4-5, from 347.3 m to 353.2 m.
+    LIFT-OFF: the cable lifts off tower 3 (First dip). The figures assume that it's held down there, against 18.61 kN.
+    LIFT-OFF: the cable lifts off tower 5 (Second dip). The figures assume that it's held down there, against 16.72 kN.
+    Note: the cable pulls end tower 1 (West) upward, by up to 9.31 kN.
+    Note: the cable pulls end tower 7 (East) upward, by up to 4.49 kN.
+
+    Worst clearance as the load travels, in meters
+    Span   From     To  Clearance     At  Load at  Verdict
+    1-2     0.0  100.0       1.93   25.0     25.0  TOO LOW
+    2-3   100.0  200.0       9.99  200.0    200.0  ok
+    3-4   200.0  300.0       9.99  200.0    200.0  ok
+    4-5   300.0  400.0      -1.76  350.0    350.0  ON THE GROUND
+    5-6   400.0  500.0      11.99  400.0    400.0  ok
+    6-7   500.0  600.0      19.97  596.2    596.2  ok
+
+    Force on each tower, in kN (along is toward the last tower)
+                      Cable   Empty   Empty         Traveling         Traveling  Greatest
+    Tower           tension   along    down             along              down     force  Verdict
+    1 (West)          49.90   49.03   -9.31    49.03 to 49.70    -9.31 to -4.40     49.90  pulled up
+    2                 50.10    0.00   20.61     -1.19 to 1.19    20.61 to 25.51     25.51  ok
+    3 (First dip)     49.90    0.00  -18.61     -0.67 to 0.67  -18.61 to -13.71     18.61  LIFT-OFF
+    4                 50.10    0.19   19.66     -0.92 to 1.38    19.66 to 24.57     24.57  ok
+    5 (Second dip)    49.92    0.00  -16.72     -0.58 to 0.58  -16.72 to -11.82     16.72  LIFT-OFF
+    6                 50.10    0.58   14.83     -0.18 to 1.69    14.83 to 19.73     19.74  ok
+    7 (East)          50.00  -49.80   -4.49  -50.00 to -49.80     -4.49 to 0.42     50.00  pulled up
+
+    Assumptions
+    """
+  expect write(plan.solve(site.parse(sample_sites.troubled)))
+    == expected + "\n" + wording.assumptions.join("\n") + "\n"
+}
