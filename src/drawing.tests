@@ -1,6 +1,9 @@
 import ./builtin_libm { BuiltinLibm }
 import ./libm { Libm }
+import ./report
+import ./sample_sites
 import ./site
+import ./svg_reader { Mark }
 
 with Libm = BuiltinLibm {}
 
@@ -16,7 +19,8 @@ const sample = """
   ground 900 0
   """
 
-fn sample_drawing() -> Text { draw(plan.solve(site.parse(sample))) }
+fn drawing_of(text: Str) -> Text { draw(plan.solve(site.parse(text))) }
+fn sample_drawing() -> Text { drawing_of(sample) }
 
 test "the drawing has every span and tower, and marks what's wrong" {
   svg = sample_drawing()
@@ -35,4 +39,117 @@ test "the drawing states the assumptions, and escapes a tower's name" {
 test "the drawing runs from the first tower to the last, however long the survey is" {
   expect sample_drawing().contains("<polyline class='tower' points='121.42,")
   expect sample_drawing().contains("<polyline class='tower' points='1078.58,")
+}
+
+// Whether a mark's points are at these places, to within 5 cm.
+fn is_at(mark: Mark, places: [(F64, F64)]) -> Bool {
+  mark.points.size == places.size and every i, (x, y) in places {
+    mark.points[i].x.is_near(x, 0.05) and mark.points[i].y.is_near(y, 0.05)
+  }
+}
+
+// A level span with a mound in it, which is nearest to the cable at 30 m.
+const mound = """
+  cable 1 kg/m
+  tension 50 kN at first
+  load 500 kg
+  clearance 4 m
+  tower 0 10
+  tower 100 10
+  ground 0 0
+  ground 30 2
+  ground 100 0
+  """
+
+// The cable's height in that span, by the handbook's parabola. Weights are in newtons.
+fn handbook_height(x: F64, load: F64, load_x: F64) -> F64 {
+  from_cable = 9.80665 * x * (100.0 - x) / 2.0
+  from_load = load * min(x, load_x) * (100.0 - max(x, load_x)) / 100.0
+  10.0 - (from_cable + from_load) / 50_000.0
+}
+
+test "each curve is where the handbook puts it, read against the axes" {
+  svg = drawing_of(mound)
+  side = svg_reader.side_view(svg)
+  gaps = svg_reader.clearance_graph(svg).find("polyline", "lowest")[0]
+  line = side.find("polyline", "ground")[0]
+  expect is_at(line, [(0.0, 0.0), (30.0, 2.0), (100.0, 0.0)])
+  expect is_at(side.find("polyline", "limit")[0], [(0.0, 4.0), (30.0, 6.0), (100.0, 4.0)])
+
+  // The gap is least where the cable's slope matches the ground's.
+  load = side.find("circle", "load")[0].points[0]
+  expect load.x.is_near(36.8, 1.5)
+  expect load.y.is_near(handbook_height(load.x, 4903.3, load.x), 0.02)
+
+  for step in 1..20 {
+    x = 5.0 * F64(step)
+    lowest = handbook_height(x, 4903.3, x)
+    expect gaps.height_at(x).is_near(lowest - line.height_at(x), 0.02)
+    for (kind, expected) in [
+      ("empty", handbook_height(x, 0.0, x)),
+      ("lowest", lowest),
+      ("loaded", handbook_height(x, 4903.3, load.x)),
+    ] {
+      expect side.find("polyline", kind)[0].height_at(x).is_near(expected, 0.02)
+    }
+  }
+}
+
+test "the legend says what each kind of line means" {
+  entries = svg_reader.marks(drawing_of(mound)).filter(mark => 70.0 < mark.points[0].y < 100.0)
+  expect entries.chunks(2).map(pair => "{pair[0].style}: {pair[1].words}") == [
+    "empty: empty cable",
+    "lowest: lowest that it gets",
+    "loaded: load at its worst place",
+    "limit: clearance needed",
+    "low: too low",
+  ]
+}
+
+test "both charts shade all of each low stretch" {
+  // The second stretch is under 2 pixels wide, and is widened to be seen.
+  expected = [(24.0, 25.9), (74.7, 76.0), (347.4, 353.2)]
+  svg = drawing_of(sample_sites.troubled)
+  for panel in [svg_reader.side_view(svg), svg_reader.clearance_graph(svg)] {
+    bands = panel.find("rect", "low")
+    expect bands.size == expected.size
+    for i, (from, to) in expected {
+      expect bands[i].points[0].x.is_near(from, 0.1) and bands[i].points[1].x.is_near(to, 0.1)
+    }
+  }
+}
+
+test "each tower is drawn in its place with its force, and marked if the cable lifts off it" {
+  side = svg_reader.side_view(drawing_of(sample_sites.troubled))
+  lifted = side.find("polyline", "lifted")
+  expect lifted.size == 2 and is_at(lifted[0], [(200.0, 0.0), (200.0, 10.0)])
+  expect is_at(lifted[1], [(400.0, 0.0), (400.0, 12.0)])
+  expect side.find("text", "middle bad").map(mark => mark.words)
+    == ["3 (First dip)", "18.61 kN, lifts off", "5 (Second dip)", "16.72 kN, lifts off"]
+  expect side.find("text", "middle").map(mark => mark.words).join(", ")
+    == "1 (West), 49.90 kN, 2, 25.51 kN, 4, 24.57 kN, 6, 19.74 kN, 7 (East), 50.00 kN"
+}
+
+test "the graph marks each span's worst clearance against the one that's needed" {
+  graph = svg_reader.clearance_graph(drawing_of(sample_sites.troubled))
+  expect graph.find("polyline", "limit")[0].height_at(300.0).is_near(4.0, 0.01)
+  expect graph.find("polyline", "ground")[0].height_at(300.0).is_near(0.0, 0.01)
+  expect graph.find("text", "middle bad").map(mark => mark.words) == ["1.93 m", "-1.76 m"]
+  expect graph.find("text", "middle").map(mark => mark.words)
+    == ["9.99 m", "9.99 m", "11.99 m", "19.97 m"]
+
+  dots = graph.find("circle", "load")
+  expect dots.size == 6 and is_at(dots[0], [(25.0, 1.93)]) and is_at(dots[3], [(350.0, -1.76)])
+}
+
+test "the drawing has each of the report's sentences, and all of them are on the page" {
+  solved = plan.solve(site.parse(sample_sites.troubled))
+  svg = draw(solved)
+  texts = svg_reader.marks(svg).filter(mark => mark.tag == "text")
+  sentences = report.write(solved).lines().filter(line => line.ends_with("."))
+  expect sentences.size == 2 + 7 + wording.assumptions.size
+  for sentence in sentences { expect texts.any(mark => mark.words == sentence) }
+
+  page_height = svg.split('"').get(5)?.to_float() else panic("the page has no height")
+  expect texts.all(mark => 0.0 < mark.points[0].y < page_height)
 }
