@@ -16,7 +16,14 @@ pub type Fault =
 // of the tension to the horizontal pull.
 pub type Angle { pub readonly value: F64, pub readonly cosh: F64, pub readonly sinh: F64 }
   claim @cosh.is_finite() and @sinh.is_finite()
-  claim is_consistent(@value, @cosh, @sinh)
+  claim is_close(1.0 + @sinh * @sinh, @cosh * @cosh)
+  claim is_close(@cosh + @sinh.abs(), @value.abs().exp())
+  claim if @value == 0.0 { @sinh == 0.0 } else { 1.0 - 1e-13 <= @sinh / @value <= @cosh + 1e-13 }
+
+// The claims don't use `agrees` or `tolerance`, so that a slip in those can't change them too.
+pub spec fn is_close(found: F64, expected: F64) -> Bool {
+  (found - expected).abs() <= 1e-13 * expected.abs()
+}
 
 pub fn Angle.of(value: F64) -> Angle {
   claim if succeeds { result.value == value }
@@ -32,7 +39,7 @@ pub fn Angle.of(value: F64) -> Angle {
 }
 
 pub fn Angle.from_slope(slope: F64) -> Angle {
-  claim if succeeds { agrees(result.sinh, slope) }
+  claim if succeeds { is_close(result.sinh, slope) }
 
   if not (slope.abs() <= 1e100) { fail Fault.out_of_range(slope) }
   value = Libm.asinh(slope)

@@ -1,7 +1,6 @@
 // Solves the whole line: carries the tension across the towers, and judges each span and tower.
 import ./catenary { Arc }
 import ./clearance { Clearance }
-import ./force
 import ./hyperbolic
 import ./site { Site }
 import ./span { Span }
@@ -118,17 +117,9 @@ fn SolvedSpan.at_end(self) -> Side {
 }
 
 pub fn Plan.passes(self) -> Bool {
-  claim if result {
-    every solved in @spans { solved.clearance.low_stretches.is_empty() }
-  }
-
-  claim if result {
-    every tower in @supports {
-      tower.is_end or every loading in tower.loadings {
-        loading.total().y < -force.balance_tolerance * tower.tension
-      }
-    }
-  }
+  claim result
+    == ((every solved in @spans { solved.clearance.worst.y >= @site.clearance })
+      and every tower in @supports { tower.is_end or support.is_pressed_down(tower) })
 
   @spans.all(solved => solved.clearance.low_stretches.is_empty())
     and @supports.all(tower => not tower.lifts_off())

@@ -3,6 +3,7 @@ import ./catenary { Arc }
 import ./force { Force, balance_tolerance }
 import ./hyperbolic { Angle, Fault }
 import ./search
+import ./statics
 import ./terrain { Point }
 
 // In meters. The search aims far closer to the far tower than the check asks.
@@ -26,7 +27,10 @@ pub type Trouble = no_tension | cable_too_heavy | load_too_heavy(x: F64) | unbal
 
 // A span in equilibrium, as two arcs that meet at the load.
 pub type Shape { pub readonly span: Span, pub readonly left: Arc, pub readonly right: Arc }
-  claim is_balanced(@span, @left, @right)
+  claim statics.joins(@left, @right, @span.from, @span.to)
+  claim statics.is_tension(@left.pull, @left.pull * @left.start.sinh, @span.from_tension)
+  claim statics.is_tension(-@right.pull, -@right.pull * @right.end.sinh, @span.to_tension)
+  claim statics.carries(@left, @right, @span.load)
 
 pub fn Shape.load_x(self) -> F64 { @left.to.x }
 

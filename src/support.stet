@@ -1,5 +1,6 @@
 // The forces on one tower, over every position of the load.
 import ./force { Force, balance_tolerance }
+import ./statics
 
 // The pulls of one span's cable on the tower.
 pub data Side { empty: Force, loaded: List<Force> }
@@ -34,7 +35,10 @@ pub type Support {
   pub readonly loadings: List<Loading>,  // all of them, including the empty one
 }
   claim @loadings.size > 0 and identical(@loadings[0], @empty)
-  claim every loading in @loadings { is_balanced(loading, @tension) }
+  claim every loading in @loadings {
+    (if loading.back is some(pull) { statics.is_tension(pull.x, pull.y, @tension) })
+      and (if loading.onward is some(pull) { statics.is_tension(pull.x, pull.y, @tension) })
+  }
 
 pub fn Support.between(before: Side?, after: Side?, tension: F64, load: F64) -> Support {
   claim if succeeds { result.is_end == (before is none or after is none) }
@@ -54,11 +58,22 @@ pub fn Support.between(before: Side?, after: Side?, tension: F64, load: F64) -> 
   Support { tension, is_end: before is none or after is none, empty, loadings }
 }
 
+// In every loading, the forces on the tower's top add up to a downward one, of more than a
+// millionth of the tension.
+pub spec fn is_pressed_down(support: Support) -> Bool {
+  every loading in support.loadings { upward_force(loading) < -1e-6 * support.tension }
+}
+
+pub spec fn upward_force(loading: Loading) -> F64 {
+  var upward = -loading.weight
+  if loading.back is some(pull) { upward += pull.y }
+  if loading.onward is some(pull) { upward += pull.y }
+  upward
+}
+
 // Whether the cable ever stops pressing down, by more than the forces are sure to.
 pub fn Support.is_pulled_up(self) -> Bool {
-  claim if not result {
-    every loading in @loadings { loading.total().y < -balance_tolerance * @tension }
-  }
+  claim result != is_pressed_down(self)
 
   not @loadings.all(loading => loading.total().y < -balance_tolerance * @tension)
 }
