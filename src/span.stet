@@ -27,6 +27,7 @@ pub type Trouble = no_tension | cable_too_heavy | load_too_heavy(x: F64) | unbal
 
 // A span in equilibrium, as two arcs that meet at the load.
 pub type Shape { pub readonly span: Span, pub readonly left: Arc, pub readonly right: Arc }
+  claim @span.from.x <= @left.to.x <= @span.to.x
   claim statics.joins(@left, @right, @span.from, @span.to)
   claim statics.is_tension(@left.pull, @left.pull * @left.start.sinh, @span.from_tension)
   claim statics.is_tension(-@right.pull, -@right.pull * @right.end.sinh, @span.to_tension)
@@ -49,7 +50,8 @@ pub fn Span.hang_empty(self) -> Arc {
 
 // Aims the cable from the first tower, lower and lower, until it lands on the second.
 pub fn Span.hang(self, load_x: F64) -> Shape {
-  claim if succeeds { identical(result.span, self) }
+  require @from.x <= load_x <= @to.x
+  claim if succeeds { identical(result.span, self) and result.load_x() == load_x }
 
   if not (@from_tension > 0.0 and @to_tension > 0.0) { fail Trouble.no_tension }
   chord = Angle.from_slope((@to.y - @from.y) / (@to.x - @from.x)).value

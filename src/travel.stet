@@ -17,7 +17,11 @@ const margin = 1e-5
 // The span's shapes in order of the load's position, from one tower to the other. They include each
 // shape in which the cable leaves a tower more steeply than it does with the load a little to
 // either side. So between two neighbors, it's never steeper than in both.
-pub type Travel { span: Span, pub readonly shapes: List<Shape> }
+pub type Travel { pub readonly span: Span, pub readonly shapes: List<Shape> }
+  claim @shapes.size >= 2
+  claim @shapes[0].load_x() == @span.from.x and @shapes[@shapes.size - 1].load_x() == @span.to.x
+  claim every i in 1..@shapes.size { @shapes[i - 1].load_x() < @shapes[i].load_x() }
+  claim every shape in @shapes { identical(shape.span, @span) }
 
 // The part of a span between two neighboring positions of the load.
 pub data Cell {
@@ -27,20 +31,51 @@ pub data Cell {
 }
 
 pub fn Travel.along(span: Span) -> Travel {
-  var travel = Travel { span, shapes: [] }
-  length = span.to.x - span.from.x
-  inside = List.filled_by(first_steps, i => span.from.x + length * F64(i) / F64(first_steps))
-  travel.add(inside + [span.to.x])
+  require span.from.x < span.to.x
+  claim if succeeds { identical(result.span, span) }
 
+  length = span.to.x - span.from.x
+  var shapes: List<Shape> = [span.hang(span.from.x)]
+  for i in 1..first_steps {
+    shapes.push(span.hang(span.from.x + length * F64(i) / F64(first_steps)))
+  }
+
+  shapes.push(span.hang(span.to.x))
+  var travel = Travel { span, shapes: in_order(shapes) }
   steepest = travel.valleys(start_angle) + travel.valleys(end_angle)
   travel.add(steepest)
   travel
 }
 
 pub fn Travel.add(edit self, positions: [F64]) {
-  for x in positions { @shapes.push(@span.hang(x)) }
-  @shapes.sort_by(shape => shape.load_x())
-  @shapes.dedup_by(shape => shape.load_x())
+  claim identical(@span, old @span)
+
+  added = positions.map(x => @span.hang(x))
+  prove every shape in added { identical(shape.span, @span) }
+  shapes = @shapes + added
+  prove identical(shapes[0], @shapes[0])
+    and identical(shapes[@shapes.size - 1], @shapes[@shapes.size - 1])
+  prove every shape in shapes { @span.from.x <= shape.load_x() <= @span.to.x }
+  @shapes = in_order(shapes)
+  prove @shapes[0].load_x() <= @span.from.x
+  prove @shapes[@shapes.size - 1].load_x() >= @span.to.x
+  prove every shape in @shapes { @span.from.x <= shape.load_x() <= @span.to.x }
+}
+
+// Sorts shapes by the load's position, and keeps one for each position.
+fn in_order(take shapes: List<Shape>) -> List<Shape> {
+  claim every i in 1..result.size { result[i - 1].load_x() < result[i].load_x() }
+  claim every kept in result {
+    any shape in old shapes { identical(kept, shape) }
+  }
+
+  claim every shape in old shapes {
+    result.size > 0 and result[0].load_x() <= shape.load_x() <= result[result.size - 1].load_x()
+  }
+
+  shapes.sort_by(shape => shape.load_x())
+  shapes.dedup_by(shape => shape.load_x())
+  shapes
 }
 
 // The angles at which the cable leaves each tower for the span. Lower is steeper downward.
@@ -91,9 +126,18 @@ pub fn Travel.lowest_points(self) -> List<Point> {
 }
 
 pub fn Travel.cells(self) -> List<Cell> {
+  claim if succeeds {
+    terrain.reaches(result.map(cell => cell.floor), @span.from.x, @span.to.x)
+  }
+
   (starts, ends) = @steepest()
   var cells = List<Cell>()
   for i in 1..@shapes.size {
+    invariant cells.size == i - 1
+    invariant every at, cell in cells {
+      cell.floor.from.x == @shapes[at].load_x() and cell.floor.to.x == @shapes[at + 1].load_x()
+    }
+
     cells.push(@cell(@shapes[i - 1].load_x(), @shapes[i].load_x(), starts[i - 1], ends[i]))
   }
 
@@ -101,6 +145,10 @@ pub fn Travel.cells(self) -> List<Cell> {
 }
 
 fn Travel.cell(self, from_x: F64, to_x: F64, steepest_start: Size, steepest_end: Size) -> Cell {
+  claim if succeeds {
+    identical(result.floor.from.x, from_x) and identical(result.floor.to.x, to_x)
+  }
+
   left = line_under(@shapes[steepest_start].left, from_x, to_x)
   right = line_under(@shapes[steepest_end].right, from_x, to_x)
   from = Point { x: from_x, y: min(left.from.y, right.from.y) - margin }
