@@ -2,7 +2,7 @@
 // wherever the floor under the cable is too rough to tell.
 import ./flags { Gap, Stretch }
 import ./span { Shape }
-import ./terrain { Ground, Point }
+import ./terrain { Ground, Point, Segment }
 import ./travel { Cell, Travel }
 
 // In meters: how far the clearance that's found may be under the real one.
@@ -12,16 +12,43 @@ pub data Clearance {
   worst: Point,  // its y is the gap, which is negative if the cable would be in the ground
   shape: Shape,  // how the span hangs then
   low_stretches: List<Stretch>,
+  basis: ProofOnly<List<Measured>>,  // the cells that these were found from
 }
 
 // A cell with its floor's gaps to the ground, and the least and the greatest of them.
-data Measured { cell: Cell, gaps: List<Gap>, least: F64, greatest: F64 }
+pub data Measured { cell: Cell, gaps: List<Gap>, least: F64, greatest: F64 }
+
+// The cells' floors reach from one distance to the other, and each was measured against the ground.
+pub spec fn is_surveyed(cells: [Measured], from_x: F64, to_x: F64, ground: Ground) -> Bool {
+  terrain.reaches(cells.map(measured => measured.cell.floor), from_x, to_x)
+    and every measured in cells { ground.is_graph_under(measured.cell.floor, measured.gaps) }
+}
+
+// The worst clearance is the least of the gaps, and each gap that's too small is flagged.
+pub spec fn Clearance.is_fair(self, required: F64) -> Bool {
+  (every measured in @basis {
+    every gap in measured.gaps { @accounts_for(gap, required) }
+  })
+    and (any measured in @basis {
+      any gap in measured.gaps { @worst == gap.from or @worst == gap.to }
+    })
+    and @low_stretches.is_empty() == (@worst.y >= required)
+}
+
+pub spec fn Clearance.accounts_for(self, gap: Segment, required: F64) -> Bool {
+  @worst.y <= gap.from.y
+    and @worst.y <= gap.to.y
+    and (flags.is_clear(gap, required)
+      or any stretch in @low_stretches { flags.flags(stretch, gap, required) })
+}
 
 pub fn judge(edit travel: Travel, ground: Ground, required: F64) -> Clearance {
-  // A span has a flagged stretch exactly when its worst clearance is too small.
+  claim identical(travel.span, old travel.span)
   claim if succeeds {
-    result.low_stretches.is_empty() == (result.worst.y >= required)
+    is_surveyed(result.basis, travel.span.from.x, travel.span.to.x, ground)
   }
+
+  claim if succeeds { result.is_fair(required) }
 
   cells = refine(edit travel, ground, required)
   gaps = cells.flat_map(measured => measured.gaps)
@@ -30,11 +57,19 @@ pub fn judge(edit travel: Travel, ground: Ground, required: F64) -> Clearance {
     worst: flags.lowest(gaps),
     shape: travel.shapes[lowest_cell.cell.witness],
     low_stretches: flags.low_stretches(gaps, required, ripple: precision),
+    basis: proof_only(cells),
   }
 }
 
 fn refine(edit travel: Travel, ground: Ground, required: F64) -> List<Measured> {
+  claim identical(travel.span, old travel.span)
+  claim if succeeds {
+    is_surveyed(result, travel.span.from.x, travel.span.to.x, ground)
+  }
+
   loop {
+    invariant identical(travel.span, old travel.span)
+
     cells = travel.cells().map(cell => measure(cell, ground))
     reached = cells.map(measured => measured.least + measured.cell.doubt).min()
       else panic("a span has a cell")
@@ -45,6 +80,8 @@ fn refine(edit travel: Travel, ground: Ground, required: F64) -> List<Measured> 
 }
 
 fn measure(cell: Cell, ground: Ground) -> Measured {
+  claim identical(result.cell, cell) and ground.is_graph_under(cell.floor, result.gaps)
+
   gaps = ground.gaps_under(cell.floor).map(gap => Gap(gap))
   greatest = gaps.map(gap => max(gap.from.y, gap.to.y)).max() else panic("a floor has a gap")
   Measured { cell, gaps, least: flags.lowest(gaps).y, greatest }

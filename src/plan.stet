@@ -20,9 +20,19 @@ pub type Plan {
   pub readonly supports: List<Support>,
 }
   claim @spans.size + 1 == @site.towers.size and @supports.size == @site.towers.size
-  claim every solved in @spans {
-    solved.clearance.low_stretches.is_empty() == (solved.clearance.worst.y >= @site.clearance)
-  }
+  claim every i, solved in @spans { is_judged(solved, @site, i) }
+
+// This is the site's span i, and its clearance is judged against the survey from tower to tower.
+pub spec fn is_judged(solved: SolvedSpan, site: Site, i: Int) -> Bool {
+  line = solved.travel.span
+  0 <= i < site.towers.size - 1
+    and identical(line.from, site.towers[i].top)
+    and identical(line.to, site.towers[i + 1].top)
+    and identical(line.cable_weight, site.cable_weight)
+    and identical(line.load, site.load)
+    and clearance.is_surveyed(solved.clearance.basis, line.from.x, line.to.x, site.ground)
+    and solved.clearance.is_fair(site.clearance)
+}
 
 pub type Problem =
   | span(index: Int, span.Trouble)
@@ -37,6 +47,10 @@ pub fn solve(site: Site) -> Plan {
   tensions = carry_tension(site)
   var spans = List<SolvedSpan>(), problems = List<Problem>()
   for i in 0..site.towers.size - 1 {
+    invariant if problems.is_empty() {
+      spans.size == i and every at, solved in spans { is_judged(solved, site, at) }
+    }
+
     line = Span {
       from: site.towers[i].top,
       to: site.towers[i + 1].top,
@@ -86,7 +100,9 @@ fn carry_tension(site: Site) -> List<F64> {
 
 fn solve_span(line: Span, site: Site) -> SolvedSpan {
   claim if succeeds {
-    result.clearance.low_stretches.is_empty() == (result.clearance.worst.y >= site.clearance)
+    identical(result.travel.span, line)
+      and clearance.is_surveyed(result.clearance.basis, line.from.x, line.to.x, site.ground)
+      and result.clearance.is_fair(site.clearance)
   }
 
   empty = line.hang_empty()

@@ -52,9 +52,10 @@ pub fn Travel.add(edit self, positions: [F64]) {
 
   added = positions.map(x => @span.hang(x))
   prove every shape in added { identical(shape.span, @span) }
-  shapes = @shapes + added
-  prove identical(shapes[0], @shapes[0])
-    and identical(shapes[@shapes.size - 1], @shapes[@shapes.size - 1])
+  spec before = @shapes
+  shapes = replace(edit @shapes, []) + added
+  prove identical(shapes[0], before[0])
+    and identical(shapes[before.size - 1], before[before.size - 1])
   prove every shape in shapes { @span.from.x <= shape.load_x() <= @span.to.x }
   @shapes = in_order(shapes)
   prove @shapes[0].load_x() <= @span.from.x
