@@ -1,5 +1,7 @@
 // Finds a span's worst clearance and its low stretches, by solving for more positions of the load
 // wherever the floor under the cable is too rough to tell.
+part coverage
+
 import ./flags { Gap, Stretch }
 import ./span { Shape }
 import ./terrain { Ground, Point, Segment }

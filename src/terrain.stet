@@ -25,6 +25,17 @@ pub spec fn reaches(pieces: [Segment], from_x: F64, to_x: F64) -> Bool {
     and every i in 1..pieces.size { pieces[i - 1].to.x == pieces[i].from.x }
 }
 
+// Every distance that the pieces reach over is in one of them.
+pub proof fn has_no_hole(pieces: [Segment], from_x: F64, to_x: F64, x: F64) {
+  require reaches(pieces, from_x, to_x), from_x <= x <= to_x
+  claim any piece in pieces { piece.from.x <= x <= piece.to.x }
+
+  last = pieces[pieces.size - 1]
+  if x < last.from.x {
+    has_no_hole(pieces[..pieces.size - 1], from_x, last.from.x, x)
+  }
+}
+
 // The ground runs straight from each survey point to the next.
 pub data Ground { points: List<Point> }
   where points.size >= 2 and every i in 1..points.size { points[i - 1].x < points[i].x }
