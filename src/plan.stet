@@ -1,6 +1,7 @@
 // Solves the whole line: carries the tension across the towers, and judges each span and tower.
 import ./catenary { Arc }
 import ./clearance { Clearance }
+import ./force { Force }
 import ./hyperbolic
 import ./site { Site }
 import ./span { Span }
@@ -21,6 +22,10 @@ pub type Plan {
 }
   claim @spans.size + 1 == @site.towers.size and @supports.size == @site.towers.size
   claim every i, solved in @spans { is_judged(solved, @site, i) }
+  claim every i, solved in @spans { rests_on(solved, @supports[i], @supports[i + 1]) }
+  claim every i, tower in @supports {
+    tower.is_end == (i == 0 or i == @spans.size) and identical(tower.tension, tension_at(@site, i))
+  }
 
 // This is the site's span i, and its clearance is judged against the survey from tower to tower.
 pub spec fn is_judged(solved: SolvedSpan, site: Site, i: Int) -> Bool {
@@ -32,6 +37,23 @@ pub spec fn is_judged(solved: SolvedSpan, site: Site, i: Int) -> Bool {
     and identical(line.load, site.load)
     and clearance.is_surveyed(solved.clearance.basis, line.from.x, line.to.x, site.ground)
     and solved.clearance.is_fair(site.clearance)
+}
+
+// The span was solved for these towers' tensions, and they're judged by its own empty cable.
+pub spec fn rests_on(solved: SolvedSpan, first: Support, second: Support) -> Bool {
+  Arc { pull, start, end, .. } = solved.empty
+  identical(solved.travel.span.from_tension, first.tension)
+    and identical(solved.travel.span.to_tension, second.tension)
+    and identical(first.empty.onward, Force { x: pull, y: pull * start.sinh })
+    and identical(second.empty.back, Force { x: -pull, y: -pull * end.sinh })
+}
+
+// The tension that's held, plus the weight of as much cable as tower i is above the place where it
+// is.
+pub spec fn tension_at(site: Site, i: Int) -> F64 {
+  held = if site.tensioned_end is :first { 0 } else { site.towers.size - 1 }
+  if not (0 <= i < site.towers.size) { return 0.0 }
+  site.tension + site.cable_weight * (site.towers[i].top.y - site.towers[held].top.y)
 }
 
 pub type Problem =
@@ -48,7 +70,11 @@ pub fn solve(site: Site) -> Plan {
   var spans = List<SolvedSpan>(), problems = List<Problem>()
   for i in 0..site.towers.size - 1 {
     invariant if problems.is_empty() {
-      spans.size == i and every at, solved in spans { is_judged(solved, site, at) }
+      spans.size == i and every at, solved in spans {
+        is_judged(solved, site, at)
+          and identical(solved.travel.span.from_tension, tensions[at])
+          and identical(solved.travel.span.to_tension, tensions[at + 1])
+      }
     }
 
     line = Span {
@@ -77,6 +103,14 @@ pub fn solve(site: Site) -> Plan {
 
   var supports = List<Support>()
   for i in 0..site.towers.size {
+    invariant supports.size == i
+    invariant every at, tower in supports {
+      tower.is_end == (at == 0 or at == spans.size)
+        and identical(tower.tension, tensions[at])
+        and (at == 0 or identical(tower.empty.back, spans[at - 1].empty.pull_on_end()))
+        and (at == spans.size or identical(tower.empty.onward, spans[at].empty.pull_on_start()))
+    }
+
     before = if i > 0 { spans[i - 1].at_end() } else { none }
     after = if i < spans.size { spans[i].at_start() } else { none }
     supports.push(Support.between(before, after, tensions[i], site.load) catch _ {

@@ -42,6 +42,10 @@ pub type Support {
 
 pub fn Support.between(before: Side?, after: Side?, tension: F64, load: F64) -> Support {
   claim if succeeds { result.is_end == (before is none or after is none) }
+  claim if succeeds { identical(result.tension, tension) }
+  claim if succeeds {
+    identical(result.empty, Loading { back: before?.empty, onward: after?.empty })
+  }
 
   // The load is in one span at a time, and leaves the others as they hang when empty.
   empty = Loading { back: before?.empty, onward: after?.empty }
