@@ -23,6 +23,13 @@ table Outcome | exit_code: u8 {
 }
 
 fn run(options: Options) -> Outcome {
+  claim if succeeds and result is :passes { plan.Plan.passes returned true }
+  claim if succeeds and result is :passes | :fails_check { io.write_stdout returned _ }
+
+  // Nothing is shown or saved unless the whole line solved.
+  claim before io.write_stdout(_) { plan.solve returned _ }
+  claim before io.save(_, _) { plan.solve returned _ }
+
   if io.is_same_file(options.site.path(), options.drawing.path()) {
     complain("the drawing would overwrite the site file")
     return :bad_file

@@ -63,8 +63,24 @@ pub type Problem =
 
 pub data Unsolved { problems: List<Problem> }
 
+pub spec fn names(problem: Problem, line: Span, site: Site) -> Bool {
+  match problem {
+    :span(i, _) | :arithmetic(i, _) =>
+      0 <= i < site.towers.size - 1 and identical(line.from, site.towers[i].top)
+    :unbalanced_tower(_) => false
+  }
+}
+
 pub fn solve(site: Site) -> Plan {
-  claim if succeeds { solve_span never failed }
+  claim if succeeds { identical(result.site, site) and solve_span never failed }
+
+  // Every span is tried, and each one that won't solve is named.
+  claim solve_span.calls.size == site.towers.size - 1
+  claim if fails Unsolved { problems } {
+    every solve_span(line, _) failed _ {
+      any problem in problems { names(problem, line, site) }
+    }
+  }
 
   tensions = carry_tension(site)
   var spans = List<SolvedSpan>(), problems = List<Problem>()

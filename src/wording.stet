@@ -1,9 +1,11 @@
 // The sentences and numbers that the report and the drawing share.
 import printf
+import ./flags { Stretch }
 import ./hyperbolic { Fault }
 import ./plan { Plan, Problem }
 import ./site { Site, gravity }
 import ./span { Trouble }
+import ./support
 
 pub const assumptions: List<Text> = [
   "Stretch: none. The tension is held at one end, as by a counterweight that takes up any slack.",
@@ -36,26 +38,37 @@ pub fn verdict(plan: Plan) -> Str {
 
 // Returns a line for each low stretch, and for each tower that the cable lifts off.
 pub fn warnings(plan: Plan) -> List<Text> {
+  claim every i, solved in plan.spans {
+    every stretch in solved.clearance.low_stretches { result.has(too_low(i, stretch)) }
+  }
+
+  claim every i, tower in plan.supports {
+    tower.is_end or support.is_pressed_down(tower) or result.has(lift_off(plan, i))
+  }
+
   var lines = List<Text>()
   for i, solved in plan.spans {
-    for stretch in solved.clearance.low_stretches {
-      // Rounding outward keeps all of the stretch inside what's printed.
-      from = fixed((stretch.from * 10.0).floor() / 10.0, 1)
-      to = fixed((stretch.to * 10.0).ceil() / 10.0, 1)
-      lines.push("TOO LOW: span {span_name(i)}, from {from} m to {to} m.")
-    }
+    for stretch in solved.clearance.low_stretches { lines.push(too_low(i, stretch)) }
   }
 
   for i, tower in plan.supports {
-    if not tower.lifts_off() { continue }
-    (_, uplift) = tower.range(force => force.y)
-    lines.push(
-      "LIFT-OFF: the cable lifts off tower {tower_name(plan.site, i)}. "
-        + "The figures assume that it's held down there, against {kilonewtons(uplift)} kN."
-    )
+    if tower.lifts_off() { lines.push(lift_off(plan, i)) }
   }
 
   lines
+}
+
+fn too_low(span_index: Int, stretch: Stretch) -> Text {
+  // Rounding outward keeps all of the stretch inside what's printed.
+  from = fixed((stretch.from * 10.0).floor() / 10.0, 1)
+  to = fixed((stretch.to * 10.0).ceil() / 10.0, 1)
+  "TOO LOW: span {span_name(span_index)}, from {from} m to {to} m."
+}
+
+fn lift_off(plan: Plan, i: Int) -> Text {
+  (_, uplift) = plan.supports[i].range(force => force.y)
+  "LIFT-OFF: the cable lifts off tower {tower_name(plan.site, i)}. "
+    + "The figures assume that it's held down there, against {kilonewtons(uplift)} kN."
 }
 
 // Returns a line for each end tower that's pulled upward, which is usual at the foot of a hill.
