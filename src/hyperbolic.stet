@@ -27,6 +27,7 @@ pub spec fn is_close(found: F64, expected: F64) -> Bool {
 
 pub fn Angle.of(value: F64) -> Angle {
   claim if succeeds { result.value == value }
+  claim if fails Fault.out_of_range(_) { Libm.cosh never called and Libm.sinh never called }
 
   if not (value.abs() <= largest_angle) { fail Fault.out_of_range(value) }
   cosh = Libm.cosh(value)
@@ -40,6 +41,7 @@ pub fn Angle.of(value: F64) -> Angle {
 
 pub fn Angle.from_slope(slope: F64) -> Angle {
   claim if succeeds { is_close(result.sinh, slope) }
+  claim if fails Fault.out_of_range(_) { Libm.asinh never called }
 
   if not (slope.abs() <= 1e100) { fail Fault.out_of_range(slope) }
   value = Libm.asinh(slope)

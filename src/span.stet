@@ -66,6 +66,12 @@ pub fn Span.hang(self, load_x: F64) -> Shape {
 
 // Follows the cable across the span. Returns none if it can't hold the load, or isn't stable.
 fn Span.shoot(self, aim: F64, load_x: F64) -> (Arc, Arc)? {
+  // A wrong answer from the C library is never taken for a cable that can't hold the load.
+  claim if succeeds {
+    (every Angle.of(_) failed fault { fault is :out_of_range(_) })
+      and every Angle.from_slope(_) failed fault { fault is :out_of_range(_) }
+  }
+
   {
     left = Arc.hang(@from, Angle.of(aim), @from_tension, @cable_weight, load_x)
     tension = left.pull * left.end.cosh
