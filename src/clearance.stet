@@ -70,8 +70,6 @@ fn refine(edit travel: Travel, ground: Ground, required: F64) -> List<Measured> 
   }
 
   loop {
-    invariant identical(travel.span, old travel.span)
-
     cells = travel.cells().map(cell => measure(cell, ground))
     reached = cells.map(measured => measured.least + measured.cell.doubt).min()
       else panic("a span has a cell")

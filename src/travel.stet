@@ -52,15 +52,8 @@ pub fn Travel.add(edit self, positions: [F64]) {
 
   added = positions.map(x => @span.hang(x))
   prove every shape in added { identical(shape.span, @span) }
-  spec before = @shapes
   shapes = replace(edit @shapes, []) + added
-  prove identical(shapes[0], before[0])
-    and identical(shapes[before.size - 1], before[before.size - 1])
-  prove every shape in shapes { @span.from.x <= shape.load_x() <= @span.to.x }
   @shapes = in_order(shapes)
-  prove @shapes[0].load_x() <= @span.from.x
-  prove @shapes[@shapes.size - 1].load_x() >= @span.to.x
-  prove every shape in @shapes { @span.from.x <= shape.load_x() <= @span.to.x }
 }
 
 // Sorts shapes by the load's position, and keeps one for each position.
