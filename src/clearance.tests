@@ -37,6 +37,14 @@ test "one dip is one stretch, however shallow it is" {
   }
 }
 
+test "two dips are two stretches if there's 2 cm to spare between them" {
+  // The cable gets down to 2.75 m below the towers at midspan, where the ground has a notch.
+  real = level_span().hang(50.0).height_at(50.0)
+  ground = survey([(0.0, -6.0), (49.0, -6.0), (50.0, real - 4.02), (51.0, -6.0), (100.0, -6.0)])
+  found = judge_span(level_span(), ground, 4.0)
+  expect found.low_stretches.size == 2 and not found.is_flagged(50.0)
+}
+
 test "a rock that's narrower than the load's steps is flagged" {
   ground = survey([(0.0, -20.0), (30.0, -20.0), (30.01, -6.0), (30.02, -20.0), (100.0, -20.0)])
   found = judge_span(level_span(), ground, 4.0)

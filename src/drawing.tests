@@ -76,6 +76,9 @@ test "each curve is where the handbook puts it, read against the axes" {
   expect is_at(line, [(0.0, 0.0), (30.0, 2.0), (100.0, 0.0)])
   expect is_at(side.find("polyline", "limit")[0], [(0.0, 4.0), (30.0, 6.0), (100.0, 4.0)])
 
+  expect gaps.points[0].x.is_near(0.0, 0.01)
+  expect gaps.points[gaps.points.size - 1].x.is_near(100.0, 0.01)
+
   // The gap is least where the cable's slope matches the ground's.
   load = side.find("circle", "load")[0].points[0]
   expect load.x.is_near(36.8, 1.5)
@@ -93,6 +96,11 @@ test "each curve is where the handbook puts it, read against the axes" {
       expect side.find("polyline", kind)[0].height_at(x).is_near(expected, 0.02)
     }
   }
+}
+
+test "the verdict is in red only if the plan fails" {
+  (text, kind) = each((mound, "verdict"), (sample, "verdict bad"))
+  expect svg_reader.marks(drawing_of(text))[0].style == kind
 }
 
 test "the legend says what each kind of line means" {

@@ -51,6 +51,7 @@ test "a low stretch between survey points is flagged" with scenarios {
     result = run_site()
     expect result.exit_code == 1
     expect result.stdout.contains("as planned.\nTOO LOW: span 1-2, from 24.4 m to 75.6 m.\n\n")
+    expect (read_file("view.svg") else "").contains("TOO LOW: span 1-2, from 24.4 m to 75.6 m.")
     expect result.stdout.contains("Stretch: none") and result.stdout.contains("Friction: none")
   })
 }

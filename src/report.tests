@@ -5,6 +5,8 @@ import ./site
 
 with Libm = BuiltinLibm {}
 
+fn report_of(text: Str) -> Text { write(plan.solve(site.parse(text))) }
+
 test "the report has every finding, and a verdict on each span and tower" {
   // By the handbook's parabola, the load sinks by about 2.07 m over the first rock, which leaves
   // 1.93 m, and by 2.75 m over the third.
@@ -41,7 +43,44 @@ test "the report has every finding, and a verdict on each span and tower" {
     7 (East)          50.00  -49.80   -4.49  -50.00 to -49.80     -4.49 to 0.42     50.00  pulled up
 
     Assumptions
+    Stretch: none. The tension is held at one end, as by a counterweight that takes up any slack.
+    A cable that's tied off at both ends gets tighter under load, and pulls harder than shown.
+    Friction: none. The cable slides freely over each tower, and is fastened at the end towers.
+    One load rolls on the cable, held by a haul rope whose weight and pull on towers are left out.
+    Nothing swings or bounces, the towers don't bend, and there's no wind, ice or safety factor.
+    Clearance is straight down from the cable, so it has to include the depth of the load.
+    The ground runs straight from each survey point to the next.
+
     """
-  expect write(plan.solve(site.parse(sample_sites.troubled)))
-    == expected + "\n" + wording.assumptions.join("\n") + "\n"
+  expect report_of(sample_sites.troubled) == expected
+}
+
+// Returns the words of the first span's row, for a level span over a rock.
+fn row_over_rock(tension: Str, load_kg: F64, rock_x: F64, rock_y: F64) -> List<Text> {
+  printed = report_of("""
+    cable 1 kg/m
+    tension {tension} at first
+    load {load_kg} kg
+    clearance 4 m
+    tower 0 60
+    tower 100 60
+    ground 0 0
+    ground {rock_x - 0.1} 0
+    ground {rock_x} {rock_y}
+    ground {rock_x + 0.1} 0
+    ground 100 0
+    """)
+  row = printed.lines().first_where(line => line.starts_with("1-2")) else panic("there's no row")
+  row.words().map(word => Text(word))
+}
+
+test "a cable is on the ground as soon as its clearance is negative" {
+  // The cable gets down to 57.30 m.
+  expect row_over_rock("50 kN", 500.0, 50.0, 57.28)[6..] == ["TOO", "LOW"]
+  expect row_over_rock("50 kN", 500.0, 50.0, 57.32)[6..] == ["ON", "THE", "GROUND"]
+}
+
+test "in a slack span, the load's worst position isn't taken for the worst place" {
+  row = row_over_rock("0.8 kN", 2.5, 5.0, 50.0)
+  expect row[4] == "5.0" and row[5].to_float() is some(load_x) and 10.0 < load_x < 50.0
 }

@@ -32,6 +32,21 @@ test "in a slack span, the floors allow for a load that's far off" {
   for step in 0..=300 { expect_above(cells, span.hang(F64(step) / 3.0)) }
 }
 
+test "with no load, a floor that would touch the cable is still below it" {
+  span = make_span(100.0, 37.0, 5000.0, 10.0, 0.0)
+  cells = Travel.along(span).cells()
+  for step in 0..=20 { expect_above(cells, span.hang(5.0 * F64(step))) }
+}
+
+test "in a slack span, the lowest points allow for a load that's far off" {
+  span = make_span(100.0, 0.0, 800.0, 10.0, 25.0)
+  shapes = List.filled_by(101, i => span.hang(F64(i)))
+  for point in Travel.along(span).lowest_points() {
+    lowest = shapes.map(shape => shape.height_at(point.x)).min() else panic("there's a shape")
+    expect lowest - 0.05 <= point.y <= lowest + 1e-6
+  }
+}
+
 test "in a taut span, the lowest points are the load's own path" {
   travel = Travel.along(make_span(100.0, 30.0, 50_000.0, 10.0, 5000.0))
   for i, point in travel.lowest_points() {
