@@ -48,27 +48,43 @@ also between those positions (src/travel.stet). More positions are solved until 
 5 mm of the cable wherever that matters (src/clearance.stet). Its error is on the safe side.
 
 ## How far it can be trusted
-**Checked on every run,** with a proof that the check can't be skipped:
+**Checked on every run,** with a proof that the check can't be skipped or loosened. The claims spell
+out each condition and its tolerance apart from the code that checks it.
 - Each cosh, sinh and asinh that's used is finite, and consistent with the others.
 - In each shape that's solved, the forces at the load balance to one part in a million, and the
   cable reaches both towers with the tension that was carried there.
 - In each loading of a tower, the cable has the same tension on both sides, so that no force along
   the saddle is left over.
 
-**Proved:**
-- Given the gaps that were measured under a span, the worst clearance is the least of them, and each
-  one that's too small is inside a flagged stretch. The gaps are measured at points, and finding
-  where a stretch ends between two of them is only tested.
-- A plan passes only if each span's worst clearance is enough, and the cable presses down on each
-  tower between the ends in every loading that was worked out.
-- There's no plan if any span failed to solve.
+**Proved of every plan,** for the site as it was read:
+- Each span is solved between its own two towers, with the site's cable and load. The tension at
+  each tower is the one that's held, changed only by the difference in elevation.
+- A span's floor reaches from tower to tower with no hole. Its gap to the ground is measured at each
+  of its corners, and at every survey point under it.
+- The worst clearance is the least of those gaps, and each one that's too small is inside a flagged
+  stretch. If two neighbors are both too small, all that's between them is flagged. That the floor
+  is under the cable, and where a stretch ends between two gaps, are only tested.
+- A plan passes exactly when each span's worst clearance is enough, and the cable presses down on
+  each tower between the ends in every loading that was worked out. Those include the empty cable.
+  Gathering the others is only tested.
+- The list of warnings has a line for each flagged stretch, and for each of those towers that isn't
+  pressed down. The words and numbers in a line, and printing the list, are only tested.
+
+**Proved of a line that won't solve:**
+- Every span is tried, and each one that fails is in the list of problems. Printing that list is
+  only tested.
+- There's no plan, so no report is printed and no drawing is saved.
 
 **Only tested:**
-- That the floor is under the cable for every position of the load, and that the gaps are measured
-  at every survey point. Random spans, including ones near collapse, are compared with other
-  positions of the load, and with a slow model that uses no hyperbolic functions.
-- That the search finds a shape when there is one, and that a span with none gets named.
-- Carrying the tension, gathering each tower's loadings, reading the site file, the report and the
-  drawing.
+- That the floor is under the cable for every position of the load, and within 5 mm of it where
+  that matters. Random spans, including ones near collapse, are compared with other positions of
+  the load, and with a slow model that uses no hyperbolic functions.
+- That the curves are catenaries, and that the search finds a shape when there is one. A program
+  that solved nothing would meet the claims above.
+- That a wrong answer from the C library names its span, whichever call it comes from.
+- The report. On random lines, its clearances, warnings and forces are compared with the slow model.
+  One with several of each finding is compared word for word, including the assumptions.
+- The drawing, which is read back in meters against its own axes.
+- Reading the site file, and the exit codes.
 
 A 10 km line with 51 towers and 200,000 survey points takes about 4 seconds and 45 MB.
