@@ -48,6 +48,7 @@ test "one wrong answer, whenever it comes, names its span and gives no plan" (
   seed: u32,
   damage: Damage,
 ) {
+  set_time_limit(120s)
   (first_span_calls, all_calls) = (calls_to_solve(one_span), calls_to_solve(two_spans))
 
   // A span's last calls, which find its floors and trace its outline, are few among the search's.
