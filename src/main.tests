@@ -56,6 +56,13 @@ test "a low stretch between survey points is flagged" with scenarios {
   })
 }
 
+test "a rock is flagged though the comment before it ends in a carriage return" with scenarios {
+  with_site(level.replace("ground 0 0", "ground 0 0 # the road\rground 50 5"), () => {
+    result = run_site()
+    expect result.exit_code == 1 and result.stdout.contains("TOO LOW: span 1-2")
+  })
+}
+
 test "a tower that the cable lifts off is named" with scenarios {
   with_site(level.replace("tower 100", "tower 50 8 Dip\ntower 100"), () => {
     result = run_site()
