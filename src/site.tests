@@ -1,3 +1,5 @@
+import random
+
 const sample = """
   cable 2 kg/m
   tension 50 kN at last  # the counterweight
@@ -22,6 +24,24 @@ test "a site is read in meters and newtons, with towers standing on the ground" 
     tensioned_end: :last,
     load: 9806.65,
     clearance: 4.0,
+  }
+}
+
+// Ends each line in any of the ways that Unicode allows.
+fn with_mixed_endings(text: Str, seed: u32) -> Text {
+  endings = ["\n", "\r\n", "\r", "\u{b}", "\u{c}", "\u{85}", "\u{2028}", "\u{2029}"]
+  var rng = random.new(seed), mixed = ""
+
+  // The space keeps a CR apart from the LF of a blank line after it.
+  for line in text.lines() { mixed.add("{line} {endings[rng.below(endings.size)]}") }
+  mixed
+}
+
+test "each line is read and counted, however it ends" (seed: u32) {
+  expect parse(with_mixed_endings(sample, seed)) == parse(sample)
+  expect parse(with_mixed_endings(sample + "\nground 0 0", seed)) fails Mistake {
+    line: some(10),
+    ..,
   }
 }
 
