@@ -49,7 +49,7 @@ type Draft {
 
 pub fn parse(text: Str) -> Site {
   var draft = Draft {}
-  for line in text.trim_prefix("\u{feff}").lines() {
+  for line in with_plain_endings(text.trim_prefix("\u{feff}")).lines() {
     draft.line += 1
     (content, _) = line.cut('#')
     words = content.words().list()
@@ -57,6 +57,16 @@ pub fn parse(text: Str) -> Site {
   }
 
   draft.finish()
+}
+
+// A line break that wasn't seen would hide the next line in a comment, or in a tower's name.
+fn with_plain_endings(text: Str) -> Text {
+  var plain = text.replace("\r\n", "\n")
+  for ending in ["\r", "\u{b}", "\u{c}", "\u{85}", "\u{2028}", "\u{2029}"] {
+    plain = plain.replace(ending, "\n")
+  }
+
+  plain
 }
 
 fn Draft.read_line(edit self, words: [Str]) {
