@@ -132,6 +132,13 @@ test "a mistake is reported with its line, and a missing file by its name" with 
   })
 }
 
+test "a tower's height in feet isn't taken for meters" with scenarios {
+  with_site(level.replace("10 West", "20 ft").replace("10 East", "20 ft"), () => {
+    expect run_site()
+      == CommandResult { exit_code: 2, stderr: "cableway: line 5: the height must be in meters\n" }
+  })
+}
+
 test "the drawing can't replace the site file" with scenarios {
   with_site(level, () => {
     expect run_command("site -d ./site") == CommandResult {
