@@ -74,6 +74,22 @@ test "a line that's malformed, repeated or missing is refused" {
   expect complaint("ground 0 100", "") == "two ground points are needed"
 }
 
+test "a number that's followed by another unit of length is refused, on whichever line" {
+  unit = each("ft", "Ft", "FT", "ft.", "feet", "'", "yd", "yds", "yards", "cm", "mm")
+  for i, line in sample.lines() {
+    words = line.words().map(word => Text(word))
+    for at, word in words {
+      if word.to_float() is none { continue }
+
+      // The unit goes before the next word, or in its place.
+      for rest in [at + 1, min(at + 2, words.size)] {
+        changed = (words[..=at] + [Text(unit)] + words[rest..]).join(" ")
+        expect complaint(line, changed).starts_with("{i + 1}: ")
+      }
+    }
+  }
+}
+
 test "towers and ground points must be in order, and towers on the survey" {
   expect complaint("tower 50", each("tower 0", "tower -5"))
     == "7: each tower must be further along than the one before"
