@@ -36,5 +36,7 @@
 - No number in a site file may be beyond a million either way. The cable's weight and the tension
   must be at least 0.001, and the load, the clearance and a tower's height at least 0.
 - A line of the site file ends at any of Unicode's line breaks, including a lone carriage return.
+- A tower's height may be followed by `m`. A name that starts with another unit, such as `ft`,
+  `feet` or `cm`, is refused.
 - Two ground points can't be at the same distance, so a cliff needs a small step forward.
 - A setting that's given twice is refused, and so is a drawing that would replace the site file.

@@ -8,6 +8,10 @@ pub const gravity = 9.80665
 const largest_number = 1e6
 const smallest_positive = 0.001
 
+// After a tower's height, these would be taken for its name. Words that could well start a name,
+// such as Foot and Yard, aren't here.
+const other_units: List<Text> = ["ft", "ft.", "feet", "'", "yd", "yds", "yards", "cm", "mm"]
+
 pub type End = first | last
 
 // Lengths are in meters, and forces in newtons.
@@ -83,6 +87,9 @@ fn Draft.read_line(edit self, words: [Str]) {
     }
     (:load, [mass, "kg"]) => @load = @number(mass, "the load", 0.0) * gravity
     (:clearance, [length, "m"]) => @clearance = @number(length, "the clearance", 0.0)
+    (:tower, [_, _, unit, ..]) if other_units.has(unit.lower_ascii()) =>
+      fail @mistake("the height must be in meters")
+    (:tower, [distance, height, "m", ..]) => @add_tower(distance, height, words[4..].join(" "))
     (:tower, [distance, height, ..]) => @add_tower(distance, height, words[3..].join(" "))
     (:ground, [distance, elevation]) => @add_point(distance, elevation)
     else => fail @mistake("expected a line like: {keyword.example}")

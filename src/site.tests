@@ -90,6 +90,14 @@ test "a number that's followed by another unit of length is refused, on whicheve
   }
 }
 
+test "a tower's height may be followed by m, which isn't part of its name" {
+  expect parse(sample.replace("0 10 Lower", "0 10 m Lower").replace("50 12", "50 12 m"))
+    == parse(sample)
+
+  name = each("Foot of the hill", "Yard", "Mill", "M", "7")
+  expect parse(sample.replace("50 12", "50 12 {name}")).towers[1].name == name
+}
+
 test "towers and ground points must be in order, and towers on the survey" {
   expect complaint("tower 50", each("tower 0", "tower -5"))
     == "7: each tower must be further along than the one before"
