@@ -1,7 +1,11 @@
 // Measures the work of solving by the calls to the C library, which take nearly all of the time.
+import random
 import ./libm { Libm }
+import ./model
 import ./plan
 import ./site
+import ./span { Span }
+import ./travel { Travel }
 
 type CountingLibm { calls: Int = 0 }
 
@@ -34,4 +38,19 @@ test "a line with no load takes no more work than with one" {
     ground 200 1
     """
   expect calls_to_solve(unloaded) <= calls_to_solve(unloaded.replace("load 0", "load 1000"))
+}
+
+test "however light the load is, a span's travel costs no more than 300 shapes" (seed: u32) {
+  var rng = random.new(seed)
+  heavy = model.random_span(edit rng)
+  share = if rng.below(4) == 0 { 0.0 } else { 10.0.pow(-16.0 * rng.float()) }
+  line = Span { ..heavy, load: heavy.load * share }
+
+  var for_travel = CountingLibm {}, for_shapes = CountingLibm {}
+  with Libm = edit for_travel { _ = Travel.along(line) }
+  with Libm = edit for_shapes {
+    for i in 0..300 { _ = line.hang(line.to.x * F64(i) / 300.0) }
+  }
+
+  expect for_travel.calls <= for_shapes.calls
 }
