@@ -16,7 +16,8 @@ const margin = 1e-5
 
 // The span's shapes in order of the load's position, from one tower to the other. They include each
 // shape in which the cable leaves a tower more steeply than it does with the load a little to
-// either side. So between two neighbors, it's never steeper than in both.
+// either side, if the load moves the cable at all. So between two neighbors, it's never steeper
+// than in both.
 pub type Travel { pub readonly span: Span, pub readonly shapes: List<Shape> }
   claim @shapes.size >= 2
   claim @shapes[0].load_x() == @span.from.x and @shapes[@shapes.size - 1].load_x() == @span.to.x
@@ -42,9 +43,20 @@ pub fn Travel.along(span: Span) -> Travel {
 
   shapes.push(span.hang(span.to.x))
   var travel = Travel { span, shapes: in_order(shapes) }
-  steepest = travel.valleys(start_angle) + travel.valleys(end_angle)
-  travel.add(steepest)
+  if travel.moves_cable() {
+    steepest = travel.valleys(start_angle) + travel.valleys(end_angle)
+    travel.add(steepest)
+  }
+
   travel
+}
+
+// If the load is too light to move the cable, the shapes differ only by rounding, and any of them
+// can look like the steepest. The margin then covers the positions between them.
+fn Travel.moves_cable(self) -> Bool {
+  middle = (@span.from.x + @span.to.x) / 2.0
+  heights = @shapes.map(shape => shape.height_at(middle))
+  not heights.all(height => height.is_near(heights[0], margin / 10.0))
 }
 
 pub fn Travel.add(edit self, positions: [F64]) {

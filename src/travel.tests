@@ -38,6 +38,15 @@ test "with no load, a floor that would touch the cable is still below it" {
   for step in 0..=20 { expect_above(cells, span.hang(5.0 * F64(step))) }
 }
 
+test "the cable is never below the floors with a load that hardly moves it" (seed: u32) {
+  var rng = random.new(seed)
+  slack = make_span(100.0, 0.0, 755.0 + 100.0 * rng.float(), 10.0, 0.1)
+  heavy = if rng.below(2) == 0 { slack } else { random_span(edit rng) }
+  span = Span { ..heavy, load: heavy.load * 10.0.pow(-10.0 * rng.float()) }
+  cells = Travel.along(span).cells()
+  for _ in 0..5 { expect_above(cells, span.hang(span.to.x * rng.float())) }
+}
+
 test "in a slack span, the lowest points allow for a load that's far off" {
   span = make_span(100.0, 0.0, 800.0, 10.0, 25.0)
   shapes = List.filled_by(101, i => span.hang(F64(i)))
