@@ -150,6 +150,19 @@ test "the graph marks each span's worst clearance against the one that's needed"
   expect dots.size == 6 and is_at(dots[0], [(25.0, 1.93)]) and is_at(dots[3], [(350.0, -1.76)])
 }
 
+// Expects each span's worst clearance to be written between its own two towers.
+fn expect_labels_in_spans(distances: [F64]) {
+  var text = "cable 2 kg/m\ntension 150 kN at first\nload 100 kg\nclearance 0 m\n"
+  for x in distances { text.add("tower {x} 60\nground {x} 0\n") }
+  labels = svg_reader.clearance_graph(drawing_of(text)).find("text", "middle")
+  expect labels.size == distances.size - 1
+  for i, mark in labels { expect distances[i] < mark.points[0].x < distances[i + 1] }
+}
+
+test "a short span's clearance isn't written in the next span" {
+  expect_labels_in_spans([0.0, 15.0, 900.0, 915.0])
+}
+
 test "the drawing has each of the report's sentences, and all of them are on the page" {
   solved = plan.solve(site.parse(sample_sites.troubled))
   svg = draw(solved)
