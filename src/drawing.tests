@@ -1,3 +1,4 @@
+import random
 import ./builtin_libm { BuiltinLibm }
 import ./libm { Libm }
 import ./report
@@ -161,6 +162,12 @@ fn expect_labels_in_spans(distances: [F64]) {
 
 test "a short span's clearance isn't written in the next span" {
   expect_labels_in_spans([0.0, 15.0, 900.0, 915.0])
+}
+
+test "each span's clearance is written in that span, whatever the mix of lengths" (seed: u32) {
+  var rng = random.new(seed), distances: List<F64> = [0.0]
+  for i in 0..2 + rng.below(3) { distances.push(distances[i] + 800.0.pow(rng.float())) }
+  expect_labels_in_spans(distances)
 }
 
 test "the drawing has each of the report's sentences, and all of them are on the page" {
