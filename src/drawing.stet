@@ -163,7 +163,9 @@ fn worst_mark(graph: Chart, solved: SolvedSpan) -> List<Html> {
   words = if solved.clearance.low_stretches.is_empty() { "middle" } else { "middle bad" }
 
   // Two spans can be at their worst at the same tower, so each label keeps inside its own span.
-  x = graph.x(worst.x).clamp(graph.x(solved.empty.from.x) + 30.0, graph.x(solved.empty.to.x) - 30.0)
+  (left, right) = (graph.x(solved.empty.from.x), graph.x(solved.empty.to.x))
+  inset = min(30.0, (right - left) / 2.0)
+  x = graph.x(worst.x).clamp(left + inset, right - inset)
   [
     graph.dot("load", worst),
     label(words, x, graph.y(worst.y) + 19.0, "{wording.clearance(worst.y)} m"),
