@@ -15,6 +15,8 @@ pub data Arc {
 
 // Follows a cable as far as `to_x`, from a point where its direction and tension are known.
 pub fn Arc.hang(from: Point, start: Angle, tension: F64, weight: F64, to_x: F64) -> Arc {
+  claim if succeeds { identical(result.scale, result.pull / weight) }
+
   pull = tension / start.cosh
   stub = Arc { from, to: from, start, end: start, pull, scale: pull / weight }
   Arc { ..stub, to: Point { x: to_x, y: stub.height_at(to_x) }, end: stub.angle_at(to_x) }

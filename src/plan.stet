@@ -35,6 +35,7 @@ pub spec fn is_judged(solved: SolvedSpan, site: Site, i: Int) -> Bool {
     and identical(line.to, site.towers[i + 1].top)
     and identical(line.cable_weight, site.cable_weight)
     and identical(line.load, site.load)
+    and line.is_empty_cable(solved.empty)
     and clearance.is_surveyed(solved.clearance.basis, line.from.x, line.to.x, site.ground)
     and solved.clearance.is_fair(site.clearance)
 }
@@ -151,6 +152,7 @@ fn carry_tension(site: Site) -> List<F64> {
 fn solve_span(line: Span, site: Site) -> SolvedSpan {
   claim if succeeds {
     identical(result.travel.span, line)
+      and line.is_empty_cable(result.empty)
       and clearance.is_surveyed(result.clearance.basis, line.from.x, line.to.x, site.ground)
       and result.clearance.is_fair(site.clearance)
   }

@@ -32,6 +32,8 @@ pub type Shape { pub readonly span: Span, pub readonly left: Arc, pub readonly r
   claim statics.is_tension(@left.pull, @left.pull * @left.start.sinh, @span.from_tension)
   claim statics.is_tension(-@right.pull, -@right.pull * @right.end.sinh, @span.to_tension)
   claim statics.carries(@left, @right, @span.load)
+  claim statics.has_weight(@left, @span.cable_weight)
+  claim statics.has_weight(@right, @span.cable_weight)
 
 pub fn Shape.load_x(self) -> F64 { @left.to.x }
 
@@ -39,8 +41,18 @@ pub fn Shape.height_at(self, x: F64) -> F64 {
   if x <= @load_x() { @left.height_at(x) } else { @right.height_at(x) }
 }
 
+// One arc of this span's cable covers all of it, and ends within 0.01 mm of the second tower.
+pub spec fn Span.is_empty_cable(self, arc: Arc) -> Bool {
+  arc.from.x == @from.x
+    and arc.to.x == @to.x
+    and (arc.to.y - @to.y).abs() <= 1e-5
+    and statics.has_weight(arc, @cable_weight)
+}
+
 // Returns the cable with no load on it.
 pub fn Span.hang_empty(self) -> Arc {
+  claim if succeeds { @is_empty_cable(result) }
+
   shape = Span { ..self, load: 0.0 }.hang(@from.x) catch Trouble.load_too_heavy(_) {
     fail Trouble.cable_too_heavy
   }
@@ -66,6 +78,10 @@ pub fn Span.hang(self, load_x: F64) -> Shape {
 
 // Follows the cable across the span. Returns none if it can't hold the load, or isn't stable.
 fn Span.shoot(self, aim: F64, load_x: F64) -> (Arc, Arc)? {
+  claim if succeeds and result is some((left, right)) {
+    statics.has_weight(left, @cable_weight) and statics.has_weight(right, @cable_weight)
+  }
+
   // A wrong answer from the C library is never taken for a cable that can't hold the load.
   claim if succeeds {
     (every Angle.of(_) failed fault { fault is :out_of_range(_) })

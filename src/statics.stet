@@ -20,6 +20,9 @@ pub spec fn joins(left: Arc, right: Arc, from: Point, to: Point) -> Bool {
     and (right.to.y - to.y).abs() <= 1e-5
 }
 
+// The arc is as sharply curved as a cable of this weight is under that pull.
+pub spec fn has_weight(arc: Arc, weight: F64) -> Bool { identical(arc.scale, arc.pull / weight) }
+
 // The cable's two pulls on the load, the haul rope's and the load's weight add up to at most a
 // millionth of the tension.
 pub spec fn carries(left: Arc, right: Arc, load: F64) -> Bool {
