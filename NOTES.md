@@ -3,13 +3,19 @@
 ## Open questions about the spec
 - **Is the tension held, or is the cable tied off?** The spec gives "tension at one end". It's taken
   to be held there under load, as by a counterweight. A cable that's tied off at that tension gets
-  tighter under load, so it sags less than shown, but pulls harder on the towers.
+  tighter under load, so it sags less than shown, but pulls harder on the towers. It can also
+  lift off a tower that passes here, and the printed assumptions don't say so.
 - **Does the load roll on the cable, or grip it?** It's taken to roll, with a haul rope that holds
-  it against the slope.
+  it against the slope. One that grips a cable that's held at the top sags more than shown, by
+  0.2 m for 1200 kg at 90 kN on a 200 m span that rises by 90 m.
 - **Is clearance measured from the cable, or from the bottom of the load?** From the cable, straight
   down, since the spec gives no size for the load. The rigger adds its depth to her clearance.
 - **Can the cable lift off an end tower?** It's taken to be fastened there. She's told of an upward
   pull on an end, but that doesn't fail the plan.
+- **Should the clearance apply right up to a low anchor?** It does, so a line that ends on the
+  ground never passes, even with a clearance of 0. She could be given a stretch that's left out.
+- **May a tower's name be a number?** It may. So `tower 0 412 10`, with an elevation put in by
+  mistake, is read as a 412 m tower named 10. Refusing it would refuse numbered towers too.
 
 ## Rules that must always hold
 1. Every stretch where the cable can come closer to the ground than my clearance is flagged,
@@ -30,8 +36,13 @@
   the clearance is flagged.
 - A cable that touches a tower without pressing on it counts as lifting off.
 - A load that's on a tower puts all of its weight straight down on it.
+- A tower's least and greatest forces are taken from at least 65 positions of the load in each span.
+  The force along the line can pass them in between, by around 0.1% of the tension, if the load
+  weighs more than the tension.
 - The force on an end tower is the cable's pull and the load's weight. It leaves out guys, a
   backstay and the counterweight itself.
+- With a load of 0, the load's worst position means nothing.
+- On the drawing, the labels of towers that are close together can overlap.
 - If any span won't solve, no figures are shown for the others, and no drawing is saved.
 - No number in a site file may be beyond a million either way. The cable's weight and the tension
   must be at least 0.001, and the load, the clearance and a tower's height at least 0.

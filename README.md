@@ -57,8 +57,8 @@ out each condition and its tolerance apart from the code that checks it.
   the saddle is left over.
 
 **Proved of every plan,** for the site as it was read:
-- Each span is solved between its own two towers, with the site's cable and load. The tension at
-  each tower is the one that's held, changed only by the difference in elevation.
+- Each span is solved between its own two towers, with the site's cable and load, and again empty.
+  The tension at each tower is the one that's held, changed only by the difference in elevation.
 - A span's floor reaches from tower to tower with no hole. Its gap to the ground is measured at each
   of its corners, and at every survey point under it.
 - The worst clearance is the least of those gaps, and each one that's too small is inside a flagged
@@ -86,5 +86,6 @@ out each condition and its tolerance apart from the code that checks it.
   One with several of each finding is compared word for word, including the assumptions.
 - The drawing, which is read back in meters against its own axes.
 - Reading the site file, and the exit codes.
+- That a light load, or none, doesn't make a span slow to solve.
 
 A 10 km line with 51 towers and 200,000 survey points takes about 4 seconds and 45 MB.
