@@ -139,6 +139,29 @@ test "a tower's height in feet isn't taken for meters" with scenarios {
   })
 }
 
+// A site on level ground at elevation 20, whose towers are on lines 5 and 6.
+fn on_plateau(towers: Str) -> Text {
+  "cable 1.9 kg/m\ntension 50 kN at first\nload 1200 kg\nclearance 4 m\n"
+    + "{towers}\nground 0 20\nground 200 20\n"
+}
+
+test "a stray number after a tower's height isn't taken for its name" with scenarios {
+  (towers, line) = each(
+    ("tower 0 20 10\ntower 200 20 10", 5),
+    ("tower 0 10 Landing\ntower 200 20 m 10m Ridge", 6),
+    ("tower 0 10 -3.5\ntower 200 10", 5),
+  )
+  with_site(on_plateau(towers), () => {
+    expect run_site() == CommandResult {
+      exit_code: 2,
+      stderr: "cableway: line {line}: "
+        + "a tower takes a distance and a height, and its name can't begin like a number\n",
+    }
+
+    expect read_file("view.svg") is none
+  })
+}
+
 test "the drawing can't replace the site file" with scenarios {
   with_site(level, () => {
     expect run_command("site -d ./site") == CommandResult {
