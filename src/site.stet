@@ -51,7 +51,15 @@ type Draft {
   clearance: F64? = none,
 }
 
+spec fn is_plain_name(name: Str) -> Bool {
+  name.is_empty() or name[0] is not '0'..='9' | '+' | '-' | '.'
+}
+
 pub fn parse(text: Str) -> Site {
+  claim if succeeds {
+    every tower in result.towers { is_plain_name(tower.name) }
+  }
+
   var draft = Draft {}
   for line in with_plain_endings(text.trim_prefix("\u{feff}")).lines() {
     draft.line += 1

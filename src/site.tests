@@ -90,6 +90,30 @@ test "a number that's followed by another unit of length is refused, on whicheve
   }
 }
 
+test "one number too many is refused, on whichever line and however it's written" (seed: u32) {
+  var rng = random.new(seed), extra = ""
+  digits = "{rng.below(1000)}"
+
+  // What's pasted from a table can bring a no-break space, or a character that can't be seen.
+  parts: List<List<Text>> = [
+    ["", "m "],
+    ["", "", "\t", "\u{a0}", "\u{202f} ", "\u{200b}", "\u{feff}"],
+    ["", "+", "-"],
+    [digits, ".{digits}", "{digits}.5", "{digits},5", "{digits}e2"],
+    ["", "m", " m", "nd spar"],
+  ]
+  for choices in parts { extra.add(choices[rng.below(choices.size)]) }
+
+  for i, line in sample.lines() {
+    words = line.words().map(word => Text(word))
+    for at, word in words {
+      if word.to_float() is none { continue }
+      changed = (words[..=at] + [extra] + words[at + 1..]).join(" ")
+      expect complaint(line, changed).starts_with("{i + 1}: ")
+    }
+  }
+}
+
 test "a tower's height may be followed by m, which isn't part of its name" {
   expect parse(sample.replace("0 10 Lower", "0 10 m Lower").replace("50 12", "50 12 m"))
     == parse(sample)
