@@ -14,8 +14,9 @@
   pull on an end, but that doesn't fail the plan.
 - **Should the clearance apply right up to a low anchor?** It does, so a line that ends on the
   ground never passes, even with a clearance of 0. She could be given a stretch that's left out.
-- **May a tower's name be a number?** It may. So `tower 0 412 10`, with an elevation put in by
-  mistake, is read as a 412 m tower named 10. Refusing it would refuse numbered towers too.
+- **Should other ways of writing a stray number be refused?** A name is refused if it begins with
+  0 to 9, `+`, `-` or `.`, as the owner listed. So `−3.5` with a typeset minus, `１０` in wide digits
+  and the end of `tower 0 20 meters 10` still count as names.
 
 ## Rules that must always hold
 1. Every stretch where the cable can come closer to the ground than my clearance is flagged,
@@ -26,6 +27,7 @@
 5. If the cable would lift off a tower, I'm told.
 6. No answer rests on a result from the C library that isn't finite and consistent.
 7. Every plan states what it assumes about stretch and friction.
+8. A stray number after a tower's height is never taken for its name.
 
 ## Other rules
 - Clearances are rounded down to the centimeter, so a 9 m tower shows as 8.99. The ends of a low
@@ -49,5 +51,7 @@
 - A line of the site file ends at any of Unicode's line breaks, including a lone carriage return.
 - A tower's height may be followed by `m`. A name that starts with another unit, such as `ft`,
   `feet` or `cm`, is refused.
+- A name that begins like a number is refused even if a character that doesn't show, such as a
+  no-break space, comes first.
 - Two ground points can't be at the same distance, so a cliff needs a small step forward.
 - A setting that's given twice is refused, and so is a drawing that would replace the site file.

@@ -29,13 +29,16 @@ part that calls the C library's cosh, sinh and asinh.
     clearance 4 m           # from the cable down to the ground
 
     tower 0 10 Landing      # distance, height above the ground, and a name if you like
-    tower 150 12
+    tower 150 12 No. 11     # a numbered tower
 
     ground 0 412            # distance and elevation
     ground 150 440.5
 
 Distances are horizontal, and all lengths are in meters. List the towers, and the ground points, in
 order of distance. The survey has to reach both end towers.
+
+A tower's name can't begin with a digit from 0 to 9, or with `+`, `-` or `.`, so that a stray number
+isn't taken for one. Name a numbered tower `T10` or `No. 11`. Don't write `#10`, which is a comment.
 
 ## How it's worked out
 The tension is held at one end, as by a counterweight. The cable doesn't stretch, and slides over

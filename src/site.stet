@@ -1,4 +1,5 @@
 // Reads the rigger's description of a site. README.md has the format.
+import unicode
 import ./terrain { Ground, Point }
 
 // Standard gravity, in newtons per kilogram.
@@ -40,6 +41,7 @@ table Keyword | example: Str {
 
 // A tower whose elevation isn't known yet, since the survey may come after it.
 type TowerLine { line: Int, x: F64, height: F64, name: Text }
+  claim is_plain_name(@name)
 
 type Draft {
   line: Int = 0,
@@ -121,7 +123,22 @@ fn Draft.add_tower(edit self, distance: Str, height: Str, name: Str) {
     fail @mistake("each tower must be further along than the one before")
   }
 
-  @towers.push(TowerLine { line: @line, x, height: @number(height, "the height", 0.0), name })
+  meters = @number(height, "the height", 0.0)
+  if begins_like_number(name) {
+    fail @mistake("a tower takes a distance and a height, and its name can't begin like a number")
+  }
+
+  @towers.push(TowerLine { line: @line, x, height: meters, name })
+}
+
+// Goes by the first character that shows, since a pasted number may follow a no-break space.
+fn begins_like_number(name: Str) -> Bool {
+  for c in name.chars {
+    if c is '0'..='9' | '+' | '-' | '.' { return true }
+    if not (c.is_space() or unicode.is_default_ignorable(c)) { return false }
+  }
+
+  false
 }
 
 fn Draft.add_point(edit self, distance: Str, elevation: Str) {

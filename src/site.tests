@@ -118,7 +118,7 @@ test "a tower's height may be followed by m, which isn't part of its name" {
   expect parse(sample.replace("0 10 Lower", "0 10 m Lower").replace("50 12", "50 12 m"))
     == parse(sample)
 
-  name = each("Foot of the hill", "Yard", "Mill", "M", "7")
+  name = each("Foot of the hill", "Yard", "Mill", "M", "T10", "No. 11", "Étang 2")
   expect parse(sample.replace("50 12", "50 12 {name}")).towers[1].name == name
 }
 
