@@ -1,7 +1,9 @@
 import ./builtin_libm { BuiltinLibm }
+import ./drawing
 import ./libm { Libm }
 import ./sample_sites
 import ./site
+import ./svg_reader
 
 with Libm = BuiltinLibm {}
 
@@ -83,4 +85,88 @@ test "a cable is on the ground as soon as its clearance is negative" {
 test "in a slack span, the load's worst position isn't taken for the worst place" {
   row = row_over_rock("0.8 kN", 2.5, 5.0, 50.0)
   expect row[4] == "5.0" and row[5].to_float() is some(load_x) and 10.0 < load_x < 50.0
+}
+
+const assumptions = """
+  Assumptions
+  Stretch: none. The tension is held at one end, as by a counterweight that takes up any slack.
+  A cable that's tied off at both ends gets tighter under load, and pulls harder than shown.
+  It can then lift off a tower that passes here.
+  Friction: none. The cable slides freely over each tower, and is fastened at the end towers.
+  One load rolls on the cable, held by a haul rope whose weight and pull on towers are left out.
+  A load that grips the cable can hang lower than shown.
+  Nothing swings or bounces, the towers don't bend, and there's no wind, ice or safety factor.
+  Clearance is straight down from the cable, so it has to include the depth of the load.
+  The ground runs straight from each survey point to the next.
+  """
+
+// Expects a report of these findings and then the assumptions, which the drawing gives too.
+fn expect_report(text: Str, findings: Str) {
+  solved = plan.solve(site.parse(text))
+  expect write(solved) == "{findings}\n\n{assumptions}\n"
+  drawn = svg_reader.marks(drawing.draw(solved)).map(mark => mark.words)
+  expect drawn.join("\n").contains(assumptions)
+}
+
+test "a line that would lift off if it were tied off passes with both cautions" {
+  dip = """
+    cable 1.9 kg/m
+    tension 50 kN at first
+    load 1200 kg
+    clearance 4 m
+    tower 0 22
+    tower 200 22
+    tower 400 22
+    ground 0 106
+    ground 200 100
+    ground 400 106
+    """
+  findings = """
+    Cable 1.9 kg/m, held at 50 kN at tower 1. Load 1200 kg. Clearance 4 m.
+
+    PASSES: the cable keeps its clearance everywhere, and stays on every tower.
+
+    Worst clearance as the load travels, in meters
+    Span   From     To  Clearance     At  Load at  Verdict
+    1-2     0.0  200.0       8.16   99.9     99.8  ok
+    2-3   200.0  400.0       8.16  300.1    300.2  ok
+
+    Force on each tower, in kN (along is toward the last tower)
+             Cable   Empty  Empty         Traveling      Traveling  Greatest
+    Tower  tension   along   down             along           down     force  Verdict
+    1        50.00   49.89   3.36    47.78 to 49.89  3.36 to 15.13     52.13  ok
+    2        49.89    0.00   0.73     -1.45 to 1.45  0.73 to 12.50     12.50  ok
+    3        50.00  -49.89   3.36  -49.89 to -47.78  3.36 to 15.13     52.13  ok
+    """
+  expect_report(dip, findings)
+}
+
+test "a line of numbered towers that's on the ground fails with both cautions" {
+  plateau = """
+    cable 1.9 kg/m
+    tension 50 kN at first
+    load 1200 kg
+    clearance 4 m
+    tower 0 10 T10
+    tower 200 10 m No. 11
+    ground 0 20
+    ground 200 20
+    """
+  findings = """
+    Cable 1.9 kg/m, held at 50 kN at tower 1 (T10). Load 1200 kg. Clearance 4 m.
+
+    FAILS: this line can't be rigged as planned.
+    TOO LOW: span 1-2, from 24.7 m to 175.3 m.
+
+    Worst clearance as the load travels, in meters
+    Span  From     To  Clearance     At  Load at  Verdict
+    1-2    0.0  200.0      -3.82  100.0    100.0  ON THE GROUND
+
+    Force on each tower, in kN (along is toward the last tower)
+                  Cable   Empty  Empty         Traveling      Traveling  Greatest
+    Tower       tension   along   down             along           down     force  Verdict
+    1 (T10)       50.00   49.97   1.86    48.18 to 49.97  1.86 to 13.63     51.79  ok
+    2 (No. 11)    50.00  -49.97   1.86  -49.97 to -48.18  1.86 to 13.63     51.79  ok
+    """
+  expect_report(plateau, findings)
 }
