@@ -1,12 +1,14 @@
 // Compares what the rigger reads with the slow model, from the site file's text to the report's.
 import random
 import ./builtin_libm { BuiltinLibm }
+import ./drawing
 import ./libm { Libm }
 import ./model
 import ./plan
 import ./report
 import ./site
 import ./span { Span }
+import ./svg_reader
 import ./terrain { Point }
 
 with Libm = BuiltinLibm {}
@@ -137,4 +139,20 @@ test "each tower's forces are the slow model's, and each lift-off is told" (seed
 
   has_warning = printed.contains("TOO LOW:") or printed.contains("LIFT-OFF:")
   expect printed.contains("FAILS") == has_warning and printed.contains("PASSES") != has_warning
+}
+
+test "every report and drawing says how a real line can do worse than the plan" (seed: u32) {
+  var rng = random.new(seed)
+  solved = plan.solve(site.parse(random_hillside(edit rng).text))
+  printed = report.write(solved).lines().map(line => Text(line))
+  drawn = svg_reader.marks(drawing.draw(solved)).map(mark => mark.words)
+  for lines in [printed, drawn] {
+    for (assumption, caution) in [
+      ("A cable that's tied off", "It can then lift off a tower that passes here."),
+      ("One load rolls", "A load that grips the cable can hang lower than shown."),
+    ] {
+      at = lines.find_where(line => line.starts_with(assumption)) else panic("{assumption} is gone")
+      expect lines[at + 1] == caution
+    }
+  }
 }
