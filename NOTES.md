@@ -1,19 +1,6 @@
 # Notes
 
 ## Open questions about the spec
-- **Is the tension held, or is the cable tied off?** The spec gives "tension at one end". It's taken
-  to be held there under load, as by a counterweight. A cable that's tied off at that tension gets
-  tighter under load, so it sags less than shown, but pulls harder on the towers. It can also
-  lift off a tower that passes here, and the printed assumptions don't say so.
-- **Does the load roll on the cable, or grip it?** It's taken to roll, with a haul rope that holds
-  it against the slope. One that grips a cable that's held at the top sags more than shown, by
-  0.2 m for 1200 kg at 90 kN on a 200 m span that rises by 90 m.
-- **Is clearance measured from the cable, or from the bottom of the load?** From the cable, straight
-  down, since the spec gives no size for the load. The rigger adds its depth to her clearance.
-- **Can the cable lift off an end tower?** It's taken to be fastened there. She's told of an upward
-  pull on an end, but that doesn't fail the plan.
-- **Should the clearance apply right up to a low anchor?** It does, so a line that ends on the
-  ground never passes, even with a clearance of 0. She could be given a stretch that's left out.
 - **Should other ways of writing a stray number be refused?** A name is refused if it begins with
   0 to 9, `+`, `-` or `.`, as the owner listed. So `−3.5` with a typeset minus, `１０` in wide digits
   and the end of `tower 0 20 meters 10` still count as names.
@@ -28,6 +15,8 @@
 6. No answer rests on a result from the C library that isn't finite and consistent.
 7. Every plan states what it assumes about stretch and friction.
 8. A stray number after a tower's height is never taken for its name.
+9. Every report and every drawing gives both cautions: that a tied-off cable can lift off a tower
+   that passes, and that a load that grips the cable can hang lower than shown.
 
 ## Other rules
 - Clearances are rounded down to the centimeter, so a 9 m tower shows as 8.99. The ends of a low
@@ -35,7 +24,9 @@
 - A gap that's enough by less than 5 mm may be flagged. Two low stretches in a span are joined if
   the gap between them stays that close to the clearance.
 - The clearance applies right up to the towers, so a tower or a ground anchor that's no taller than
-  the clearance is flagged.
+  the clearance is flagged. A line that ends on the ground never passes.
+- The cable is fastened at the end towers, so an upward pull on one is a note, and doesn't fail the
+  plan.
 - A cable that touches a tower without pressing on it counts as lifting off.
 - A load that's on a tower puts all of its weight straight down on it.
 - A tower's least and greatest forces are taken from at least 65 positions of the load in each span.

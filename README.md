@@ -43,7 +43,8 @@ isn't taken for one. Name a numbered tower `T10` or `No. 11`. Don't write `#10`,
 ## How it's worked out
 The tension is held at one end, as by a counterweight. The cable doesn't stretch, and slides over
 the towers without friction, and the load rolls on it. **A cable that's tied off at both ends pulls
-harder under load than this shows.**
+harder under load than this shows, and can then lift off a tower that passes here. A load that grips
+the cable can hang lower than shown.**
 
 A span is two catenaries that meet at the load, and a search aims them from one tower at the next
 (src/span.stet). The shapes for many positions of the load give a floor that the cable stays above,
@@ -87,6 +88,7 @@ out each condition and its tolerance apart from the code that checks it.
 - That a wrong answer from the C library names its span, whichever call it comes from.
 - The report. On random lines, its clearances, warnings and forces are compared with the slow model.
   One with several of each finding is compared word for word, including the assumptions.
+- That the report and the drawing both caution against a tied-off cable and a load that grips.
 - The drawing, which is read back in meters against its own axes.
 - Reading the site file, and the exit codes.
 - That a light load, or none, doesn't make a span slow to solve.

@@ -47,8 +47,10 @@ test "the report has every finding, and a verdict on each span and tower" {
     Assumptions
     Stretch: none. The tension is held at one end, as by a counterweight that takes up any slack.
     A cable that's tied off at both ends gets tighter under load, and pulls harder than shown.
+    It can then lift off a tower that passes here.
     Friction: none. The cable slides freely over each tower, and is fastened at the end towers.
     One load rolls on the cable, held by a haul rope whose weight and pull on towers are left out.
+    A load that grips the cable can hang lower than shown.
     Nothing swings or bounces, the towers don't bend, and there's no wind, ice or safety factor.
     Clearance is straight down from the cable, so it has to include the depth of the load.
     The ground runs straight from each survey point to the next.
