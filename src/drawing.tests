@@ -178,6 +178,6 @@ test "the drawing has each of the report's sentences, and all of them are on the
   expect sentences.size == 2 + 7 + wording.assumptions.size
   for sentence in sentences { expect texts.any(mark => mark.words == sentence) }
 
-  page_height = svg.split('"').get(5)?.to_float() else panic("the page has no height")
+  page_height = svg_reader.page_size(svg).y
   expect texts.all(mark => 0.0 < mark.points[0].y < page_height)
 }

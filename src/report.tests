@@ -172,3 +172,55 @@ test "a line of numbered towers that's on the ground fails with both cautions" {
     """
   expect_report(plateau, findings)
 }
+
+test "a line with an anchor close behind each end has all of its figures" {
+  findings = """
+    Cable 1.9 kg/m, held at 150 kN at tower 1 (Anchor). Load 500 kg. Clearance 4 m.
+
+    PASSES: the cable keeps its clearance everywhere, and stays on every tower.
+    Note: the cable pulls end tower 1 (Anchor) upward, by up to 77.05 kN.
+    Note: the cable pulls end tower 5 (Tailhold) upward, by up to 29.87 kN.
+
+    Worst clearance as the load travels, in meters
+    Span   From     To  Clearance     At  Load at  Verdict
+    1-2     0.0   15.0       7.99    0.0      0.1  ok
+    2-3    15.0  400.0      13.96   28.4     28.5  ok
+    3-4   400.0  785.0      13.98  778.0    777.9  ok
+    4-5   785.0  800.0       7.99  800.0    799.9  ok
+
+    Force on each tower, in kN (along is toward the last tower)
+                    Cable    Empty   Empty           Traveling         Traveling  Greatest
+    Tower         tension    along    down               along              down     force  Verdict
+    1 (Anchor)     150.00   128.70  -77.05    128.70 to 130.82  -77.05 to -72.15    150.00  pulled up
+    2 (Landing)    150.17    17.67   43.82      17.67 to 19.87    43.82 to 48.72     51.98  ok
+    3 (Knoll)      151.99     4.52   22.64        4.52 to 5.85    22.64 to 27.54     27.95  ok
+    4 (Ridge)      153.04    -0.85   55.73       -1.86 to 0.03    55.73 to 60.63     60.64  ok
+    5 (Tailhold)   152.98  -150.04  -29.87  -150.90 to -150.04  -29.87 to -24.96    152.98  pulled up
+    """
+  expect_report(sample_sites.anchored, findings)
+}
+
+test "a line with close towers at its landing has all of its figures" {
+  findings = """
+    Cable 1.9 kg/m, held at 150 kN at tower 1. Load 500 kg. Clearance 4 m.
+
+    PASSES: the cable keeps its clearance everywhere, and stays on every tower.
+
+    Worst clearance as the load travels, in meters
+    Span   From     To  Clearance     At  Load at  Verdict
+    1-2     0.0   10.0      13.91    5.0      5.0  ok
+    2-3    10.0   20.0      13.91   15.0     15.0  ok
+    3-4    20.0  410.0       8.44  215.0    215.0  ok
+    4-5   410.0  800.0       8.44  605.0    605.0  ok
+
+    Force on each tower, in kN (along is toward the last tower)
+             Cable    Empty  Empty           Traveling      Traveling  Greatest
+    Tower  tension    along   down               along           down     force  Verdict
+    1       150.00   150.00   0.09    149.92 to 150.00   0.09 to 5.00    150.08  ok
+    2       150.00     0.00   0.19       -0.08 to 0.08   0.19 to 5.09      5.09  ok
+    3       150.00    -0.04   3.73       -0.24 to 0.04   3.73 to 8.63      8.63  ok
+    4       150.00     0.00   7.27       -0.20 to 0.20  7.27 to 12.17     12.17  ok
+    5       150.00  -149.96   3.63  -149.96 to -149.76   3.63 to 8.54    150.20  ok
+    """
+  expect_report(sample_sites.landing, findings)
+}

@@ -26,3 +26,33 @@ pub const troubled = """
   ground 360 0
   ground 600 0
   """
+
+// A hillside with an anchor 15 m behind the tower at each end.
+pub const anchored = """
+  cable 1.9 kg/m
+  tension 150 kN at first
+  load 500 kg
+  clearance 4 m
+  tower 0 8 Anchor
+  tower 15 14 Landing
+  tower 400 35 Knoll
+  tower 785 14 Ridge
+  tower 800 8 Tailhold
+  ground 0 400
+  ground 800 560
+  """
+
+// A level line whose first three towers stand 10 m apart.
+pub const landing = """
+  cable 1.9 kg/m
+  tension 150 kN at first
+  load 500 kg
+  clearance 4 m
+  tower 0 14
+  tower 10 14
+  tower 20 14
+  tower 410 14
+  tower 800 14
+  ground 0 100
+  ground 800 100
+  """

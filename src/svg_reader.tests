@@ -21,6 +21,12 @@ pub fn Mark.height_at(self, x: F64) -> F64 {
   piece.height_at(x)
 }
 
+// Returns the page's width and height, in pixels.
+pub fn page_size(svg: Str) -> Point {
+  quoted = svg.split('"').list()
+  Point { x: number(quoted[3]), y: number(quoted[5]) }
+}
+
 // Returns every element, in pixels.
 pub fn marks(svg: Str) -> List<Mark> { svg.lines().filter_map(line => read_mark(line)) }
 
