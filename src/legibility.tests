@@ -1,11 +1,14 @@
 // Reads the drawing's labels back in pixels, apart from the code that measures and places them.
+import random
 import ./builtin_libm { BuiltinLibm }
 import ./drawing
 import ./libm { Libm }
-import ./plan
+import ./plan { Plan }
 import ./sample_sites
 import ./site
 import ./svg_reader { Mark }
+import ./terrain { Point }
+import ./wording
 
 with Libm = BuiltinLibm {}
 
@@ -48,5 +51,90 @@ fn unreadable(svg: Str) -> List<Text> {
 
 test "the labels of towers that stand close aren't written over one another" {
   text = each(sample_sites.landing, sample_sites.anchored)
-  expect unreadable(drawing.draw(plan.solve(site.parse(text)))) == []
+  expect_legible(plan.solve(site.parse(text)))
+}
+
+// Two to seven towers, from a millimeter to 500 m apart, with names of up to 200 characters. Some
+// of these lines lift off, and some lie on the ground.
+fn random_plan(seed: u32) -> Plan {
+  var rng = random.new(seed), x = 0.0, elevation = 0.0
+  var text = "cable 2 kg/m\ntension 150 kN at first\nload 500 kg\nclearance 4 m\n"
+  height = 150.0.pow(rng.float())
+  for _ in 0..2 + rng.below(6) {
+    name = "é".repeat(rng.below([1, 1, 12, 12, 30, 201][rng.below(6)]))
+    text.add("ground {x} {elevation}\ntower {x} {height} {name}\n")
+    length = [0.001, 1.0, 5.0, 50.0][rng.below(4)] * (1.0 + 9.0 * rng.float())
+    x += length
+    elevation += length * (rng.float() - 0.5)
+  }
+
+  plan.solve(site.parse(text))
+}
+
+fn tower_tops(marks: [Mark]) -> List<Point> {
+  marks.filter(mark => mark.style is "tower" | "lifted").map(post => post.points[1])
+}
+
+fn is_at(point: Point, x: F64, y: F64) -> Bool {
+  point.x.is_near(x, 0.02) and point.y.is_near(y, 0.02)
+}
+
+// Expects each tower's force under its name, and both over the tower or at the end of its leader.
+fn expect_towers_told_apart(solved: Plan, marks: [Mark]) {
+  leaders = marks.filter(mark => mark.style == "leader").map(mark => mark.points)
+  for i, top in tower_tops(marks) {
+    words = wording.tower_name(solved.site, i)
+    at = marks.find_where(mark => mark.style.starts_with("middle") and mark.words == words)
+      else panic("tower {words} has no name")
+    (name, force) = (marks[at].points[0], marks[at + 1].points[0])
+    (_, greatest) = solved.supports[i].range(total => total.magnitude())
+    expect marks[at + 1].words.starts_with("{wording.kilonewtons(greatest)} kN")
+    expect is_at(force, name.x, name.y + 16.0)
+    expect is_at(force, top.x, top.y - 30.0) or leaders.any(line => {
+      is_at(line[0], top.x, top.y) and is_at(line[line.size - 1], force.x, force.y + 4.0)
+    })
+  }
+
+  // The leaders keep the towers' order, and none runs through any words.
+  expect leaders.map(line => line[line.size - 1].x).is_sorted()
+  inks = marks.filter(mark => mark.tag == "text").map(text => ink(text))
+  for line in leaders {
+    for i in 1..line.size {
+      for step in 0..=50 {
+        share = F64(step) / 50.0
+        x = line[i - 1].x + share * (line[i].x - line[i - 1].x)
+        y = line[i - 1].y + share * (line[i].y - line[i - 1].y)
+        expect inks.all(words => is_apart(words, Ink { left: x, right: x, top: y, bottom: y }))
+      }
+    }
+  }
+}
+
+// Expects each span's clearance between its towers, and under its dot or beside the span's name.
+fn expect_spans_told_apart(solved: Plan, marks: [Mark]) {
+  tops = tower_tops(marks)
+  dots = marks.filter(mark => mark.tag == "circle").map(dot => dot.points[0])
+  figures = marks.filter(mark => mark.style.starts_with("middle") and mark.words.ends_with(" m"))
+  expect figures.map(figure => figure.words)
+    == solved.spans.map(span => "{wording.clearance(span.clearance.worst.y)} m")
+  for i, figure in figures {
+    place = figure.points[0]
+    expect tops[i].x <= place.x <= tops[i + 1].x
+    expect place.y.is_near(dots[figures.size + i].y + 19.0, 0.02) or marks.any(mark => {
+      mark.words == "span {i + 1}-{i + 2}"
+        and is_at(mark.points[0], ink(figure).right + 4.0, place.y)
+    })
+  }
+}
+
+fn expect_legible(solved: Plan) {
+  svg = drawing.draw(solved)
+  marks = svg_reader.marks(svg)
+  expect unreadable(svg) == []
+  expect_towers_told_apart(solved, marks)
+  expect_spans_told_apart(solved, marks)
+}
+
+test "each label can be read and told apart, however close the towers stand" (seed: u32) {
+  expect_legible(random_plan(seed))
 }
