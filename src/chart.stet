@@ -1,5 +1,6 @@
 // A rectangle of an SVG picture that plots meters against meters.
 import markup
+import ./label { Label }
 import ./terrain { Point }
 import ./wording
 
@@ -37,23 +38,18 @@ pub fn Chart.band(self, style: Str, from: F64, to: F64) -> Html {
 }
 
 pub fn Chart.grid(self) -> List<Html> {
-  var parts = List<Html>()
-  for x in ticks(@low.x, @high.x, @width / 80.0) {
-    parts.push(@line("grid", [Point { x, y: @low.y }, Point { x, y: @high.y }]))
-    parts.push(label("tick middle", @x(x), @bottom() + 16.0, wording.plain(x)))
-  }
-
-  for y in ticks(@low.y, @high.y, @height / 30.0) {
-    parts.push(@line("grid", [Point { x: @low.x, y }, Point { x: @high.x, y }]))
-    parts.push(label("tick end", @left - 10.0, @y(y) + 4.0, wording.plain(y)))
-  }
-
-  parts
+  @x_ticks().map(x => @line("grid", [Point { x, y: @low.y }, Point { x, y: @high.y }]))
+    + @y_ticks().map(y => @line("grid", [Point { x: @low.x, y }, Point { x: @high.x, y }]))
+    + @axis_numbers().map(number => number.html())
 }
 
-pub fn label(style: Str, x: F64, y: F64, words: Str) -> Html {
-  "<text class='{style}' x='{x.round_to(2)}' y='{y.round_to(2)}'>{words}</text>\n"
+pub fn Chart.axis_numbers(self) -> List<Label> {
+  @x_ticks().map(x => Label("tick middle", @x(x), @bottom() + 16.0, wording.plain(x)))
+    + @y_ticks().map(y => Label("tick end", @left - 10.0, @y(y) + 4.0, wording.plain(y)))
 }
+
+fn Chart.x_ticks(self) -> List<F64> { ticks(@low.x, @high.x, @width / 80.0) }
+fn Chart.y_ticks(self) -> List<F64> { ticks(@low.y, @high.y, @height / 30.0) }
 
 // Returns the round numbers in a range, with at most about `room` steps between them.
 fn ticks(low: F64, high: F64, room: F64) -> List<F64> {

@@ -1,6 +1,7 @@
 // The plan as an SVG picture: a side view, a graph of the clearance under it, and the findings.
 import markup
-import ./chart { Chart, label }
+import ./chart { Chart }
+import ./label { Label }
 import ./plan { Plan, SolvedSpan }
 import ./terrain { Point }
 import ./wording
@@ -25,12 +26,11 @@ pub fn draw(plan: Plan) -> Text {
   graph = fit(gaps + levels, 0.1, Chart { ..blank(width), top: 620.0, height: 170.0 })
 
   verdict_style = if plan.passes() { "verdict" } else { "verdict bad" }
-  var parts: List<Html> = [
-    label(verdict_style, margin, 36.0, wording.verdict(plan)),
-    label("", margin, 58.0, wording.inputs(plan.site)),
-  ]
+  var parts: List<Html> = [Label(verdict_style, margin, 36.0, wording.verdict(plan)).html()]
   parts += legend(84.0) + side_view(plan, side, ground) + clearance_graph(plan, graph, gaps)
 
+  // These vary in length, and the page grows to hold them.
+  var labels: List<Label> = [Label("", margin, 58.0, wording.inputs(plan.site))]
   var y = graph.bottom() + 32.0
   for (kind, lines) in [
     ("bad", wording.warnings(plan)),
@@ -41,11 +41,16 @@ pub fn draw(plan: Plan) -> Text {
     if not lines.is_empty() { y += 8.0 }
     for line in lines {
       y += line_height
-      parts.push(label(kind, margin, y, line))
+      labels.push(Label(kind, margin, y, line))
     }
   }
 
-  page_width = width + 2.0 * margin
+  var page_width = width + 2.0 * margin
+  for words in labels {
+    parts.push(words.html())
+    page_width = max(page_width, words.area().right.ceil())
+  }
+
   page_height = y + 30.0
   picture: Html = """
     <svg xmlns="http://www.w3.org/2000/svg" width="{page_width}" height="{page_height}" viewBox="0 0 {page_width} {page_height}">
@@ -96,12 +101,12 @@ fn legend(y: F64) -> List<Html> {
     ("limit", "clearance needed"),
   ] {
     parts.push("<polyline class='{kind}' points='{x},{y - 4.0} {x + 28.0},{y - 4.0}'/>\n")
-    parts.push(label("", x + 36.0, y, meaning))
+    parts.push(Label("", x + 36.0, y, meaning).html())
     x += 210.0
   }
 
   parts.push("<rect class='low' x='{x}' y='{y - 11.0}' width='28' height='14'/>\n")
-  parts + [label("", x + 36.0, y, "too low")]
+  parts + [Label("", x + 36.0, y, "too low").html()]
 }
 
 fn side_view(plan: Plan, side: Chart, ground: [Point]) -> List<Html> {
@@ -111,7 +116,7 @@ fn side_view(plan: Plan, side: Chart, ground: [Point]) -> List<Html> {
   base = [ground[ground.size - 1].x, ground[0].x].map(x => Point { x, y: side.low.y })
 
   var parts = side.grid()
-  parts.push(label("heading", margin, side.top - 8.0, heading))
+  parts.push(Label("heading", margin, side.top - 8.0, heading).html())
   parts.push(side.line("earth", ground + base))
   parts += low_bands(plan, side)
   parts.push(side.line("ground", ground))
@@ -140,15 +145,15 @@ fn tower(plan: Plan, side: Chart, i: Int) -> List<Html> {
   force = "{wording.kilonewtons(greatest)} kN{warning}"
   [
     side.line(post, [foot, top]),
-    label(words, side.x(top.x), side.y(top.y) - 46.0, wording.tower_name(plan.site, i)),
-    label(words, side.x(top.x), side.y(top.y) - 30.0, force),
+    Label(words, side.x(top.x), side.y(top.y) - 46.0, wording.tower_name(plan.site, i)).html(),
+    Label(words, side.x(top.x), side.y(top.y) - 30.0, force).html(),
   ]
 }
 
 fn clearance_graph(plan: Plan, graph: Chart, gaps: [Point]) -> List<Html> {
   var parts = graph.grid() + low_bands(plan, graph)
   heading = "Least clearance as the load travels, in meters, and the worst in each span"
-  parts.push(label("heading", margin, graph.top - 8.0, heading))
+  parts.push(Label("heading", margin, graph.top - 8.0, heading).html())
   for (kind, y) in [("ground", 0.0), ("limit", plan.site.clearance)] {
     parts.push(graph.line(kind, [Point { x: graph.low.x, y }, Point { x: graph.high.x, y }]))
   }
@@ -168,7 +173,7 @@ fn worst_mark(graph: Chart, solved: SolvedSpan) -> List<Html> {
   x = graph.x(worst.x).clamp(left + inset, right - inset)
   [
     graph.dot("load", worst),
-    label(words, x, graph.y(worst.y) + 19.0, "{wording.clearance(worst.y)} m"),
+    Label(words, x, graph.y(worst.y) + 19.0, "{wording.clearance(worst.y)} m").html(),
   ]
 }
 

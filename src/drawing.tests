@@ -181,3 +181,11 @@ test "the drawing has each of the report's sentences, and all of them are on the
   page_height = svg_reader.page_size(svg).y
   expect texts.all(mark => 0.0 < mark.points[0].y < page_height)
 }
+
+test "the page grows to hold a sentence with a long name in it" {
+  expect svg_reader.page_size(sample_drawing()).x == 1200.0
+
+  // The first sentence is then 270 characters of 7.8 pixels, after a margin of 80.
+  svg = drawing_of(sample.replace("<A&B>", "x".repeat(200)))
+  expect svg_reader.page_size(svg).x.is_near(2186.0, 1.0)
+}

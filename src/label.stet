@@ -1,0 +1,25 @@
+// Words on the drawing, and the room that they take. Everything here is in pixels.
+import markup
+
+// This is the usual size in drawing_style.html. The axes' numbers are smaller, so they get some
+// room to spare.
+const font_size = 13.0
+
+// `y` is the baseline, and `x` is the start, unless the style has the class middle or end.
+pub data Label { style: Text, x: F64, y: F64, words: Text }
+
+pub data Area { left: F64, right: F64, top: F64, bottom: F64 }
+
+pub fn Label.new(style: Str, x: F64, y: F64, words: Str) -> Label { Label { style, x, y, words } }
+
+pub fn Label.html(self) -> Html {
+  "<text class='{@style}' x='{@x.round_to(2)}' y='{@y.round_to(2)}'>{@words}</text>\n"
+}
+
+pub fn Label.area(self) -> Area {
+  width = 0.6 * font_size * F64(@words.char_count())
+  classes = @style.words().list()
+  share_before = if classes.has("middle") { 0.5 } else if classes.has("end") { 1.0 } else { 0.0 }
+  left = @x - share_before * width
+  Area { left, right: left + width, top: @y - font_size, bottom: @y }
+}
