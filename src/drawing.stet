@@ -4,6 +4,7 @@ import ./chart { Chart }
 import ./label { Label }
 import ./plan { Plan, SolvedSpan }
 import ./terrain { Point }
+import ./tower_labels { Caption }
 import ./wording
 
 const style: Html = embed "drawing_style.html"
@@ -11,6 +12,7 @@ const style: Html = embed "drawing_style.html"
 // In pixels.
 const margin = 80.0
 const line_height = 19.0
+const side_view_top = 120.0
 
 pub fn draw(plan: Plan) -> Text {
   towers = plan.site.towers
@@ -21,16 +23,20 @@ pub fn draw(plan: Plan) -> Text {
   // The room above the towers is for their labels, and a line of many towers needs more width.
   width = max(1040.0, 130.0 * F64(plan.spans.size))
   everything = ground + raised(ground, plan.site.clearance) + cable
-  side = fit(everything, 0.18, Chart { ..blank(width), top: 120.0, height: 440.0 })
+  frame = fit(everything, 0.18, Chart { ..blank(width), top: side_view_top, height: 440.0 })
+  captions = tower_labels.arrange(List.filled_by(towers.size, i => caption(plan, i)), frame)
+  side = captions.side
   levels = [0.0, plan.site.clearance].map(y => Point { x: ground[0].x, y })
-  graph = fit(gaps + levels, 0.1, Chart { ..blank(width), top: 620.0, height: 170.0 })
+  graph =
+    fit(gaps + levels, 0.1, Chart { ..blank(width), top: side.bottom() + 60.0, height: 170.0 })
 
   verdict_style = if plan.passes() { "verdict" } else { "verdict bad" }
   var parts: List<Html> = [Label(verdict_style, margin, 36.0, wording.verdict(plan)).html()]
   parts += legend(84.0) + side_view(plan, side, ground) + clearance_graph(plan, graph, gaps)
+  parts += captions.leaders
 
   // These vary in length, and the page grows to hold them.
-  var labels: List<Label> = [Label("", margin, 58.0, wording.inputs(plan.site))]
+  var labels = [Label("", margin, 58.0, wording.inputs(plan.site))] + captions.labels
   var y = graph.bottom() + 32.0
   for (kind, lines) in [
     ("bad", wording.warnings(plan)),
@@ -116,7 +122,7 @@ fn side_view(plan: Plan, side: Chart, ground: [Point]) -> List<Html> {
   base = [ground[ground.size - 1].x, ground[0].x].map(x => Point { x, y: side.low.y })
 
   var parts = side.grid()
-  parts.push(Label("heading", margin, side.top - 8.0, heading).html())
+  parts.push(Label("heading", margin, side_view_top - 8.0, heading).html())
   parts.push(side.line("earth", ground + base))
   parts += low_bands(plan, side)
   parts.push(side.line("ground", ground))
@@ -128,26 +134,29 @@ fn side_view(plan: Plan, side: Chart, ground: [Point]) -> List<Html> {
     parts.push(side.dot("load", solved.clearance.shape.left.to))
   }
 
-  for i in 0..plan.supports.size { parts += tower(plan, side, i) }
+  for i, tower in plan.site.towers {
+    post = if plan.supports[i].lifts_off() { "lifted" } else { "tower" }
+    foot = Point { ..tower.top, y: tower.top.y - tower.height }
+    parts.push(side.line(post, [foot, tower.top]))
+  }
+
   parts
 }
 
-fn tower(plan: Plan, side: Chart, i: Int) -> List<Html> {
-  top = plan.site.towers[i].top
-  foot = Point { x: top.x, y: top.y - plan.site.towers[i].height }
+fn caption(plan: Plan, i: Int) -> Caption {
   (_, greatest) = plan.supports[i].range(force => force.magnitude())
-  (post, words, warning) = if plan.supports[i].lifts_off() {
-    ("lifted", "middle bad", ", lifts off")
+  (kind, warning) = if plan.supports[i].lifts_off() {
+    ("middle bad", ", lifts off")
   } else {
-    ("tower", "middle", "")
+    ("middle", "")
   }
 
-  force = "{wording.kilonewtons(greatest)} kN{warning}"
-  [
-    side.line(post, [foot, top]),
-    Label(words, side.x(top.x), side.y(top.y) - 46.0, wording.tower_name(plan.site, i)).html(),
-    Label(words, side.x(top.x), side.y(top.y) - 30.0, force).html(),
-  ]
+  Caption {
+    top: plan.site.towers[i].top,
+    style: kind,
+    name: wording.tower_name(plan.site, i),
+    force: "{wording.kilonewtons(greatest)} kN{warning}",
+  }
 }
 
 fn clearance_graph(plan: Plan, graph: Chart, gaps: [Point]) -> List<Html> {

@@ -16,6 +16,7 @@
   .lowest { stroke: #1463c8; stroke-width: 1.8 }
   .tower { stroke: #444; stroke-width: 4 }
   .lifted { stroke: #c01818; stroke-width: 4 }
+  .leader { stroke: #666; stroke-width: 0.7 }
   .low { fill: #e02020; fill-opacity: 0.22 }
   .load { fill: #111 }
 </style>

@@ -5,6 +5,9 @@ import markup
 // room to spare.
 const font_size = 13.0
 
+// Words that come closer than this run together.
+const least_gap = 2.0
+
 // `y` is the baseline, and `x` is the start, unless the style has the class middle or end.
 pub data Label { style: Text, x: F64, y: F64, words: Text }
 
@@ -22,4 +25,21 @@ pub fn Label.area(self) -> Area {
   share_before = if classes.has("middle") { 0.5 } else if classes.has("end") { 1.0 } else { 0.0 }
   left = @x - share_before * width
   Area { left, right: left + width, top: @y - font_size, bottom: @y }
+}
+
+pub fn Area.width(self) -> F64 { @right - @left }
+
+pub fn Area.overlaps(self, other: Area) -> Bool {
+  max(@left, other.left) < min(@right, other.right) + least_gap
+    and max(@top, other.top) < min(@bottom, other.bottom) + least_gap
+}
+
+// Returns the least area that holds both.
+pub fn Area.joined(self, other: Area) -> Area {
+  Area {
+    left: min(@left, other.left),
+    right: max(@right, other.right),
+    top: min(@top, other.top),
+    bottom: max(@bottom, other.bottom),
+  }
 }

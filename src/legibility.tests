@@ -138,3 +138,36 @@ fn expect_legible(solved: Plan) {
 test "each label can be read and told apart, however close the towers stand" (seed: u32) {
   expect_legible(random_plan(seed))
 }
+
+// Returns the numbers of the towers that have a leader.
+fn moved_towers(solved: Plan) -> List<Int> {
+  marks = svg_reader.marks(drawing.draw(solved))
+  tops = tower_tops(marks)
+  leaders = marks.filter(mark => mark.style == "leader")
+  leaders.map(leader => 1 + (tops.find(leader.points[0]) else panic("a leader has no tower")))
+}
+
+test "only the labels of crowded towers are moved" {
+  (text, moved): (Str, List<Int>) = each(
+    (sample_sites.troubled, []),
+    (sample_sites.landing, [1, 2, 3]),
+    (sample_sites.anchored, [1, 2, 4, 5]),
+  )
+  expect moved_towers(plan.solve(site.parse(text))) == moved
+}
+
+fn on_level_ground(towers: Str) -> Plan {
+  settings = "cable 2 kg/m\ntension 150 kN at first\nload 500 kg\nclearance 4 m"
+  plan.solve(site.parse("{settings}\nground 0 0\nground 800 0\n{towers}"))
+}
+
+test "a label that's in the way of another tower's leader is moved too" {
+  solved = on_level_ground("tower 0 14\ntower 390 14\ntower 400 14\ntower 420 30\ntower 800 14")
+  expect moved_towers(solved) == [2, 3, 4]
+}
+
+test "a long name at either end stays on the page" {
+  name = "x".repeat(each(20, 40, 300))
+  towers = each("tower 0 14 {name}\ntower 200 14", "tower 0 14\ntower 200 14 {name}")
+  expect_legible(on_level_ground(towers))
+}

@@ -7,8 +7,8 @@ pub data Mark { tag: Text, style: Text, points: List<Point>, words: Text }
 // The marks of one chart, in meters.
 pub data Panel { marks: List<Mark> }
 
-pub fn side_view(svg: Str) -> Panel { panel_between(svg, 100.0, 590.0) }
-pub fn clearance_graph(svg: Str) -> Panel { panel_between(svg, 590.0, 820.0) }
+pub fn side_view(svg: Str) -> Panel { panel_under(svg, 0) }
+pub fn clearance_graph(svg: Str) -> Panel { panel_under(svg, 1) }
 
 pub fn Panel.find(self, tag: Str, style: Str) -> List<Mark> {
   @marks.filter(mark => mark.tag == tag and mark.style == style)
@@ -30,8 +30,12 @@ pub fn page_size(svg: Str) -> Point {
 // Returns every element, in pixels.
 pub fn marks(svg: Str) -> List<Mark> { svg.lines().filter_map(line => read_mark(line)) }
 
-fn panel_between(svg: Str, top: F64, bottom: F64) -> Panel {
-  pixels = Panel { marks: marks(svg).filter(mark => top <= mark.points[0].y < bottom) }
+// Returns what's between one heading and the next.
+fn panel_under(svg: Str, heading: Int) -> Panel {
+  page = Panel { marks: marks(svg) }
+  levels = page.find("text", "heading").map(mark => mark.points[0].y)
+  (top, bottom) = (levels[heading], levels[heading + 1])
+  pixels = Panel { marks: page.marks.filter(mark => top <= mark.points[0].y < bottom) }
   across = pixels.find("text", "tick middle").map(tick => (tick.points[0].x, number(tick.words)))
 
   // A label's baseline is 4 pixels under the line that it names.
