@@ -2,7 +2,8 @@
 import markup
 import ./chart { Chart }
 import ./label { Label }
-import ./plan { Plan, SolvedSpan }
+import ./plan { Plan }
+import ./span_labels
 import ./terrain { Point }
 import ./tower_labels { Caption }
 import ./wording
@@ -29,15 +30,17 @@ pub fn draw(plan: Plan) -> Text {
   levels = [0.0, plan.site.clearance].map(y => Point { x: ground[0].x, y })
   graph =
     fit(gaps + levels, 0.1, Chart { ..blank(width), top: side.bottom() + 60.0, height: 170.0 })
+  clearances = span_labels.arrange(plan.spans, graph)
 
   verdict_style = if plan.passes() { "verdict" } else { "verdict bad" }
   var parts: List<Html> = [Label(verdict_style, margin, 36.0, wording.verdict(plan)).html()]
   parts += legend(84.0) + side_view(plan, side, ground) + clearance_graph(plan, graph, gaps)
   parts += captions.leaders
 
-  // These vary in length, and the page grows to hold them.
-  var labels = [Label("", margin, 58.0, wording.inputs(plan.site))] + captions.labels
+  // These vary in length and place, and the page grows to hold them.
+  var labels = [Label("", margin, 58.0, wording.inputs(plan.site))] + captions.labels + clearances
   var y = graph.bottom() + 32.0
+  for figure in clearances { y = max(y, figure.y) }
   for (kind, lines) in [
     ("bad", wording.warnings(plan)),
     ("", wording.notes(plan)),
@@ -168,22 +171,8 @@ fn clearance_graph(plan: Plan, graph: Chart, gaps: [Point]) -> List<Html> {
   }
 
   parts.push(graph.line("lowest", gaps))
-  for solved in plan.spans { parts += worst_mark(graph, solved) }
+  for solved in plan.spans { parts.push(graph.dot("load", solved.clearance.worst)) }
   parts
-}
-
-fn worst_mark(graph: Chart, solved: SolvedSpan) -> List<Html> {
-  worst = solved.clearance.worst
-  words = if solved.clearance.low_stretches.is_empty() { "middle" } else { "middle bad" }
-
-  // Two spans can be at their worst at the same tower, so each label keeps inside its own span.
-  (left, right) = (graph.x(solved.empty.from.x), graph.x(solved.empty.to.x))
-  inset = min(30.0, (right - left) / 2.0)
-  x = graph.x(worst.x).clamp(left + inset, right - inset)
-  [
-    graph.dot("load", worst),
-    Label(words, x, graph.y(worst.y) + 19.0, "{wording.clearance(worst.y)} m").html(),
-  ]
 }
 
 fn low_bands(plan: Plan, chart: Chart) -> List<Html> {

@@ -3,6 +3,7 @@
   .verdict { font-size: 18px; font-weight: bold }
   .heading { font-weight: bold }
   .tick { font-size: 11px; fill: #666 }
+  .span { fill: #666 }
   .middle { text-anchor: middle }
   .end { text-anchor: end }
   text.bad { fill: #c01818; font-weight: bold }

@@ -34,6 +34,15 @@ pub fn Area.overlaps(self, other: Area) -> Bool {
     and max(@top, other.top) < min(@bottom, other.bottom) + least_gap
 }
 
+// Whether it overlaps any other of the areas, which include itself.
+pub fn Area.is_crowded_in(self, areas: [Area]) -> Bool {
+  areas.count(other => @overlaps(other)) > 1
+}
+
+pub fn Area.lowered(self, drop: F64) -> Area {
+  Area { ..self, top: @top + drop, bottom: @bottom + drop }
+}
+
 // Returns the least area that holds both.
 pub fn Area.joined(self, other: Area) -> Area {
   Area {

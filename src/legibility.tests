@@ -110,7 +110,8 @@ fn expect_towers_told_apart(solved: Plan, marks: [Mark]) {
   }
 }
 
-// Expects each span's clearance between its towers, and under its dot or beside the span's name.
+// Expects each span's clearance between its towers, and beside the span's name unless it's under
+// its dot in a span that's wide enough for it.
 fn expect_spans_told_apart(solved: Plan, marks: [Mark]) {
   tops = tower_tops(marks)
   dots = marks.filter(mark => mark.tag == "circle").map(dot => dot.points[0])
@@ -120,10 +121,13 @@ fn expect_spans_told_apart(solved: Plan, marks: [Mark]) {
   for i, figure in figures {
     place = figure.points[0]
     expect tops[i].x <= place.x <= tops[i + 1].x
-    expect place.y.is_near(dots[figures.size + i].y + 19.0, 0.02) or marks.any(mark => {
-      mark.words == "span {i + 1}-{i + 2}"
-        and is_at(mark.points[0], ink(figure).right + 4.0, place.y)
+    Ink { left, right, .. } = ink(figure)
+    is_under_dot = place.y.is_near(dots[figures.size + i].y + 19.0, 0.02)
+    is_named = marks.any(mark => {
+      mark.words == "span {i + 1}-{i + 2}" and is_at(mark.points[0], right + 4.0, place.y)
     })
+
+    expect is_named or (is_under_dot and right - left <= tops[i + 1].x - tops[i].x + 0.02)
   }
 }
 
@@ -170,4 +174,13 @@ test "a long name at either end stays on the page" {
   name = "x".repeat(each(20, 40, 300))
   towers = each("tower 0 14 {name}\ntower 200 14", "tower 0 14\ntower 200 14 {name}")
   expect_legible(on_level_ground(towers))
+}
+
+test "a clearance at the foot of the graph isn't written over the axis's numbers" {
+  expect_legible(on_level_ground("tower 0 1\ntower 200 1"))
+}
+
+test "the page grows to hold the labels of thirty towers in one place" {
+  towers = List.filled_by(30, i => "tower {F64(i) / 1000.0} 14 Post {i}\n").join("")
+  expect_legible(on_level_ground(towers + "tower 800 14"))
 }

@@ -53,9 +53,7 @@ fn find_crowded(captions: [Caption], frame: Chart) -> List<Bool> {
   taken = areas + frame.axis_numbers().map(number => number.area())
   var is_crowded = List.filled(captions.size, false), leaving = List<Int>()
   for i, area in areas {
-    // It overlaps itself.
-    is_covered = taken.count(other => area.overlaps(other)) > 1
-    if is_covered or area.left < 0.0 or area.top < frame.top { leaving.push(i) }
+    if area.is_crowded_in(taken) or area.left < 0.0 or area.top < frame.top { leaving.push(i) }
   }
 
   // Any caption that a leader would run through has to leave too.
