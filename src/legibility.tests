@@ -160,6 +160,11 @@ test "only the labels of crowded towers are moved" {
   expect moved_towers(plan.solve(site.parse(text))) == moved
 }
 
+test "with no crowded towers, the chart stays right under its heading" {
+  marks = svg_reader.marks(drawing.draw(plan.solve(site.parse(sample_sites.troubled))))
+  expect marks.filter(mark => mark.style == "grid")[0].points[1].y == 120.0
+}
+
 fn on_level_ground(towers: Str) -> Plan {
   settings = "cable 2 kg/m\ntension 150 kN at first\nload 500 kg\nclearance 4 m"
   plan.solve(site.parse("{settings}\nground 0 0\nground 800 0\n{towers}"))

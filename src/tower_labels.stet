@@ -34,7 +34,7 @@ pub fn arrange(captions: [Caption], frame: Chart) -> Layout {
 
   baseline = frame.top + 2.0 * line_height
   row_bottom = baseline + 4.0
-  side = Chart { ..frame, top: row_bottom + climb.ceil() }
+  side = if crowded.is_empty() { frame } else { Chart { ..frame, top: row_bottom + climb.ceil() } }
 
   var labels = roomy.flat_map(caption => caption.over_tower(side)), leaders = List<Html>()
   for i, caption in crowded {
