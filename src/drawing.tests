@@ -185,7 +185,7 @@ test "the drawing has each of the report's sentences, and all of them are on the
 test "the page grows to hold a sentence with a long name in it" {
   expect svg_reader.page_size(sample_drawing()).x == 1200.0
 
-  // The first sentence is then 270 characters of 7.8 pixels, after a margin of 80.
+  // The first sentence is then 270 characters of 7.8 pixels, between margins of 80 and 10.
   svg = drawing_of(sample.replace("<A&B>", "x".repeat(200)))
-  expect svg_reader.page_size(svg).x.is_near(2186.0, 1.0)
+  expect svg_reader.page_size(svg).x.is_near(2196.0, 1.0)
 }
