@@ -17,6 +17,8 @@
 8. A stray number after a tower's height is never taken for its name.
 9. Every report and every drawing gives both cautions: that a tied-off cable can lift off a tower
    that passes, and that a load that grips the cable can hang lower than shown.
+10. I can read each tower's name and force, and each span's clearance, and tell whose it is, however
+    close the towers stand.
 
 ## Other rules
 - Clearances are rounded down to the centimeter, so a 9 m tower shows as 8.99. The ends of a low
@@ -35,7 +37,9 @@
 - The force on an end tower is the cable's pull and the load's weight. It leaves out guys, a
   backstay and the counterweight itself.
 - With a load of 0, the load's worst position means nothing.
-- On the drawing, the labels of towers that are close together can overlap.
+- To judge whether labels overlap, a character is taken as 0.6 of the font size wide and one font
+  size high. A label is also moved if it's within 2 pixels of another, or of an axis's number, or if
+  another tower's thin line would run through it. A curve may still cross a label.
 - If any span won't solve, no figures are shown for the others, and no drawing is saved.
 - No number in a site file may be beyond a million either way. The cable's weight and the tension
   must be at least 0.001, and the load, the clearance and a tower's height at least 0.

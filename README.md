@@ -40,6 +40,12 @@ order of distance. The survey has to reach both end towers.
 A tower's name can't begin with a digit from 0 to 9, or with `+`, `-` or `.`, so that a stray number
 isn't taken for one. Name a numbered tower `T10` or `No. 11`. Don't write `#10`, which is a comment.
 
+## The drawing
+A tower's name and force are written over it. Where they'd be crowded, they move to a row above the
+side view, and a thin line joins them to their tower. A span's worst clearance is written under its
+dot, with its middle inside the span. If it's crowded, or wider than the span, the span is named
+beside it, and it moves down until it has room. The page grows to hold every label.
+
 ## How it's worked out
 The tension is held at one end, as by a counterweight. The cable doesn't stretch, and slides over
 the towers without friction, and the load rolls on it. **A cable that's tied off at both ends pulls
@@ -59,6 +65,10 @@ out each condition and its tolerance apart from the code that checks it.
   cable reaches both towers with the tension that was carried there.
 - In each loading of a tower, the cable has the same tension on both sides, so that no force along
   the saddle is left over.
+
+**Proved of every site file that's accepted:** no tower's name begins with a digit from 0 to 9, `+`,
+`-` or `.`. That such a line is refused with its number, that other names are accepted, and that a
+number can't hide behind a no-break space, are only tested.
 
 **Proved of every plan,** for the site as it was read:
 - Each span is solved between its own two towers, with the site's cable and load, and again empty.
@@ -90,6 +100,8 @@ out each condition and its tolerance apart from the code that checks it.
   One with several of each finding is compared word for word, including the assumptions.
 - That the report and the drawing both caution against a tied-off cable and a load that grips.
 - The drawing, which is read back in meters against its own axes.
+- That its labels don't overlap or leave the page, and that each can be traced to its tower or span.
+  Random lines have towers as close as a millimeter, and names of up to 200 characters.
 - Reading the site file, and the exit codes.
 - That a light load, or none, doesn't make a span slow to solve.
 
