@@ -1,24 +1,29 @@
 # Notes
 
 ## Open questions about the spec
-- **Should other ways of writing a stray number be refused?** A name is refused if it begins with
-  0 to 9, `+`, `-` or `.`, as the owner listed. So `−3.5` with a typeset minus, `１０` in wide digits
-  and the end of `tower 0 20 meters 10` still count as names.
+- **What if a tied-off cable's tension reaches its stiffness?** The stiffness is compared with the
+  `tension` line's figure, but the tension grows uphill. Where it reaches the stiffness, a hanging
+  meter would hold no cable at all, so that span is named as one that won't solve.
 
 ## Rules that must always hold
 1. Every stretch where the cable can come closer to the ground than my clearance is flagged,
-   wherever the load is, and even between survey points.
-2. The worst clearance that I'm shown for a span is never more than the real one.
+   wherever the load is, and even between survey points, whether the cable is held or tied off.
+2. The worst clearance that I'm shown for a span is never more than the real one, held or tied off.
 3. I'm never shown an answer unless the forces balance at every tower and at the load.
-4. A span that won't solve is named.
+4. A span that won't solve is named. On a tied-off line, so is one that wouldn't solve if held.
 5. If the cable would lift off a tower, I'm told.
 6. No answer rests on a result from the C library that isn't finite and consistent.
 7. Every plan states what it assumes about stretch and friction.
 8. A stray number after a tower's height is never taken for its name.
-9. Every report and every drawing gives both cautions: that a tied-off cable can lift off a tower
-   that passes, and that a load that grips the cable can hang lower than shown.
+9. Every report and every drawing cautions that a load that grips the cable can hang lower than
+   shown. For a held cable, it also cautions that a tied-off one can lift off a tower that passes.
+   For a tied-off one, it cautions against cold, friction, heat and an anchor that gives.
 10. I can read each tower's name and force, and each span's clearance, and tell whose it is, however
     close the towers stand.
+11. I'm never shown a tied-off answer unless the forces balance and the unstretched length matches
+    the empty cable's, to 0.01 mm, in every position that's solved.
+12. A line never passes if any position of the load overloads the cable, or lifts it off a tower,
+    however far from the load.
 
 ## Other rules
 - Clearances are rounded down to the centimeter, so a 9 m tower shows as 8.99. The ends of a low
@@ -30,10 +35,18 @@
 - The cable is fastened at the end towers, so an upward pull on one is a note, and doesn't fail the
   plan.
 - A cable that touches a tower without pressing on it counts as lifting off.
+- On a tied-off line, a margin under 0.01 kN against overload or lift-off may be judged to fail.
+- A tension that equals the allowed one passes, and a stiffness of just 20 times the tension is
+  accepted. Two figures count as equal if they differ by under one part in a trillion, since
+  decimals aren't exact in binary.
+- The greatest tension is named at the highest tower top, or the first if several are level to
+  within a millionth of a millimeter.
+- On a tied-off line, if a span's worst clearance is at a tower, or on a survey point with the load
+  right there, At and Load at both give that distance.
 - A load that's on a tower puts all of its weight straight down on it.
 - A tower's least and greatest forces are taken from at least 65 positions of the load in each span.
-  The force along the line can pass them in between, by around 0.1% of the tension, if the load
-  weighs more than the tension.
+  On a held line, the force along it can pass them in between, by around 0.1% of the tension, if
+  the load weighs more than the tension.
 - The force on an end tower is the cable's pull and the load's weight. It leaves out guys, a
   backstay and the counterweight itself.
 - With a load of 0, the load's worst position means nothing.
@@ -41,12 +54,13 @@
   size high. A label is also moved if it's within 2 pixels of another, or of an axis's number, or if
   another tower's thin line would run through it. A curve may still cross a label.
 - If any span won't solve, no figures are shown for the others, and no drawing is saved.
-- No number in a site file may be beyond a million either way. The cable's weight and the tension
-  must be at least 0.001, and the load, the clearance and a tower's height at least 0.
+- No number in a site file may be beyond a million either way, not even the stiffness. The cable's
+  weight and the tension must be at least 0.001, and the load, the clearance and a tower's height at
+  least 0.
 - A line of the site file ends at any of Unicode's line breaks, including a lone carriage return.
 - A tower's height may be followed by `m`. A name that starts with another unit, such as `ft`,
   `feet` or `cm`, is refused.
 - A name that begins like a number is refused even if a character that doesn't show, such as a
-  no-break space, comes first.
+  no-break space, comes first. Other ways of writing a number, such as `１０`, count as names.
 - Two ground points can't be at the same distance, so a cliff needs a small step forward.
 - A setting that's given twice is refused, and so is a drawing that would replace the site file.
