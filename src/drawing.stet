@@ -45,7 +45,7 @@ pub fn draw(plan: Plan) -> Text {
     ("bad", wording.warnings(plan)),
     ("", wording.notes(plan)),
     ("heading", ["Assumptions"]),
-    ("", copy wording.assumptions),
+    ("", wording.assumptions(plan.site)),
   ] {
     if not lines.is_empty() { y += 8.0 }
     for line in lines {

@@ -39,8 +39,8 @@ test "a line that passes gets its clearance, its forces and the assumptions" wit
     """
   with_site(level, () => {
     result = run_site()
-    expect result
-      == CommandResult { stdout: expected + "\n" + wording.assumptions.join("\n") + "\n" }
+    assumptions = wording.assumptions(site.parse(level)).join("\n")
+    expect result == CommandResult { stdout: "{expected}\n{assumptions}\n" }
     expect result.stdout.contains("Stretch: none") and result.stdout.contains("Friction: none")
     expect (read_file("view.svg") else "").contains("PASSES")
   })
@@ -77,6 +77,13 @@ test "an end tower that's pulled up gets a note, and passes" with scenarios {
     result = run_site()
     expect result.exit_code == 0
     expect result.stdout.contains("Note: the cable pulls end tower 1 (West) upward")
+  })
+}
+
+test "an overloaded cable fails" with scenarios {
+  with_site(level + "\nstrength 149 kN factor 3", () => {
+    result = run_site()
+    expect result.exit_code == 1 and result.stdout.contains("OVERLOADED")
   })
 }
 

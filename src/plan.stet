@@ -187,8 +187,34 @@ fn SolvedSpan.at_end(self) -> Side {
 pub fn Plan.passes(self) -> Bool {
   claim result
     == ((every solved in @spans { solved.clearance.worst.y >= @site.clearance })
-      and every tower in @supports { tower.is_end or support.is_pressed_down(tower) })
+      and (every tower in @supports { tower.is_end or support.is_pressed_down(tower) })
+      and @is_strong_enough())
 
   @spans.all(solved => solved.clearance.low_stretches.is_empty())
     and @supports.all(tower => not tower.lifts_off())
+    and not @is_overloaded()
+}
+
+// No tower's tension is over the strength divided by the factor, by one part in a trillion.
+pub spec fn Plan.is_strong_enough(self) -> Bool {
+  strength = @site.strength else return true
+  every tower in @supports {
+    tower.tension <= strength.breaking / strength.safety_factor * (1.0 + 1e-12)
+  }
+}
+
+// The tension grows with elevation, and no part of a span is above both of its towers.
+pub fn Plan.is_overloaded(self) -> Bool {
+  claim result != @is_strong_enough()
+
+  strength = @site.strength else return false
+  @supports.any(tower => site.exceeds(tower.tension, strength.allowed()))
+}
+
+// Returns the index of the first of the highest towers, which has the greatest tension.
+pub fn Plan.highest_tower(self) -> Size {
+  highest = @site.towers.map(tower => tower.top.y).max() else panic("there's a tower")
+
+  // A top is the sum of two decimals, so level ones can differ by rounding.
+  @site.towers.find_where(tower => tower.top.y >= highest - 1e-9) else panic("one is highest")
 }

@@ -10,7 +10,7 @@ pub fn write(plan: Plan) -> Text {
     findings.join("\n") + "\n",
     "Worst clearance as the load travels, in meters\n" + span_table(plan),
     "Force on each tower, in kN (along is toward the last tower)\n" + tower_table(plan),
-    "Assumptions\n" + wording.assumptions.join("\n") + "\n",
+    "Assumptions\n" + wording.assumptions(plan.site).join("\n") + "\n",
   ]
   sections.join("\n")
 }

@@ -18,6 +18,13 @@ pub type End = first | last
 // Lengths are in meters, and forces in newtons.
 pub data Tower { name: Text, top: Point, height: F64 }
 
+pub data Strength { breaking: F64, safety_factor: F64 }
+
+pub fn Strength.allowed(self) -> F64 { @breaking / @safety_factor }
+
+// Figures that are equal as they were typed, such as 50.1 and 150.3 / 3, may not be as floats.
+pub fn exceeds(figure: F64, limit: F64) -> Bool { not (figure <= limit * (1.0 + 1e-12)) }
+
 pub data Site {
   ground: Ground,
   towers: List<Tower>,  // in order along the line, and all on surveyed ground
@@ -26,6 +33,7 @@ pub data Site {
   tensioned_end: End,
   load: F64,
   clearance: F64,
+  strength: Strength? = none,
 } where towers.size >= 2
 
 pub data Mistake { line: Int?, message: Text }
@@ -35,6 +43,7 @@ table Keyword | example: Str {
   tension     | "tension 90 kN at last"
   load        | "load 1200 kg"
   clearance   | "clearance 4 m"
+  strength    | "strength 420 kN factor 3"
   tower       | "tower DISTANCE HEIGHT [NAME]"
   ground      | "ground DISTANCE ELEVATION"
 }
@@ -51,6 +60,7 @@ type Draft {
   tension: (F64, End)? = none,
   load: F64? = none,
   clearance: F64? = none,
+  strength: Strength? = none,
 }
 
 spec fn is_plain_name(name: Str) -> Bool {
@@ -85,7 +95,7 @@ fn with_plain_endings(text: Str) -> Text {
 
 fn Draft.read_line(edit self, words: [Str]) {
   keyword = Keyword.from_name(words[0])
-    else fail @mistake("expected cable, tension, load, clearance, tower or ground")
+    else fail @mistake("expected cable, tension, load, clearance, tower or ground (or strength)")
   if @has_setting(keyword) { fail @mistake("{keyword.name} is given twice") }
 
   match (keyword, words[1..]) {
@@ -97,6 +107,10 @@ fn Draft.read_line(edit self, words: [Str]) {
     }
     (:load, [mass, "kg"]) => @load = @number(mass, "the load", 0.0) * gravity
     (:clearance, [length, "m"]) => @clearance = @number(length, "the clearance", 0.0)
+    (:strength, [force, "kN", "factor", factor]) => @strength = Strength {
+      breaking: @number(force, "the strength", smallest_positive) * 1000.0,
+      safety_factor: @number(factor, "the safety factor", 1.0),
+    }
     (:tower, [_, _, unit, ..]) if other_units.has(unit.lower_ascii()) =>
       fail @mistake("the height must be in meters")
     (:tower, [distance, height, "m", ..]) => @add_tower(distance, height, words[4..].join(" "))
@@ -112,6 +126,7 @@ fn Draft.has_setting(self, keyword: Keyword) -> Bool {
     :tension => @tension is not none
     :load => @load is not none
     :clearance => @clearance is not none
+    :strength => @strength is not none
     :tower | :ground => false
   }
 }
@@ -172,7 +187,16 @@ fn Draft.finish(self) -> Site {
 
   ground = Ground { points: @points }
   towers = @towers.map(tower => tower.stand_on(ground))
-  Site { ground, towers, cable_weight, tension, tensioned_end, load, clearance }
+  Site {
+    ground,
+    towers,
+    cable_weight,
+    tension,
+    tensioned_end,
+    load,
+    clearance,
+    strength: @strength,
+  }
 }
 
 fn missing(keyword: Keyword) -> Mistake {

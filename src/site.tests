@@ -67,11 +67,27 @@ test "a number that's out of range is refused" {
 test "a line that's malformed, repeated or missing is refused" {
   expect complaint("1000 kg", "1000 lb") == "3: expected a line like: load 1200 kg"
   expect complaint("last", "top") == "2: the tension must be at first or at last"
-  expect complaint("load", "lode") == "3: expected cable, tension, load, clearance, tower or ground"
+  expect complaint("load", "lode")
+    == "3: expected cable, tension, load, clearance, tower or ground (or strength)"
   expect complaint("clearance 4 m", "load 5 kg") == "4: load is given twice"
   expect complaint("clearance 4 m", "") == "a line is missing, like: clearance 4 m"
   expect complaint("tower 50 12", "") == "two towers are needed"
   expect complaint("ground 0 100", "") == "two ground points are needed"
+}
+
+test "a strength is read once, and needs a force and a safety factor of at least 1" {
+  expect parse(sample + "\nstrength 0.001 kN factor 1").strength
+    == Strength { breaking: 1.0, safety_factor: 1.0 }
+
+  (lines, message) = each(
+    ("strength 0.0009 kN factor 3", "1: the strength must be a number from 0.001 to 1000000"),
+    ("strength nan kN factor 3", "1: the strength must be a number from 0.001 to 1000000"),
+    ("strength 420 kN factor 0.5", "1: the safety factor must be a number from 1 to 1000000"),
+    ("strength 420 kN", "1: expected a line like: strength 420 kN factor 3"),
+    ("strength 42 t factor 3", "1: expected a line like: strength 420 kN factor 3"),
+    ("strength 420 kN factor 3\nstrength 420 kN factor 3", "2: strength is given twice"),
+  )
+  expect complaint("cable", "{lines}\ncable") == message
 }
 
 test "a number that's followed by another unit of length is refused, on whichever line" {

@@ -3,21 +3,26 @@ import printf
 import ./flags { Stretch }
 import ./hyperbolic { Fault }
 import ./plan { Plan, Problem }
-import ./site { Site, gravity }
+import ./site { Site, Strength, gravity }
 import ./span { Trouble }
 import ./support
 
-pub const assumptions: List<Text> = [
-  "Stretch: none. The tension is held at one end, as by a counterweight that takes up any slack.",
-  "A cable that's tied off at both ends gets tighter under load, and pulls harder than shown.",
-  "It can then lift off a tower that passes here.",
-  "Friction: none. The cable slides freely over each tower, and is fastened at the end towers.",
-  "One load rolls on the cable, held by a haul rope whose weight and pull on towers are left out.",
-  "A load that grips the cable can hang lower than shown.",
-  "Nothing swings or bounces, the towers don't bend, and there's no wind, ice or safety factor.",
-  "Clearance is straight down from the cable, so it has to include the depth of the load.",
-  "The ground runs straight from each survey point to the next.",
-]
+const overloaded = "OVERLOADED: the tension is more than the cable's strength allows."
+
+pub fn assumptions(site: Site) -> List<Text> {
+  left_out = if site.strength is none { "wind, ice or safety factor" } else { "wind or ice" }
+  [
+    "Stretch: none. The tension is held at one end, as by a counterweight that takes up any slack.",
+    "A cable that's tied off at both ends gets tighter under load, and pulls harder than shown.",
+    "It can then lift off a tower that passes here.",
+    "Friction: none. The cable slides freely over each tower, and is fastened at the end towers.",
+    "One load rolls on the cable, held by a haul rope whose weight and pull on towers are left out.",
+    "A load that grips the cable can hang lower than shown.",
+    "Nothing swings or bounces, the towers don't bend, and there's no {left_out}.",
+    "Clearance is straight down from the cable, so it has to include the depth of the load.",
+    "The ground runs straight from each survey point to the next.",
+  ]
+}
 
 pub fn inputs(site: Site) -> Text {
   held = match site.tensioned_end {
@@ -25,9 +30,14 @@ pub fn inputs(site: Site) -> Text {
     :last => site.towers.size - 1
   }
 
-  "Cable {plain(site.cable_weight / gravity)} kg/m, "
+  var line = "Cable {plain(site.cable_weight / gravity)} kg/m, "
     + "held at {plain(site.tension / 1000.0)} kN at tower {tower_name(site, held)}. "
     + "Load {plain(site.load / gravity)} kg. Clearance {plain(site.clearance)} m."
+  if site.strength is some(Strength { breaking, safety_factor }) {
+    line.add(" Strength {plain(breaking / 1000.0)} kN, safety factor {plain(safety_factor)}.")
+  }
+
+  line
 }
 
 pub fn verdict(plan: Plan) -> Str {
@@ -38,7 +48,8 @@ pub fn verdict(plan: Plan) -> Str {
   }
 }
 
-// Returns a line for each low stretch, and for each tower that the cable lifts off.
+// Returns a line for each low stretch, for each tower that the cable lifts off, and for an
+// overload.
 pub fn warnings(plan: Plan) -> List<Text> {
   claim every i, solved in plan.spans {
     every stretch in solved.clearance.low_stretches { result.has(too_low(i, stretch)) }
@@ -47,6 +58,8 @@ pub fn warnings(plan: Plan) -> List<Text> {
   claim every i, tower in plan.supports {
     tower.is_end or support.is_pressed_down(tower) or result.has(lift_off(plan, i))
   }
+
+  claim plan.is_strong_enough() or result.has(overloaded)
 
   var lines = List<Text>()
   for i, solved in plan.spans {
@@ -57,6 +70,7 @@ pub fn warnings(plan: Plan) -> List<Text> {
     if tower.lifts_off() { lines.push(lift_off(plan, i)) }
   }
 
+  if plan.is_overloaded() { lines.push(overloaded) }
   lines
 }
 
@@ -73,7 +87,8 @@ fn lift_off(plan: Plan, i: Int) -> Text {
     + "The figures assume that it's held down there, against {kilonewtons(uplift)} kN."
 }
 
-// Returns a line for each end tower that's pulled upward, which is usual at the foot of a hill.
+// Returns a line for each end tower that's pulled upward, which is usual at the foot of a hill,
+// and then one for the greatest tension if the site calls for it.
 pub fn notes(plan: Plan) -> List<Text> {
   var lines = List<Text>()
   for i, tower in plan.supports {
@@ -85,7 +100,19 @@ pub fn notes(plan: Plan) -> List<Text> {
     )
   }
 
+  if plan.site.strength is not none { lines.push(greatest_tension(plan)) }
   lines
+}
+
+fn greatest_tension(plan: Plan) -> Text {
+  i = plan.highest_tower()
+  var line = "Greatest tension: {kilonewtons(plan.supports[i].tension)} kN "
+    + "at tower {tower_name(plan.site, i)}."
+  if plan.site.strength is some(strength) {
+    line.add(" Allowed: {kilonewtons(strength.allowed())} kN.")
+  }
+
+  line
 }
 
 pub fn problem(site: Site, found: Problem) -> Text {
