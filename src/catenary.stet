@@ -35,6 +35,16 @@ pub fn Arc.height_at(self, x: F64) -> F64 {
 pub fn Arc.pull_on_start(self) -> Force { Force { x: @pull, y: @pull * @start.sinh } }
 pub fn Arc.pull_on_end(self) -> Force { Force { x: -@pull, y: -@pull * @end.sinh } }
 
+// Each meter of the arc holds 1 - tension / stiffness meters of unstretched cable.
+pub fn Arc.unstretched_length(self, stiffness: F64) -> F64 {
+  // These are scale * (sinh(end) - sinh(start)) and the tension's integral along that length, in
+  // forms that keep a taut cable's digits.
+  (run, climb) = (@to.x - @from.x, @to.y - @from.y)
+  (coshes, sinhs) = (@start.cosh + @end.cosh, @start.sinh + @end.sinh)
+  length = @scale * coshes * (run / @scale / 2.0).tanh()
+  length - @pull * (2.0 * run + length * coshes + climb * sinhs) / 4.0 / stiffness
+}
+
 // Two catenaries join the same points with the same tensions. The shallow one is taut: starting it
 // lower lowers its far end. The deep one is unstable, and would run away with the counterweight.
 pub fn Arc.is_taut(self) -> Bool {
@@ -57,6 +67,11 @@ test "an arc is a catenary, and its ends carry its weight" {
 
   total = arc.pull_on_start().plus(arc.pull_on_end())
   expect total.x == 0.0 and total.y.is_near(-2.0 * 23.504024, 1e-5)
+}
+
+test "an arc holds less cable than its length, by its stretch" {
+  // It's 20 sinh(1) long, and its tension adds up to 200 + 100 sinh(2) along that.
+  expect textbook_arc(10.0).unstretched_length(1000.0).is_near(23.504024 - 0.562686, 1e-6)
 }
 
 // The limit is where u tanh(u) = 1, at u = 1.19968.

@@ -12,6 +12,16 @@ pub type Fault =
   | wrong_cosh_or_sinh(F64)
   | wrong_asinh(F64)
 
+// Stet's own functions, for a search that would be too slow with a call into the sandbox for each.
+// They may only choose what to try. The curves of an answer have to come from the C library.
+pub data Estimates {}
+
+pub Estimates is Libm {
+  fn cosh(self, x: F64) -> F64 { x.cosh() }
+  fn sinh(self, x: F64) -> F64 { x.sinh() }
+  fn asinh(self, x: F64) -> F64 { x.asinh() }
+}
+
 // A hyperbolic angle. As the direction of a cable, its sinh is the slope, and its cosh is the ratio
 // of the tension to the horizontal pull.
 pub type Angle { pub readonly value: F64, pub readonly cosh: F64, pub readonly sinh: F64 }

@@ -6,19 +6,30 @@ import random
 import ./span { Span }
 import ./terrain { Point }
 
-// The angle is in radians above the horizontal.
-pub data State { y: F64, angle: F64, tension: F64 }
+// The angle is in radians above the horizontal. `length` is of the cable so far, and `strain` is
+// the sum of each of its meters' tensions.
+pub data State { y: F64, angle: F64, tension: F64, length: F64 = 0.0, strain: F64 = 0.0 }
 
 fn State.moved(self, rate: State, dx: F64) -> State {
   State {
     y: @y + rate.y * dx,
     angle: @angle + rate.angle * dx,
     tension: @tension + rate.tension * dx,
+    length: @length + rate.length * dx,
+    strain: @strain + rate.strain * dx,
   }
 }
 
 fn State.rate(self, weight: F64) -> State {
-  State { y: @angle.tan(), angle: weight / @tension, tension: weight * @angle.tan() }
+  slope = @angle.tan()
+  length = (1.0 + slope * slope).sqrt()
+  State {
+    y: slope,
+    angle: weight / @tension,
+    tension: weight * slope,
+    length,
+    strain: @tension * length,
+  }
 }
 
 fn State.follow(self, weight: F64, distance: F64) -> State {
@@ -73,6 +84,22 @@ fn lands_short(span: Span, load_x: F64, aim: F64) -> Bool {
   state_at(span, load_x, aim, span.to.x).y <= span.to.y
 }
 
+// A span of a tied-off line whose tensions have risen by `rise`.
+pub fn tightened(span: Span, rise: F64, is_loaded: Bool) -> Span {
+  Span {
+    ..span,
+    from_tension: span.from_tension + rise,
+    to_tension: span.to_tension + rise,
+    load: if is_loaded { span.load } else { 0.0 },
+  }
+}
+
+pub fn unstretched_length(span: Span, load_x: F64, stiffness: F64) -> F64 {
+  aim = find_aim(span, load_x) else panic("the model found no shape")
+  end = state_at(span, load_x, aim, span.to.x)
+  end.length - end.strain / stiffness
+}
+
 // A span that starts at the origin.
 pub fn make_span(length: F64, rise: F64, tension: F64, cable_weight: F64, load: F64) -> Span {
   Span {
@@ -93,4 +120,29 @@ pub fn random_span(edit rng: random.Rng) -> Span {
   least_tension = weight * length * (1.5 + 30.0 * rng.float().powi(3))
   load = least_tension * 0.4 * rng.float()
   make_span(length, rise, least_tension + weight * max(-rise, 0.0), weight, load)
+}
+
+// One to three such spans in a row, each no longer than the first.
+pub fn random_line(edit rng: random.Rng) -> List<Span> {
+  first = random_span(edit rng)
+  var spans: List<Span> = [first]
+  for _ in 0..rng.below(3) {
+    last = spans[spans.size - 1]
+    length = first.to.x * (0.05 + 0.95 * rng.float())
+    y = max(last.to.y + length * (2.0 * rng.float() - 1.0), min(first.to.y, 0.0))
+    spans.push(Span {
+      ..first,
+      from: last.to,
+      to: Point { x: last.to.x + length, y },
+      from_tension: last.to_tension,
+      to_tension: first.from_tension + first.cable_weight * y,
+    })
+  }
+
+  spans
+}
+
+// From the softest cable that's allowed to one that hardly stretches.
+pub fn random_stiffness(edit rng: random.Rng, tension: F64) -> F64 {
+  20.0 * tension * 500.0.pow(rng.float())
 }

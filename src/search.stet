@@ -25,6 +25,26 @@ pub fn highest_root<E>(lowest: F64, start: F64, tolerance: F64, f: fn(F64) -> F6
   none
 }
 
+// Returns where a rising f reaches zero, from 0 up to `limit`, or none if it doesn't by then.
+pub fn rising_root<E>(
+  first_try: F64,
+  limit: F64,
+  tolerance: F64,
+  f: fn(F64) -> F64 fails E,
+) -> F64? {
+  require first_try > 0.0
+
+  var low = Sample { x: 0.0, value: f(0.0) }
+  while low.x < limit {
+    x = min(max(first_try, 2.0 * low.x), limit)
+    high = Sample { x, value: f(x) }
+    if high.value >= 0.0 { return root_between(low, high, tolerance, f) }
+    low = high
+  }
+
+  none
+}
+
 data Sample { x: F64, value: F64 }
 
 // Ridders' method, which at least halves the bracket in each round.

@@ -22,3 +22,10 @@ test "the bottom of a valley is found, even at an end of the range" {
   bottom = each(0.0, 0.001, 0.5, 0.77, 1.0)
   expect valley_bottom(0.0, 1.0, x => (x - bottom).abs()).is_near(bottom, 1e-6)
 }
+
+test "a rising function's root is found however far off it is, but not past the limit" {
+  root = each(0.0, 0.3, 1.0, 99.0)
+  expect rising_root(1.0, 100.0, 1e-12, x => x.powi(3) - root.powi(3)) is some(found)
+    and found.is_near(root, 1e-9)
+  expect rising_root(1.0, root - 0.1, 1e-12, x => x - root) is none
+}

@@ -23,7 +23,13 @@ pub data Span {
   load: F64,
 }
 
-pub type Trouble = no_tension | cable_too_heavy | load_too_heavy(x: F64) | unbalanced(x: F64)
+pub type Trouble =
+  | no_tension
+  | cable_too_heavy
+  | load_too_heavy(x: F64)
+  | unbalanced(x: F64)
+  | overstretched(x: F64)
+  | wrong_length(x: F64)
 
 // A span in equilibrium, as two arcs that meet at the load.
 pub type Shape { pub readonly span: Span, pub readonly left: Arc, pub readonly right: Arc }
@@ -60,18 +66,28 @@ pub fn Span.hang_empty(self) -> Arc {
   shape.right
 }
 
-// Aims the cable from the first tower, lower and lower, until it lands on the second.
 pub fn Span.hang(self, load_x: F64) -> Shape {
   require @from.x <= load_x <= @to.x
   claim if succeeds { identical(result.span, self) and result.load_x() == load_x }
 
+  @hang_aimed(@find_aim(load_x), load_x)
+}
+
+// Aims the cable from the first tower, lower and lower, until it lands on the second.
+fn Span.find_aim(self, load_x: F64) -> F64 {
   if not (@from_tension > 0.0 and @to_tension > 0.0) { fail Trouble.no_tension }
   chord = Angle.from_slope((@to.y - @from.y) / (@to.x - @from.x)).value
-  aim = search.highest_root(chord - search_range, chord, search_tolerance, angle => {
+  search.highest_root(chord - search_range, chord, search_tolerance, angle => {
     if @shoot(angle, load_x) is some((_, right)) { right.to.y - @to.y } else { F64.infinity() }
   }) else fail Trouble.load_too_heavy(load_x)
+}
 
-  (left, right) = @shoot(aim, load_x) else panic("the search ends at an angle that has a shape")
+// Returns the shape that leaves the first tower at the angle `aim`, if it's in equilibrium.
+pub fn Span.hang_aimed(self, aim: F64, load_x: F64) -> Shape {
+  require @from.x <= load_x <= @to.x
+  claim if succeeds { identical(result.span, self) and result.load_x() == load_x }
+
+  (left, right) = @shoot(aim, load_x) else fail Trouble.unbalanced(load_x)
   if not is_balanced(self, left, right) { fail Trouble.unbalanced(load_x) }
   Shape { span: self, left, right }
 }

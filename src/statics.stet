@@ -1,6 +1,6 @@
-// What the claims mean by "the forces balance". This is written out from plain numbers, and has to
-// share no function or tolerance with the checks in span and support, or one slip would change
-// both.
+// What the claims mean by "the forces balance", and by a length of cable. This is written out from
+// plain numbers, and has to share no function or tolerance with the checks in span, support and
+// tie, or one slip would change both.
 import ./catenary { Arc }
 import ./terrain { Point }
 
@@ -40,4 +40,14 @@ pub spec fn carries(left: Arc, right: Arc, load: F64) -> Bool {
   sum_x = back_x + onward_x + track_x * haul + 0.0
   sum_y = back_y + onward_y + track_y * haul + -load
   length(sum_x, sum_y) <= 1e-6 * back
+}
+
+// The length of a catenary, less what its tension has stretched it by.
+pub spec fn unstretched(arc: Arc, stiffness: F64) -> F64 {
+  Arc { from, to, start, end, pull, scale } = arc
+  hanging = scale * (start.cosh + end.cosh) * ((to.x - from.x) / scale / 2.0).tanh()
+  terms = 2.0 * (to.x - from.x)
+    + hanging * (start.cosh + end.cosh)
+    + (to.y - from.y) * (start.sinh + end.sinh)
+  hanging - pull * terms / 4.0 / stiffness
 }

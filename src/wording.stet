@@ -133,6 +133,9 @@ fn trouble(reason: Trouble) -> Text {
     :cable_too_heavy => "the tension is too low to hold up even the empty cable"
     :load_too_heavy(x) => "the tension is too low to hold up the load at {fixed(x, 1)} m"
     :unbalanced(x) => "the forces don't balance with the load at {fixed(x, 1)} m"
+    :overstretched(x) =>
+      "the line's greatest tension reaches the cable's stiffness with the load at {fixed(x, 1)} m"
+    :wrong_length(x) => "the cable's length doesn't add up with the load at {fixed(x, 1)} m"
   }
 }
 
