@@ -33,3 +33,25 @@ test "unequal tensions are refused, on either side and for any position of the l
   expect Support.between(good, bad, 500.0, 10.0) fails Unbalanced {}
   expect Support.between(bad, good, 500.0, 10.0) fails Unbalanced {}
 }
+
+// The cable presses on this tower with 300 N when it's empty.
+fn tied_support(back: (F64, F64), rise: F64) -> Support {
+  loading = Loading {
+    back: Force { x: back.0, y: back.1 },
+    onward: Force { x: 1000.0, y: 0.0 },
+    rise,
+  }
+
+  Support.between(side((-400.0, -300.0)), side((500.0, 0.0)), 500.0, 10.0, [loading])
+}
+
+test "a tied-off cable has to be tighter by the same amount on both sides" {
+  expect tied_support((-800.0, -600.0), 500.0).greatest_tension() == 1000.0
+  expect tied_support((-800.0, -600.0), 499.0) fails Unbalanced {}
+  expect tied_support((-400.0, -300.0), 500.0) fails Unbalanced {}
+}
+
+test "a tied-off cable lifts off if it ever presses with less than the margin" {
+  expect not tied_support((-999.9955, -3.0), 500.0).lifts_off()
+  expect tied_support(each((-999.9995, -1.0), (-800.0, 600.0)), 500.0).lifts_off()
+}

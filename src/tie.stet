@@ -6,6 +6,7 @@ import ./libm { Libm }
 import ./search
 import ./span { Shape, Span, Trouble }
 import ./statics
+import ./support { Loading }
 import ./terrain { Point }
 
 // In meters.
@@ -19,6 +20,15 @@ pub data Tie { spans: List<Span>, empty: List<Arc>, stiffness: F64 }
 
 // The whole line with the load at one place. Every tower's tension has grown by `rise`.
 pub data Line { rise: F64, shapes: List<Shape> }
+
+// Returns what acts on each tower.
+pub fn Line.loadings(self) -> List<Loading> {
+  List.filled_by(@shapes.size + 1, i => Loading {
+    back: if i > 0 { @shapes[i - 1].right.pull_on_end() } else { none },
+    onward: if i < @shapes.size { @shapes[i].left.pull_on_start() } else { none },
+    rise: @rise,
+  })
+}
 
 // Each span is in equilibrium with the same rise in tension, and only one has the load. Together
 // they hold as much unstretched cable as the empty line, to 0.01 mm.
