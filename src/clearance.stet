@@ -45,7 +45,7 @@ pub spec fn Clearance.accounts_for(self, gap: Segment, required: F64) -> Bool {
 }
 
 pub fn judge(edit travel: Travel, ground: Ground, required: F64) -> Clearance {
-  claim identical(travel.span, old travel.span)
+  claim identical(travel.span, old travel.span) and identical(travel.tied, old travel.tied)
   claim if succeeds {
     is_surveyed(result.basis, travel.span.from.x, travel.span.to.x, ground)
   }
@@ -57,14 +57,14 @@ pub fn judge(edit travel: Travel, ground: Ground, required: F64) -> Clearance {
   lowest_cell = cells.min_by(measured => measured.least) else panic("a span has a cell")
   Clearance {
     worst: flags.lowest(gaps),
-    shape: travel.shapes[lowest_cell.cell.witness],
+    shape: travel.positions[lowest_cell.cell.witness].shape,
     low_stretches: flags.low_stretches(gaps, required, ripple: precision),
     basis: proof_only(cells),
   }
 }
 
 fn refine(edit travel: Travel, ground: Ground, required: F64) -> List<Measured> {
-  claim identical(travel.span, old travel.span)
+  claim identical(travel.span, old travel.span) and identical(travel.tied, old travel.tied)
   claim if succeeds {
     is_surveyed(result, travel.span.from.x, travel.span.to.x, ground)
   }
@@ -73,9 +73,11 @@ fn refine(edit travel: Travel, ground: Ground, required: F64) -> List<Measured> 
     cells = travel.cells().map(cell => measure(cell, ground))
     reached = cells.map(measured => measured.least + measured.cell.doubt).min()
       else panic("a span has a cell")
-    positions = cells.filter_map(measured => measured.split_at(reached, required))
-    if positions.is_empty() { return cells }
-    travel.add(positions)
+    var places = cells.flat_map(measured => measured.to_solve(reached, required))
+    if places.is_empty() { return cells }
+    places.sort_by(x => x)
+    places.dedup()
+    travel.add(places)
   }
 }
 
@@ -87,14 +89,11 @@ fn measure(cell: Cell, ground: Ground) -> Measured {
   Measured { cell, gaps, least: flags.lowest(gaps).y, greatest }
 }
 
-// Returns the cell's middle if its doubt matters. `reached` is a gap that the cable is known to
-// get down to somewhere in the span.
-fn Measured.split_at(self, reached: F64, required: F64) -> F64? {
+// Returns where to put the load next, if the cell's doubt matters. `reached` is a gap that the
+// cable is known to get down to somewhere in the span.
+fn Measured.to_solve(self, reached: F64, required: F64) -> List<F64> {
   may_be_worst = @least <= reached
   may_be_edge_of_stretch = @least < required <= @greatest + @cell.doubt
-  if @cell.doubt <= precision or not (may_be_worst or may_be_edge_of_stretch) { return none }
-
-  floor = @cell.floor
-  middle = (floor.from.x + floor.to.x) / 2.0
-  if floor.from.x < middle < floor.to.x { middle } else { none }
+  if @cell.doubt <= precision or not (may_be_worst or may_be_edge_of_stretch) { return [] }
+  @cell.to_solve
 }

@@ -173,14 +173,14 @@ fn solve_span(line: Span, site: Site) -> SolvedSpan {
 fn SolvedSpan.at_start(self) -> Side {
   Side {
     empty: @empty.pull_on_start(),
-    loaded: @travel.shapes.map(shape => shape.left.pull_on_start()),
+    loaded: @travel.positions.map(position => position.shape.left.pull_on_start()),
   }
 }
 
 fn SolvedSpan.at_end(self) -> Side {
   Side {
     empty: @empty.pull_on_end(),
-    loaded: @travel.shapes.map(shape => shape.right.pull_on_end()),
+    loaded: @travel.positions.map(position => position.shape.right.pull_on_end()),
   }
 }
 

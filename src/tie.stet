@@ -23,11 +23,22 @@ pub data Line { rise: F64, shapes: List<Shape> }
 
 // Returns what acts on each tower.
 pub fn Line.loadings(self) -> List<Loading> {
+  claim @acts_as(result)
+
   List.filled_by(@shapes.size + 1, i => Loading {
     back: if i > 0 { @shapes[i - 1].right.pull_on_end() } else { none },
     onward: if i < @shapes.size { @shapes[i].left.pull_on_start() } else { none },
     rise: @rise,
   })
+}
+
+pub spec fn Line.acts_as(self, loadings: [Loading]) -> Bool {
+  loadings.size == @shapes.size + 1
+    and (every loading in loadings { identical(loading.rise, @rise) and loading.weight == 0.0 })
+    and every i, shape in @shapes {
+      identical(loadings[i].onward, shape.left.pull_on_start())
+        and identical(loadings[i + 1].back, shape.right.pull_on_end())
+    }
 }
 
 // Each span is in equilibrium with the same rise in tension, and only one has the load. Together

@@ -4,31 +4,60 @@
 // is lower all the way. So over any place, the cable is lowest either for the steepest start at the
 // first tower among the loads beyond that place, or likewise from the second tower. That's usually
 // for the load at the place itself, but in a slack span it can be for a load that's far off.
+// That's for a held cable. The part tied_travel does the same job for one that's tied off.
+part tied_travel
+
 import ./catenary { Arc }
 import ./search
 import ./span { Shape, Span }
+import ./support { Loading }
 import ./terrain { Point, Segment }
+import ./tie { Line, Tie }
 
 const first_steps = 64
 
 // In meters. This is taken off each floor, to cover rounding and the search's own error.
 const margin = 1e-5
 
-// The span's shapes in order of the load's position, from one tower to the other. They include each
-// shape in which the cable leaves a tower more steeply than it does with the load a little to
-// either side, if the load moves the cable at all. So between two neighbors, it's never steeper
-// than in both.
-pub type Travel { pub readonly span: Span, pub readonly shapes: List<Shape> }
-  claim @shapes.size >= 2
-  claim @shapes[0].load_x() == @span.from.x and @shapes[@shapes.size - 1].load_x() == @span.to.x
-  claim every i in 1..@shapes.size { @shapes[i - 1].load_x() < @shapes[i].load_x() }
-  claim every shape in @shapes { identical(shape.span, @span) }
+// The span's shape with the load at one place. On a tied-off line, the load also moves the other
+// spans, and `loadings` has what then acts on each tower.
+pub data Position {
+  shape: Shape,
+  loadings: List<Loading> = [],
+  line: ProofOnly<Line?> = proof_only(none),
+}
+
+pub fn Position.load_x(self) -> F64 { @shape.load_x() }
+
+// The load's positions in order, from one tower to the other. They include each one in which the
+// cable leaves a tower more steeply than it does with the load a little to either side, if the load
+// moves the cable at all. So between two neighbors, it's never steeper than in both.
+pub type Travel {
+  pub readonly span: Span,
+  pub readonly tied: TiedSpan?,
+  pub readonly positions: List<Position>,
+}
+  claim @positions.size >= 2
+  claim @positions[0].load_x() == @span.from.x
+  claim @positions[@positions.size - 1].load_x() == @span.to.x
+  claim every i in 1..@positions.size { @positions[i - 1].load_x() < @positions[i].load_x() }
+  claim every position in @positions { is_solved(position, @span, @tied) }
+
+pub spec fn is_solved(position: Position, span: Span, tied: TiedSpan?) -> Bool {
+  place = tied else return identical(position.shape.span, span)
+  position.line is some(line)
+    and place.tie.allows(line, place.index)
+    and place.index < line.shapes.size
+    and identical(position.shape, line.shapes[place.index])
+    and line.acts_as(position.loadings)
+}
 
 // The part of a span between two neighboring positions of the load.
 pub data Cell {
-  floor: Segment,  // The cable is above this, wherever the load is.
-  witness: Size,   // the index of a shape that comes near the floor
-  doubt: F64,      // the furthest that the witness is above the floor
+  floor: Segment,       // The cable is above this, wherever the load is.
+  witness: Size,        // the index of a position whose shape comes near the floor
+  doubt: F64,           // the furthest that the witness is above the floor
+  to_solve: List<F64>,  // places for the load that would lessen the doubt
 }
 
 pub fn Travel.along(span: Span) -> Travel {
@@ -42,7 +71,12 @@ pub fn Travel.along(span: Span) -> Travel {
   }
 
   shapes.push(span.hang(span.to.x))
-  var travel = Travel { span, shapes: in_order(shapes) }
+  var travel = Travel {
+    span,
+    tied: none,
+    positions: in_order(shapes.map(shape => Position { shape })),
+  }
+
   if travel.moves_cable() {
     steepest = travel.valleys(start_angle) + travel.valleys(end_angle)
     travel.add(steepest)
@@ -55,33 +89,41 @@ pub fn Travel.along(span: Span) -> Travel {
 // can look like the steepest. The margin then covers the positions between them.
 fn Travel.moves_cable(self) -> Bool {
   middle = (@span.from.x + @span.to.x) / 2.0
-  heights = @shapes.map(shape => shape.height_at(middle))
+  heights = @positions.map(position => position.shape.height_at(middle))
   not heights.all(height => height.is_near(heights[0], margin / 10.0))
 }
 
-pub fn Travel.add(edit self, positions: [F64]) {
-  claim identical(@span, old @span)
+pub fn Travel.add(edit self, places: [F64]) {
+  claim identical(@span, old @span) and identical(@tied, old @tied)
 
-  added = positions.map(x => @span.hang(x))
-  prove every shape in added { identical(shape.span, @span) }
-  shapes = replace(edit @shapes, []) + added
-  @shapes = in_order(shapes)
+  added = places.map(x => solve(@span, @tied, x))
+  prove every position in added { is_solved(position, @span, @tied) }
+  positions = replace(edit @positions, []) + added
+  @positions = in_order(positions)
 }
 
-// Sorts shapes by the load's position, and keeps one for each position.
-fn in_order(take shapes: List<Shape>) -> List<Shape> {
+fn solve(span: Span, tied: TiedSpan?, load_x: F64) -> Position {
+  claim if succeeds { is_solved(result, span, tied) and result.load_x() == load_x }
+
+  place = tied else return Position { shape: span.hang(load_x) }
+  line = place.tie.hang(place.index, load_x)
+  Position { shape: line.shapes[place.index], loadings: line.loadings(), line: proof_only(line) }
+}
+
+// Sorts positions by the load's place, and keeps one for each place.
+fn in_order(take positions: List<Position>) -> List<Position> {
   claim every i in 1..result.size { result[i - 1].load_x() < result[i].load_x() }
   claim every kept in result {
-    any shape in old shapes { identical(kept, shape) }
+    any position in old positions { identical(kept, position) }
   }
 
-  claim every shape in old shapes {
-    result.size > 0 and result[0].load_x() <= shape.load_x() <= result[result.size - 1].load_x()
+  claim every position in old positions {
+    result.size > 0 and result[0].load_x() <= position.load_x() <= result[result.size - 1].load_x()
   }
 
-  shapes.sort_by(shape => shape.load_x())
-  shapes.dedup_by(shape => shape.load_x())
-  shapes
+  positions.sort_by(position => position.load_x())
+  positions.dedup_by(position => position.load_x())
+  positions
 }
 
 // The angles at which the cable leaves each tower for the span. Lower is steeper downward.
@@ -92,30 +134,32 @@ fn end_angle(shape: Shape) -> F64 { -shape.right.end.value }
 // will do, the minimum sharpens at the position that fails first, so this also runs into a failure
 // that's between two steps.
 fn Travel.valleys(self, angle: fn(Shape) -> F64) -> List<F64> {
-  var positions = List<F64>()
-  for i, shape in @shapes {
-    before = @shapes[max(i - 1, 0)]
-    after = @shapes[min(i + 1, @shapes.size - 1)]
-    if angle(shape) <= min(angle(before), angle(after)) {
-      positions.push(
-        search.valley_bottom(before.load_x(), after.load_x(), x => angle(@span.hang(x)))
-      )
+  var places = List<F64>()
+  for i, position in @positions {
+    before = @positions[max(i - 1, 0)].shape
+    after = @positions[min(i + 1, @positions.size - 1)].shape
+    if angle(position.shape) <= min(angle(before), angle(after)) {
+      places.push(search.valley_bottom(before.load_x(), after.load_x(), x => angle(@span.hang(x))))
     }
   }
 
-  positions
+  places
 }
 
 // For each shape, the indexes of the steepest start from that shape on, and of the steepest end up
 // to that shape.
 fn Travel.steepest(self) -> (List<Size>, List<Size>) {
-  var starts = List.filled_by(@shapes.size, i => Size(i)), ends = copy starts
-  for i in reverse 0..@shapes.size - 1 {
-    if start_angle(@shapes[starts[i + 1]]) < start_angle(@shapes[i]) { starts[i] = starts[i + 1] }
+  var starts = List.filled_by(@positions.size, i => Size(i)), ends = copy starts
+  for i in reverse 0..@positions.size - 1 {
+    if start_angle(@positions[starts[i + 1]].shape) < start_angle(@positions[i].shape) {
+      starts[i] = starts[i + 1]
+    }
   }
 
-  for i in 1..@shapes.size {
-    if end_angle(@shapes[ends[i - 1]]) < end_angle(@shapes[i]) { ends[i] = ends[i - 1] }
+  for i in 1..@positions.size {
+    if end_angle(@positions[ends[i - 1]].shape) < end_angle(@positions[i].shape) {
+      ends[i] = ends[i - 1]
+    }
   }
 
   (starts, ends)
@@ -124,10 +168,14 @@ fn Travel.steepest(self) -> (List<Size>, List<Size>) {
 // Returns the lowest that the cable gets over each position of the load. This is for drawing, since
 // the cable can dip a little below a line through these points.
 pub fn Travel.lowest_points(self) -> List<Point> {
+  if @tied is not none { return @tied_lowest_points() }
   (starts, ends) = @steepest()
-  List.filled_by(@shapes.size, i => {
-    x = @shapes[i].load_x()
-    Point { x, y: min(@shapes[starts[i]].height_at(x), @shapes[ends[i]].height_at(x)) }
+  List.filled_by(@positions.size, i => {
+    x = @positions[i].load_x()
+    Point {
+      x,
+      y: min(@positions[starts[i]].shape.height_at(x), @positions[ends[i]].shape.height_at(x)),
+    }
   })
 }
 
@@ -136,15 +184,17 @@ pub fn Travel.cells(self) -> List<Cell> {
     terrain.reaches(result.map(cell => cell.floor), @span.from.x, @span.to.x)
   }
 
+  if @tied is not none { return @tied_cells() }
   (starts, ends) = @steepest()
   var cells = List<Cell>()
-  for i in 1..@shapes.size {
+  for i in 1..@positions.size {
     invariant cells.size == i - 1
     invariant every at, cell in cells {
-      cell.floor.from.x == @shapes[at].load_x() and cell.floor.to.x == @shapes[at + 1].load_x()
+      cell.floor.from.x == @positions[at].load_x()
+        and cell.floor.to.x == @positions[at + 1].load_x()
     }
 
-    cells.push(@cell(@shapes[i - 1].load_x(), @shapes[i].load_x(), starts[i - 1], ends[i]))
+    cells.push(@cell(@positions[i - 1].load_x(), @positions[i].load_x(), starts[i - 1], ends[i]))
   }
 
   cells
@@ -155,18 +205,31 @@ fn Travel.cell(self, from_x: F64, to_x: F64, steepest_start: Size, steepest_end:
     identical(result.floor.from.x, from_x) and identical(result.floor.to.x, to_x)
   }
 
-  left = line_under(@shapes[steepest_start].left, from_x, to_x)
-  right = line_under(@shapes[steepest_end].right, from_x, to_x)
-  from = Point { x: from_x, y: min(left.from.y, right.from.y) - margin }
-  to = Point { x: to_x, y: min(left.to.y, right.to.y) - margin }
-
+  left = line_under(@positions[steepest_start].shape.left, from_x, to_x)
+  right = line_under(@positions[steepest_end].shape.right, from_x, to_x)
+  floor = floor_under(left, right)
   is_left_lower = left.from.y + left.to.y < right.from.y + right.to.y
   witness = if is_left_lower { steepest_start } else { steepest_end }
+  Cell { floor, witness, doubt: @doubt(witness, floor), to_solve: halfway(from_x, to_x) }
+}
 
-  // A hanging cable is convex, so it's furthest above a straight line at one of the line's ends.
-  shape = @shapes[witness]
-  doubt = max(shape.height_at(from_x) - from.y, shape.height_at(to_x) - to.y)
-  Cell { floor: Segment { from, to }, witness, doubt }
+fn floor_under(a: Segment, b: Segment) -> Segment {
+  Segment {
+    from: Point { x: a.from.x, y: min(a.from.y, b.from.y) - margin },
+    to: Point { x: a.to.x, y: min(a.to.y, b.to.y) - margin },
+  }
+}
+
+// A hanging cable is convex, so it's furthest above a straight line at one of the line's ends.
+fn Travel.doubt(self, witness: Size, floor: Segment) -> F64 {
+  shape = @positions[witness].shape
+  max(shape.height_at(floor.from.x) - floor.from.y, shape.height_at(floor.to.x) - floor.to.y)
+}
+
+// This is empty if no float is between the two.
+fn halfway(from_x: F64, to_x: F64) -> List<F64> {
+  middle = (from_x + to_x) / 2.0
+  if from_x < middle < to_x { [middle] } else { [] }
 }
 
 // A catenary is convex, so it's above its tangent.

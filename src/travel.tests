@@ -59,7 +59,7 @@ test "in a slack span, the lowest points allow for a load that's far off" {
 test "in a taut span, the lowest points are the load's own path" {
   travel = Travel.along(make_span(100.0, 30.0, 50_000.0, 10.0, 5000.0))
   for i, point in travel.lowest_points() {
-    expect point.y.is_near(travel.shapes[i].left.to.y, 1e-9)
+    expect point.y.is_near(travel.positions[i].shape.left.to.y, 1e-9)
   }
 }
 

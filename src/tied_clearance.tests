@@ -1,0 +1,94 @@
+// A tied-off span's floors and clearance, against positions of the load that they weren't found
+// from.
+import random
+import ./builtin_libm { BuiltinLibm }
+import ./clearance
+import ./libm { Libm }
+import ./model
+import ./sample_ties { random_tie, slack_tie }
+import ./span { Shape }
+import ./terrain { Ground, Point }
+import ./travel { TiedSpan, Travel }
+
+with Libm = BuiltinLibm {}
+
+fn random_place(edit rng: random.Rng) -> TiedSpan {
+  tie = if rng.below(4) == 0 {
+    slack_tie(800.0 + 100.0 * rng.float(), 25.0 * rng.float().powi(3))
+  } else {
+    random_tie(edit rng)
+  }
+
+  TiedSpan { index: rng.below(tie.spans.size), tie }
+}
+
+// Many of these are close to a tower, where the tension changes fastest.
+fn random_x(edit rng: random.Rng, place: TiedSpan) -> F64 {
+  span = place.tie.spans[place.index]
+  distance = (span.to.x - span.from.x) * rng.float().powi(3)
+  if rng.below(2) == 0 { span.from.x + distance } else { span.to.x - distance }
+}
+
+fn hang(place: TiedSpan, load_x: F64) -> Shape {
+  place.tie.hang(place.index, load_x).shapes[place.index]
+}
+
+test "a tied-off cable is never below its floors" (seed: u32) {
+  var rng = random.new(seed)
+  place = random_place(edit rng)
+  floors = Travel.along_tied(place).cells().map(cell => cell.floor)
+  for _ in 0..10 {
+    shape = hang(place, random_x(edit rng, place))
+    for floor in floors {
+      for x in [floor.from.x, shape.load_x().clamp(floor.from.x, floor.to.x), floor.to.x] {
+        expect shape.height_at(x) >= floor.height_at(x)
+      }
+    }
+  }
+}
+
+test "on a slack tied-off line, the floors and the lowest points allow for a load that's far off" {
+  place = TiedSpan { tie: slack_tie(800.0, 25.0, 12), index: 0 }
+  expect hang(place, 20.0).height_at(2.0) < hang(place, 2.0).height_at(2.0)
+
+  travel = Travel.along_tied(place)
+  shapes = List.filled_by(51, i => hang(place, 2.0 * F64(i)))
+  points = travel.lowest_points()
+  for i, cell in travel.cells() {
+    lowest = shapes.map(shape => shape.height_at(points[i].x)).min() else panic("there's a shape")
+    expect cell.floor.from.y <= lowest and points[i].y.is_near(lowest, 0.05)
+  }
+}
+
+test "tied off, the clearance is never overstated, and at most 5 mm understated" (seed: u32) {
+  var rng = random.new(seed)
+  place = random_place(edit rng)
+  span = place.tie.spans[place.index]
+  near = hang(place, random_x(edit rng, place))
+  xs = List.filled_by(rng.below(8), _ => random_x(edit rng, place))
+    + [span.from.x - 1.0, span.to.x + 1.0]
+  ground = Ground {
+    points: xs.sorted().map(x => Point { x, y: near.height_at(x) - 3.0 - 9.0 * rng.float() }),
+  }
+
+  required = 10.0 * rng.float()
+  var travel = Travel.along_tied(place)
+  found = clearance.judge(edit travel, ground, required)
+
+  for load_x in List.filled_by(30, _ => random_x(edit rng, place))
+      + xs[..xs.size - 2]
+      + [found.worst.x] {
+    shape = hang(place, load_x)
+    for x in [load_x, found.worst.x, random_x(edit rng, place)] {
+      gap = shape.height_at(x) - ground.height_at(x)
+      expect gap >= found.worst.y
+      expect gap >= required or found.low_stretches.any(stretch => stretch.from <= x <= stretch.to)
+    }
+  }
+
+  // The slow model comes that near the ground, with the load where it's said to be.
+  (tight, load_x) = (found.shape.span, found.shape.load_x())
+  aim = model.find_aim(tight, load_x) else panic("the model found no shape")
+  height = model.state_at(tight, load_x, aim, found.worst.x).y
+  expect 0.0 <= height - ground.height_at(found.worst.x) - found.worst.y <= 0.005 + 1e-5
+}
