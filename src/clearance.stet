@@ -1,6 +1,6 @@
 // Finds a span's worst clearance and its low stretches, by solving for more positions of the load
 // wherever the floor under the cable is too rough to tell.
-part coverage
+part coverage, pinpoint
 
 import ./flags { Gap, Stretch }
 import ./span { Shape }
@@ -12,10 +12,14 @@ pub const precision = 0.005
 
 pub data Clearance {
   worst: Point,  // its y is the gap, which is negative if the cable would be in the ground
+  at: F64,       // the distance that she's told it's at
   shape: Shape,  // how the span hangs then
   low_stretches: List<Stretch>,
   basis: ProofOnly<List<Measured>>,  // the cells that these were found from
 }
+
+// Where the worst clearance goes on a graph of the gaps.
+pub fn Clearance.mark(self) -> Point { Point { x: @at, y: @worst.y } }
 
 // A cell with its floor's gaps to the ground, and the least and the greatest of them.
 pub data Measured { cell: Cell, gaps: List<Gap>, least: F64, greatest: F64 }
@@ -54,10 +58,18 @@ pub fn judge(edit travel: Travel, ground: Ground, required: F64) -> Clearance {
 
   cells = refine(edit travel, ground, required)
   gaps = cells.flat_map(measured => measured.gaps)
-  lowest_cell = cells.min_by(measured => measured.least) else panic("a span has a cell")
+  worst = flags.lowest(gaps)
+  (at, shape) = if travel.tied is none {
+    lowest_cell = cells.min_by(measured => measured.least) else panic("a span has a cell")
+    (worst.x, travel.positions[lowest_cell.cell.witness].shape)
+  } else {
+    pinpoint(edit travel, ground, cells, worst.y)
+  }
+
   Clearance {
-    worst: flags.lowest(gaps),
-    shape: travel.positions[lowest_cell.cell.witness].shape,
+    worst,
+    at,
+    shape,
     low_stretches: flags.low_stretches(gaps, required, ripple: precision),
     basis: proof_only(cells),
   }

@@ -171,7 +171,7 @@ fn clearance_graph(plan: Plan, graph: Chart, gaps: [Point]) -> List<Html> {
   }
 
   parts.push(graph.line("lowest", gaps))
-  for solved in plan.spans { parts.push(graph.dot("load", solved.clearance.worst)) }
+  for solved in plan.spans { parts.push(graph.dot("load", solved.clearance.mark())) }
   parts
 }
 

@@ -44,7 +44,7 @@ fn ends(solved: SolvedSpan, graph: Chart) -> (F64, F64) {
 }
 
 fn under_dot(solved: SolvedSpan, graph: Chart) -> Label {
-  worst = solved.clearance.worst
+  worst = solved.clearance.mark()
   style = if solved.clearance.low_stretches.is_empty() { "middle" } else { "middle bad" }
 
   // Two spans can be at their worst at the same tower, so each label keeps inside its own span.

@@ -5,7 +5,7 @@ import ./builtin_libm { BuiltinLibm }
 import ./clearance
 import ./libm { Libm }
 import ./model
-import ./sample_ties { random_tie, slack_tie }
+import ./sample_ties { random_tie, slack_tie, tie_off }
 import ./span { Shape }
 import ./terrain { Ground, Point }
 import ./travel { TiedSpan, Travel }
@@ -77,9 +77,9 @@ test "tied off, the clearance is never overstated, and at most 5 mm understated"
 
   for load_x in List.filled_by(30, _ => random_x(edit rng, place))
       + xs[..xs.size - 2]
-      + [found.worst.x] {
+      + [found.at] {
     shape = hang(place, load_x)
-    for x in [load_x, found.worst.x, random_x(edit rng, place)] {
+    for x in [load_x, found.at, random_x(edit rng, place)] {
       gap = shape.height_at(x) - ground.height_at(x)
       expect gap >= found.worst.y
       expect gap >= required or found.low_stretches.any(stretch => stretch.from <= x <= stretch.to)
@@ -89,6 +89,35 @@ test "tied off, the clearance is never overstated, and at most 5 mm understated"
   // The slow model comes that near the ground, with the load where it's said to be.
   (tight, load_x) = (found.shape.span, found.shape.load_x())
   aim = model.find_aim(tight, load_x) else panic("the model found no shape")
-  height = model.state_at(tight, load_x, aim, found.worst.x).y
-  expect 0.0 <= height - ground.height_at(found.worst.x) - found.worst.y <= 0.005 + 1e-5
+  height = model.state_at(tight, load_x, aim, found.at).y
+  expect 0.0 <= height - ground.height_at(found.at) - found.worst.y <= 0.005 + 1e-5
+}
+
+fn level_place(load: F64) -> TiedSpan {
+  TiedSpan { tie: tie_off([model.make_span(200.0, 0.0, 50e3, 20.0, load)], 21e6), index: 0 }
+}
+
+// Returns At and Load at, over ground that's given by its distances and its depths under the load.
+fn worst_places(place: TiedSpan, depths: [(F64, F64)]) -> (F64, F64) {
+  ground = Ground {
+    points: depths.map(((x, depth)) => Point { x, y: hang(place, x).left.to.y - depth }),
+  }
+
+  var travel = Travel.along_tied(place)
+  found = clearance.judge(edit travel, ground, 4.0)
+  (found.at, found.shape.load_x())
+}
+
+test "the worst clearance is put on the rock that's closer by a hair, with the load on it" {
+  place = level_place(each(0.0, 100.0, 12e3))
+  (first, second, worst) = each((5.0, 5.0001, 33.35), (5.0001, 5.0, 121.07))
+  depths = [(0.0, 20.0), (33.35, first), (80.0, 20.0), (121.07, second), (200.0, 20.0)]
+  expect worst_places(place, depths) == (worst, worst)
+}
+
+test "the worst clearance is put on a tower, though the ground hardly falls away from it" {
+  place = level_place(each(0.0, 12e3))
+  expect worst_places(place, [(0.0, 5.0), (0.1, 5.001), (10.0, 30.0), (200.0, 6.0)]) == (0.0, 0.0)
+  expect worst_places(place, [(0.0, 6.0), (190.0, 30.0), (199.9, 5.001), (200.0, 5.0)])
+    == (200.0, 200.0)
 }

@@ -1,0 +1,57 @@
+// Says where a tied-off span's worst clearance is. The floor is jagged, so its lowest corner can be
+// beside the tower or the survey point where the cable itself comes closest.
+part of clearance
+
+// In meters. Gaps that are this close differ only by rounding.
+const same_gap_within = 1e-7
+
+// A dense survey has thousands of points that come about as close as the worst. The load is put on
+// the closest of them, going by its path between the positions that are already solved.
+const points_to_solve = 16
+
+// The cable's gap to the ground at x, with the load at `load_x`.
+data Spot { x: F64, gap: F64, load_x: F64 }
+
+// Returns the place, and how the span hangs then. `cells` are the travel's, and `least` is their
+// least gap.
+fn pinpoint(edit travel: Travel, ground: Ground, cells: [Measured], least: F64) -> (F64, Shape) {
+  claim identical(travel.span, old travel.span) and identical(travel.tied, old travel.tied)
+
+  var witnessed = List<Spot>(), unsolved = List<Spot>()
+  for i, measured in cells {
+    witness = travel.positions[measured.cell.witness].shape
+    path = Segment {
+      from: travel.positions[i].shape.left.to,
+      to: travel.positions[i + 1].shape.left.to,
+    }
+
+    for corner in [measured.gaps[0].from] + measured.gaps.map(gap => gap.to) {
+      if corner.y > least + precision { continue }
+      (x, level) = (corner.x, ground.height_at(corner.x))
+      gap = witness.height_at(x) - level
+      witnessed.push(Spot { x, gap, load_x: witness.load_x() })
+      if path.from.x < x < path.to.x {
+        unsolved.push(Spot { x, gap: min(gap, path.height_at(x) - level), load_x: x })
+      }
+    }
+  }
+
+  unsolved.sort_by(spot => spot.gap)
+  travel.add(unsolved.first_items(points_to_solve).map(spot => spot.x))
+  under_load = travel.positions.map(position => {
+    Point { x, y } = position.shape.left.to
+    Spot { x, gap: y - ground.height_at(x), load_x: x }
+  })
+
+  // Of those that are as close, a tower or a survey point with the load on it comes first.
+  spots = under_load.filter(spot => is_landmark(spot.x, travel, ground)) + under_load + witnessed
+  closest = spots.map(spot => spot.gap).min() else panic("there's a position")
+  chosen =
+    spots.first_where(spot => spot.gap <= closest + same_gap_within) else panic("one is closest")
+  (chosen.x, travel.positions[travel.index_of(chosen.load_x)].shape)
+}
+
+fn is_landmark(x: F64, travel: Travel, ground: Ground) -> Bool {
+  next = ground.points.partition_point(point => point.x < x)
+  x == travel.span.from.x or x == travel.span.to.x or x == ground.points[next].x
+}
