@@ -101,6 +101,14 @@ test "a span that won't solve is named, and no answer is shown" with scenarios {
   })
 }
 
+test "a tied-off span that wouldn't solve if it were held is named" with scenarios {
+  with_site(level.replace("50 kN", "2 kN") + "\ntied with stiffness 21000 kN", () => {
+    result = run_site()
+    expect result.exit_code == 3 and result.stdout == "" and read_file("view.svg") is none
+    expect result.stderr.contains("span 1-2, from tower 1 (West) to 2 (East), won't solve")
+  })
+}
+
 test "every span that won't solve is named, and those that solve aren't" with scenarios {
   // The two long spans weigh more than the tension can hold up.
   long_spans = """

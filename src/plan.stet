@@ -4,10 +4,11 @@ import ./clearance { Clearance }
 import ./force { Force }
 import ./hyperbolic
 import ./site { Site }
-import ./span { Span }
-import ./support { Side, Support }
+import ./span { Shape, Span }
+import ./support { Loading, Side, Support }
 import ./terrain { Point }
-import ./travel { Travel }
+import ./tie { Tie }
+import ./travel { TiedSpan, Travel }
 
 pub data SolvedSpan { empty: Arc, travel: Travel, clearance: Clearance, outline: Outline }
 
@@ -77,13 +78,55 @@ pub fn solve(site: Site) -> Plan {
 
   // Every span is tried, and each one that won't solve is named.
   claim solve_span.calls.size == site.towers.size - 1
+    or (site.stiffness is not none and solve_span.calls.size == 2 * (site.towers.size - 1))
   claim if fails Unsolved { problems } {
-    every solve_span(line, _) failed _ {
+    every solve_span(line, _, _) failed _ {
       any problem in problems { names(problem, line, site) }
     }
   }
 
+  // A line that's tied off has to solve when held, since the search for its tension starts there.
   tensions = carry_tension(site)
+  var spans = solve_spans(site, tensions, none)
+  if site.stiffness is some(stiffness) {
+    tie = Tie {
+      spans: spans.map(held => held.travel.span),
+      empty: spans.map(held => held.empty),
+      stiffness,
+    }
+
+    spans = solve_spans(site, tensions, tie)
+  }
+
+  var supports = List<Support>()
+  for i in 0..site.towers.size {
+    invariant supports.size == i
+    invariant every at, tower in supports {
+      tower.is_end == (at == 0 or at == spans.size)
+        and identical(tower.tension, tensions[at])
+        and (at == 0 or identical(tower.empty.back, spans[at - 1].empty.pull_on_end()))
+        and (at == spans.size or identical(tower.empty.onward, spans[at].empty.pull_on_start()))
+    }
+
+    before = if i > 0 { spans[i - 1].at_end() } else { none }
+    after = if i < spans.size { spans[i].at_start() } else { none }
+    tied = if site.stiffness is none { none } else { tied_loadings(spans, i) }
+    supports.push(Support.between(before, after, tensions[i], site.load, tied) catch _ {
+      fail Unsolved { problems: [:unbalanced_tower(i)] }
+    })
+  }
+
+  Plan { site, spans, supports }
+}
+
+fn solve_spans(site: Site, tensions: [F64], tie: Tie?) -> List<SolvedSpan> {
+  claim solve_span.calls.size == site.towers.size - 1
+  claim if fails Unsolved { problems } {
+    every solve_span(line, _, _) failed _ {
+      any problem in problems { names(problem, line, site) }
+    }
+  }
+
   var spans = List<SolvedSpan>(), problems = List<Problem>()
   for i in 0..site.towers.size - 1 {
     invariant if problems.is_empty() {
@@ -103,8 +146,10 @@ pub fn solve(site: Site) -> Plan {
       load: site.load,
     }
 
+    tied = if tie is some(whole) { TiedSpan { tie: copy whole, index: i } } else { none }
+
     // The other spans are still tried, so that she hears of all that fail.
-    solved = solve_span(line, site) catch failure {
+    solved = solve_span(line, tied, site) catch failure {
       problems.push(match failure {
         span.Trouble(trouble) => :span(i, trouble)
         hyperbolic.Fault(fault) => :arithmetic(i, fault)
@@ -118,24 +163,12 @@ pub fn solve(site: Site) -> Plan {
 
   if not problems.is_empty() { fail Unsolved { problems } }
 
-  var supports = List<Support>()
-  for i in 0..site.towers.size {
-    invariant supports.size == i
-    invariant every at, tower in supports {
-      tower.is_end == (at == 0 or at == spans.size)
-        and identical(tower.tension, tensions[at])
-        and (at == 0 or identical(tower.empty.back, spans[at - 1].empty.pull_on_end()))
-        and (at == spans.size or identical(tower.empty.onward, spans[at].empty.pull_on_start()))
-    }
+  spans
+}
 
-    before = if i > 0 { spans[i - 1].at_end() } else { none }
-    after = if i < spans.size { spans[i].at_start() } else { none }
-    supports.push(Support.between(before, after, tensions[i], site.load) catch _ {
-      fail Unsolved { problems: [:unbalanced_tower(i)] }
-    })
-  }
-
-  Plan { site, spans, supports }
+// Returns what acts on a tower of a tied-off line, for each position of the load in each span.
+fn tied_loadings(spans: [SolvedSpan], tower: Int) -> List<Loading> {
+  spans.flat_map(solved => solved.travel.positions.map(position => position.loadings[tower]))
 }
 
 // Returns the tension at each tower. Neither a tower nor a rolling load changes it, so it differs
@@ -149,7 +182,7 @@ fn carry_tension(site: Site) -> List<F64> {
   site.towers.map(tower => site.tension + site.cable_weight * (tower.top.y - held.top.y))
 }
 
-fn solve_span(line: Span, site: Site) -> SolvedSpan {
+fn solve_span(line: Span, tied: TiedSpan?, site: Site) -> SolvedSpan {
   claim if succeeds {
     identical(result.travel.span, line)
       and line.is_empty_cable(result.empty)
@@ -157,8 +190,8 @@ fn solve_span(line: Span, site: Site) -> SolvedSpan {
       and result.clearance.is_fair(site.clearance)
   }
 
-  empty = line.hang_empty()
-  var travel = Travel.along(line)
+  empty = if tied is some(place) { place.tie.empty[place.index] } else { line.hang_empty() }
+  var travel = if tied is some(place) { Travel.along_tied(place) } else { Travel.along(line) }
   clearance = clearance.judge(edit travel, site.ground, site.clearance)
   lowest = travel.lowest_points()
   outline = Outline {
@@ -171,17 +204,17 @@ fn solve_span(line: Span, site: Site) -> SolvedSpan {
 }
 
 fn SolvedSpan.at_start(self) -> Side {
-  Side {
-    empty: @empty.pull_on_start(),
-    loaded: @travel.positions.map(position => position.shape.left.pull_on_start()),
-  }
+  Side { empty: @empty.pull_on_start(), loaded: @held_pulls(shape => shape.left.pull_on_start()) }
 }
 
 fn SolvedSpan.at_end(self) -> Side {
-  Side {
-    empty: @empty.pull_on_end(),
-    loaded: @travel.positions.map(position => position.shape.right.pull_on_end()),
-  }
+  Side { empty: @empty.pull_on_end(), loaded: @held_pulls(shape => shape.right.pull_on_end()) }
+}
+
+// A tied-off span has none, since its load also changes the pull on the tower's other side.
+fn SolvedSpan.held_pulls(self, pull: fn(Shape) -> Force) -> List<Force> {
+  if @travel.tied is not none { return [] }
+  @travel.positions.map(position => pull(position.shape))
 }
 
 pub fn Plan.passes(self) -> Bool {
@@ -195,11 +228,15 @@ pub fn Plan.passes(self) -> Bool {
     and not @is_overloaded()
 }
 
-// No tower's tension is over the strength divided by the factor, by one part in a trillion.
+// In no loading is a tower's tension over the strength divided by the factor, by one part in a
+// trillion. A tied-off cable has 2 N to spare.
 pub spec fn Plan.is_strong_enough(self) -> Bool {
   strength = @site.strength else return true
   every tower in @supports {
-    tower.tension <= strength.breaking / strength.safety_factor * (1.0 + 1e-12)
+    every loading in tower.loadings {
+      tower.tension + loading.rise + (if tower.is_tied { 2.0 } else { 0.0 })
+        <= strength.breaking / strength.safety_factor * (1.0 + 1e-12)
+    }
   }
 }
 
@@ -208,7 +245,12 @@ pub fn Plan.is_overloaded(self) -> Bool {
   claim result != @is_strong_enough()
 
   strength = @site.strength else return false
-  @supports.any(tower => site.exceeds(tower.tension, strength.allowed()))
+  @supports.any(tower => {
+    margin = if tower.is_tied { support.tied_margin } else { 0.0 }
+    tower.loadings.any(
+      loading => site.exceeds(tower.tension + loading.rise + margin, strength.allowed())
+    )
+  })
 }
 
 // Returns the index of the first of the highest towers, which has the greatest tension.

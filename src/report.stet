@@ -49,7 +49,11 @@ fn tower_table(plan: Plan) -> Text {
     (_, greatest) = tower.range(force => force.magnitude())
     rows.push([
       wording.tower_name(plan.site, i),
-      kilonewtons(tower.tension),
+      if tower.is_tied {
+        force_range((tower.tension, tower.greatest_tension()))
+      } else {
+        kilonewtons(tower.tension)
+      },
       kilonewtons(empty.x),
       kilonewtons(-empty.y),
       force_range(tower.range(force => force.x)),

@@ -9,6 +9,9 @@ pub const gravity = 9.80665
 const largest_number = 1e6
 const smallest_positive = 0.001
 
+// The stiffness has to be at least this many times the tension.
+const least_stiffness_ratio = 20.0
+
 // After a tower's height, these would be taken for its name. Words that could well start a name,
 // such as Foot and Yard, aren't here.
 const other_units: List<Text> = ["ft", "ft.", "feet", "'", "yd", "yds", "yards", "cm", "mm"]
@@ -33,6 +36,7 @@ pub data Site {
   tensioned_end: End,
   load: F64,
   clearance: F64,
+  stiffness: F64? = none,  // given if the cable is tied off, empty, at that tension
   strength: Strength? = none,
 } where towers.size >= 2
 
@@ -43,6 +47,7 @@ table Keyword | example: Str {
   tension     | "tension 90 kN at last"
   load        | "load 1200 kg"
   clearance   | "clearance 4 m"
+  tied        | "tied with stiffness 21000 kN"
   strength    | "strength 420 kN factor 3"
   tower       | "tower DISTANCE HEIGHT [NAME]"
   ground      | "ground DISTANCE ELEVATION"
@@ -52,6 +57,9 @@ table Keyword | example: Str {
 type TowerLine { line: Int, x: F64, height: F64, name: Text }
   claim is_plain_name(@name)
 
+// A stiffness that isn't checked yet, since the tension may come after it.
+data TiedLine { line: Int, stiffness: F64 }
+
 type Draft {
   line: Int = 0,
   points: List<Point> = [],
@@ -60,6 +68,7 @@ type Draft {
   tension: (F64, End)? = none,
   load: F64? = none,
   clearance: F64? = none,
+  tied: TiedLine? = none,
   strength: Strength? = none,
 }
 
@@ -94,9 +103,13 @@ fn with_plain_endings(text: Str) -> Text {
 }
 
 fn Draft.read_line(edit self, words: [Str]) {
-  keyword = Keyword.from_name(words[0])
-    else fail @mistake("expected cable, tension, load, clearance, tower or ground (or strength)")
-  if @has_setting(keyword) { fail @mistake("{keyword.name} is given twice") }
+  keyword = Keyword.from_name(words[0]) else fail @mistake(
+    "expected cable, tension, load, clearance, tower or ground (or tied or strength)"
+  )
+  if @has_setting(keyword) {
+    setting = if keyword is :tied { "tied with stiffness" } else { keyword.name }
+    fail @mistake("{setting} is given twice")
+  }
 
   match (keyword, words[1..]) {
     (:cable, [mass, "kg/m"]) =>
@@ -107,6 +120,10 @@ fn Draft.read_line(edit self, words: [Str]) {
     }
     (:load, [mass, "kg"]) => @load = @number(mass, "the load", 0.0) * gravity
     (:clearance, [length, "m"]) => @clearance = @number(length, "the clearance", 0.0)
+    (:tied, ["with", "stiffness", force, "kN"]) => @tied = TiedLine {
+      line: @line,
+      stiffness: @number(force, "the stiffness", smallest_positive) * 1000.0,
+    }
     (:strength, [force, "kN", "factor", factor]) => @strength = Strength {
       breaking: @number(force, "the strength", smallest_positive) * 1000.0,
       safety_factor: @number(factor, "the safety factor", 1.0),
@@ -126,6 +143,7 @@ fn Draft.has_setting(self, keyword: Keyword) -> Bool {
     :tension => @tension is not none
     :load => @load is not none
     :clearance => @clearance is not none
+    :tied => @tied is not none
     :strength => @strength is not none
     :tower | :ground => false
   }
@@ -185,6 +203,13 @@ fn Draft.finish(self) -> Site {
     fail Mistake { line: none, message: "two towers are needed" }
   }
 
+  if @tied is some(tied) and exceeds(least_stiffness_ratio * tension, tied.stiffness) {
+    fail Mistake {
+      line: tied.line,
+      message: "the stiffness must be at least {least_stiffness_ratio} times the tension",
+    }
+  }
+
   ground = Ground { points: @points }
   towers = @towers.map(tower => tower.stand_on(ground))
   Site {
@@ -195,6 +220,7 @@ fn Draft.finish(self) -> Site {
     tensioned_end,
     load,
     clearance,
+    stiffness: @tied?.stiffness,
     strength: @strength,
   }
 }

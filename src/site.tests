@@ -68,11 +68,31 @@ test "a line that's malformed, repeated or missing is refused" {
   expect complaint("1000 kg", "1000 lb") == "3: expected a line like: load 1200 kg"
   expect complaint("last", "top") == "2: the tension must be at first or at last"
   expect complaint("load", "lode")
-    == "3: expected cable, tension, load, clearance, tower or ground (or strength)"
+    == "3: expected cable, tension, load, clearance, tower or ground (or tied or strength)"
   expect complaint("clearance 4 m", "load 5 kg") == "4: load is given twice"
   expect complaint("clearance 4 m", "") == "a line is missing, like: clearance 4 m"
   expect complaint("tower 50 12", "") == "two towers are needed"
   expect complaint("ground 0 100", "") == "two ground points are needed"
+}
+
+test "a tied-off cable is read once, and needs a stiffness of 20 times the tension" {
+  (lines, message) = each(
+    ("tied with stiffness 1 kN", "1: the stiffness must be at least 20 times the tension"),
+    ("tied with stiffness inf kN", "1: the stiffness must be a number from 0.001 to 1000000"),
+    ("tied", "1: expected a line like: tied with stiffness 21000 kN"),
+    ("tied with stiffness 21 MN", "1: expected a line like: tied with stiffness 21000 kN"),
+    ("tied with stiffness 9000 kN\ntied", "2: tied with stiffness is given twice"),
+  )
+  expect complaint("cable", "{lines}\ncable") == message
+}
+
+test "a stiffness of just 20 times the tension will do, whatever the decimals" (more: u16) {
+  thousandths = 1 + Int(more)
+  others = sample.lines().filter(line => not line.contains("tension")).join("\n")
+  text = "{others}\ntension {thousandths}e-3 kN at first\ntied with stiffness"
+  expect parse("{text} {20 * thousandths}e-3 kN").stiffness is some(stiffness)
+    and stiffness.is_near(20.0 * F64(thousandths), 1e-6)
+  expect parse("{text} {20 * thousandths - 1}.999e-3 kN") fails Mistake { .. }
 }
 
 test "a strength is read once, and needs a force and a safety factor of at least 1" {

@@ -9,12 +9,22 @@ import ./support
 
 const overloaded = "OVERLOADED: the tension is more than the cable's strength allows."
 
+const held_stretch: List<Text> = [
+  "Stretch: none. The tension is held at one end, as by a counterweight that takes up any slack.",
+  "A cable that's tied off at both ends gets tighter under load, and pulls harder than shown.",
+  "It can then lift off a tower that passes here.",
+]
+
+const tied_stretch: List<Text> = [
+  "Stretch: in proportion to tension. The cable is tied off empty, and keeps its weight per meter.",
+  "Cold, or friction at the towers, can make it pull harder than shown.",
+  "Heat, or an anchor that gives, can make it hang lower than shown.",
+]
+
 pub fn assumptions(site: Site) -> List<Text> {
   left_out = if site.strength is none { "wind, ice or safety factor" } else { "wind or ice" }
-  [
-    "Stretch: none. The tension is held at one end, as by a counterweight that takes up any slack.",
-    "A cable that's tied off at both ends gets tighter under load, and pulls harder than shown.",
-    "It can then lift off a tower that passes here.",
+  stretch = if site.stiffness is none { held_stretch } else { tied_stretch }
+  stretch + [
     "Friction: none. The cable slides freely over each tower, and is fastened at the end towers.",
     "One load rolls on the cable, held by a haul rope whose weight and pull on towers are left out.",
     "A load that grips the cable can hang lower than shown.",
@@ -30,9 +40,11 @@ pub fn inputs(site: Site) -> Text {
     :last => site.towers.size - 1
   }
 
+  rigged = if site.stiffness is none { "held" } else { "tied off" }
   var line = "Cable {plain(site.cable_weight / gravity)} kg/m, "
-    + "held at {plain(site.tension / 1000.0)} kN at tower {tower_name(site, held)}. "
+    + "{rigged} at {plain(site.tension / 1000.0)} kN at tower {tower_name(site, held)}. "
     + "Load {plain(site.load / gravity)} kg. Clearance {plain(site.clearance)} m."
+  if site.stiffness is some(stiffness) { line.add(" Stiffness {plain(stiffness / 1000.0)} kN.") }
   if site.strength is some(Strength { breaking, safety_factor }) {
     line.add(" Strength {plain(breaking / 1000.0)} kN, safety factor {plain(safety_factor)}.")
   }
@@ -100,13 +112,16 @@ pub fn notes(plan: Plan) -> List<Text> {
     )
   }
 
-  if plan.site.strength is not none { lines.push(greatest_tension(plan)) }
+  if plan.site.stiffness is not none or plan.site.strength is not none {
+    lines.push(greatest_tension(plan))
+  }
+
   lines
 }
 
 fn greatest_tension(plan: Plan) -> Text {
   i = plan.highest_tower()
-  var line = "Greatest tension: {kilonewtons(plan.supports[i].tension)} kN "
+  var line = "Greatest tension: {kilonewtons(plan.supports[i].greatest_tension())} kN "
     + "at tower {tower_name(plan.site, i)}."
   if plan.site.strength is some(strength) {
     line.add(" Allowed: {kilonewtons(strength.allowed())} kN.")
