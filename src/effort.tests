@@ -40,6 +40,20 @@ test "a line with no load takes no more work than with one" {
   expect calls_to_solve(unloaded) <= calls_to_solve(unloaded.replace("load 0", "load 1000"))
 }
 
+test "a tied-off span takes no more work than a held one, though its search is far longer" {
+  held = """
+    cable 2 kg/m
+    tension 60 kN at last
+    load 1000 kg
+    clearance 4 m
+    tower 0 14
+    tower 200 14
+    ground 0 0
+    ground 200 10
+    """
+  expect calls_to_solve("{held}\ntied with stiffness 21000 kN") <= calls_to_solve(held)
+}
+
 test "however light the load is, a span's travel costs no more than 300 shapes" (seed: u32) {
   var rng = random.new(seed)
   heavy = model.random_span(edit rng)

@@ -65,6 +65,10 @@ pub type Problem =
 
 pub data Unsolved { problems: List<Problem> }
 
+pub spec fn is_named(line: Span, problems: [Problem], site: Site) -> Bool {
+  any problem in problems { names(problem, line, site) }
+}
+
 pub spec fn names(problem: Problem, line: Span, site: Site) -> Bool {
   match problem {
     :span(i, _) | :arithmetic(i, _) =>
@@ -74,29 +78,21 @@ pub spec fn names(problem: Problem, line: Span, site: Site) -> Bool {
 }
 
 pub fn solve(site: Site) -> Plan {
-  claim if succeeds { identical(result.site, site) and solve_span never failed }
+  claim if succeeds {
+    identical(result.site, site) and solve_span never failed and try_held never failed
+  }
 
   // Every span is tried, and each one that won't solve is named.
-  claim solve_span.calls.size == site.towers.size - 1
-    or (site.stiffness is not none and solve_span.calls.size == 2 * (site.towers.size - 1))
+  claim site.stiffness is none or try_held.calls.size == site.towers.size - 1
+  claim if try_held never failed { solve_span.calls.size == site.towers.size - 1 }
   claim if fails Unsolved { problems } {
-    every solve_span(line, _, _) failed _ {
-      any problem in problems { names(problem, line, site) }
-    }
+    (every solve_span(line, _, _) failed _ { is_named(line, problems, site) })
+      and every try_held(line) failed _ { is_named(line, problems, site) }
   }
 
-  // A line that's tied off has to solve when held, since the search for its tension starts there.
   tensions = carry_tension(site)
-  var spans = solve_spans(site, tensions, none)
-  if site.stiffness is some(stiffness) {
-    tie = Tie {
-      spans: spans.map(held => held.travel.span),
-      empty: spans.map(held => held.empty),
-      stiffness,
-    }
-
-    spans = solve_spans(site, tensions, tie)
-  }
+  tie = if site.stiffness is some(stiffness) { tie_off(site, tensions, stiffness) } else { none }
+  spans = solve_spans(site, tensions, tie)
 
   var supports = List<Support>()
   for i in 0..site.towers.size {
@@ -119,12 +115,50 @@ pub fn solve(site: Site) -> Plan {
   Plan { site, spans, supports }
 }
 
+fn span_after(site: Site, tensions: [F64], i: Int) -> Span {
+  Span {
+    from: site.towers[i].top,
+    to: site.towers[i + 1].top,
+    from_tension: tensions[i],
+    to_tension: tensions[i + 1],
+    cable_weight: site.cable_weight,
+    load: site.load,
+  }
+}
+
+// A line that's tied off has to solve when held, since the search for its tension starts there.
+fn tie_off(site: Site, tensions: [F64], stiffness: F64) -> Tie {
+  var spans = List<Span>(), empty = List<Arc>(), problems = List<Problem>()
+  for i in 0..site.towers.size - 1 {
+    line = span_after(site, tensions, i)
+    arc = try_held(line) catch failure {
+      problems.push(match failure {
+        span.Trouble(trouble) => :span(i, trouble)
+        hyperbolic.Fault(fault) => :arithmetic(i, fault)
+      })
+
+      continue
+    }
+
+    spans.push(line)
+    empty.push(arc)
+  }
+
+  if not problems.is_empty() { fail Unsolved { problems } }
+  Tie { spans, empty, stiffness }
+}
+
+// Returns the empty cable, if the span can carry the load all the way with its tension held.
+fn try_held(line: Span) -> Arc {
+  empty = line.hang_empty()
+  _ = Travel.along(line)
+  empty
+}
+
 fn solve_spans(site: Site, tensions: [F64], tie: Tie?) -> List<SolvedSpan> {
   claim solve_span.calls.size == site.towers.size - 1
   claim if fails Unsolved { problems } {
-    every solve_span(line, _, _) failed _ {
-      any problem in problems { names(problem, line, site) }
-    }
+    every solve_span(line, _, _) failed _ { is_named(line, problems, site) }
   }
 
   var spans = List<SolvedSpan>(), problems = List<Problem>()
@@ -137,15 +171,7 @@ fn solve_spans(site: Site, tensions: [F64], tie: Tie?) -> List<SolvedSpan> {
       }
     }
 
-    line = Span {
-      from: site.towers[i].top,
-      to: site.towers[i + 1].top,
-      from_tension: tensions[i],
-      to_tension: tensions[i + 1],
-      cable_weight: site.cable_weight,
-      load: site.load,
-    }
-
+    line = span_after(site, tensions, i)
     tied = if tie is some(whole) { TiedSpan { tie: copy whole, index: i } } else { none }
 
     // The other spans are still tried, so that she hears of all that fail.
