@@ -20,6 +20,7 @@ pub type Plan {
   pub readonly site: Site,
   pub readonly spans: List<SolvedSpan>,
   pub readonly supports: List<Support>,
+  pub readonly tie: Tie?,
 }
   claim @spans.size + 1 == @site.towers.size and @supports.size == @site.towers.size
   claim every i, solved in @spans { is_judged(solved, @site, i) }
@@ -28,14 +29,54 @@ pub type Plan {
     tower.is_end == (i == 0 or i == @spans.size) and identical(tower.tension, tension_at(@site, i))
   }
 
-// This is the site's span i, and its clearance is judged against the survey from tower to tower.
-pub spec fn is_judged(solved: SolvedSpan, site: Site, i: Int) -> Bool {
-  line = solved.travel.span
+  // A line is solved as tied off just if its site says so, and then as a whole.
+  claim is_tie_of(@tie, @site)
+  claim every i, solved in @spans { is_part_of(solved, @tie, i) }
+  claim every i, tower in @supports { bears_all(tower, i, @spans, @tie is not none) }
+
+pub spec fn is_tie_of(tie: Tie?, site: Site) -> Bool {
+  whole = tie else return site.stiffness is none
+  identical(site.stiffness, whole.stiffness)
+    and whole.spans.size == site.towers.size - 1
+    and whole.empty.size == whole.spans.size
+    and every i, line in whole.spans {
+      is_span_of(line, site, i) and line.is_empty_cable(whole.empty[i])
+    }
+}
+
+pub spec fn is_span_of(line: Span, site: Site, i: Int) -> Bool {
   0 <= i < site.towers.size - 1
     and identical(line.from, site.towers[i].top)
     and identical(line.to, site.towers[i + 1].top)
+    and identical(line.from_tension, tension_at(site, i))
+    and identical(line.to_tension, tension_at(site, i + 1))
     and identical(line.cable_weight, site.cable_weight)
     and identical(line.load, site.load)
+}
+
+pub spec fn is_part_of(solved: SolvedSpan, tie: Tie?, i: Int) -> Bool {
+  place = solved.travel.tied else return tie is none
+  identical(tie, place.tie) and place.index == i and identical(place.tie.empty.get(i), solved.empty)
+}
+
+// Tower i of a tied-off line is judged for every position of the load, in every span.
+pub spec fn bears_all(tower: Support, i: Int, spans: [SolvedSpan], is_tied: Bool) -> Bool {
+  tower.is_tied == is_tied and (not is_tied or has_all(tower.loadings, i, spans))
+}
+
+pub spec fn has_all(loadings: [Loading], tower: Int, spans: [SolvedSpan]) -> Bool {
+  every solved in spans {
+    every position in solved.travel.positions {
+      0 <= tower < position.loadings.size
+        and support.has_loading(loadings, position.loadings[tower])
+    }
+  }
+}
+
+// This is the site's span i, and its clearance is judged against the survey from tower to tower.
+pub spec fn is_judged(solved: SolvedSpan, site: Site, i: Int) -> Bool {
+  line = solved.travel.span
+  is_span_of(line, site, i)
     and line.is_empty_cable(solved.empty)
     and clearance.is_surveyed(solved.clearance.basis, line.from.x, line.to.x, site.ground)
     and solved.clearance.is_fair(site.clearance)
@@ -97,6 +138,7 @@ pub fn solve(site: Site) -> Plan {
   var supports = List<Support>()
   for i in 0..site.towers.size {
     invariant supports.size == i
+    invariant every at, tower in supports { bears_all(tower, at, spans, tie is not none) }
     invariant every at, tower in supports {
       tower.is_end == (at == 0 or at == spans.size)
         and identical(tower.tension, tensions[at])
@@ -106,16 +148,24 @@ pub fn solve(site: Site) -> Plan {
 
     before = if i > 0 { spans[i - 1].at_end() } else { none }
     after = if i < spans.size { spans[i].at_start() } else { none }
-    tied = if site.stiffness is none { none } else { tied_loadings(spans, i) }
+    tied = if tie is none { none } else { tied_loadings(spans, i) }
     supports.push(Support.between(before, after, tensions[i], site.load, tied) catch _ {
       fail Unsolved { problems: [:unbalanced_tower(i)] }
     })
   }
 
-  Plan { site, spans, supports }
+  Plan { site, spans, supports, tie }
+}
+
+spec fn is_carried(tensions: [F64], site: Site) -> Bool {
+  tensions.size == site.towers.size
+    and every i, tension in tensions { identical(tension, tension_at(site, i)) }
 }
 
 fn span_after(site: Site, tensions: [F64], i: Int) -> Span {
+  proved require is_carried(tensions, site)
+  claim is_span_of(result, site, i)
+
   Span {
     from: site.towers[i].top,
     to: site.towers[i + 1].top,
@@ -128,8 +178,22 @@ fn span_after(site: Site, tensions: [F64], i: Int) -> Span {
 
 // A line that's tied off has to solve when held, since the search for its tension starts there.
 fn tie_off(site: Site, tensions: [F64], stiffness: F64) -> Tie {
+  proved require is_carried(tensions, site), identical(site.stiffness, stiffness)
+  claim if succeeds { is_tie_of(result, site) }
+  claim succeeds == (try_held never failed)
+  claim try_held.calls.size == site.towers.size - 1
+  claim if fails Unsolved { problems } {
+    every try_held(line) failed _ { is_named(line, problems, site) }
+  }
+
   var spans = List<Span>(), empty = List<Arc>(), problems = List<Problem>()
   for i in 0..site.towers.size - 1 {
+    invariant if problems.is_empty() {
+      spans.size == i and empty.size == i and every at, done in spans {
+        is_span_of(done, site, at) and done.is_empty_cable(empty[at])
+      }
+    }
+
     line = span_after(site, tensions, i)
     arc = try_held(line) catch failure {
       problems.push(match failure {
@@ -150,12 +214,21 @@ fn tie_off(site: Site, tensions: [F64], stiffness: F64) -> Tie {
 
 // Returns the empty cable, if the span can carry the load all the way with its tension held.
 fn try_held(line: Span) -> Arc {
+  claim if succeeds { line.is_empty_cable(result) }
+
   empty = line.hang_empty()
   _ = Travel.along(line)
   empty
 }
 
 fn solve_spans(site: Site, tensions: [F64], tie: Tie?) -> List<SolvedSpan> {
+  proved require is_carried(tensions, site), is_tie_of(tie, site)
+  claim if succeeds {
+    solve_span never failed
+      and result.size == site.towers.size - 1
+      and every i, solved in result { is_judged(solved, site, i) and is_part_of(solved, tie, i) }
+  }
+
   claim solve_span.calls.size == site.towers.size - 1
   claim if fails Unsolved { problems } {
     every solve_span(line, _, _) failed _ { is_named(line, problems, site) }
@@ -165,9 +238,7 @@ fn solve_spans(site: Site, tensions: [F64], tie: Tie?) -> List<SolvedSpan> {
   for i in 0..site.towers.size - 1 {
     invariant if problems.is_empty() {
       spans.size == i and every at, solved in spans {
-        is_judged(solved, site, at)
-          and identical(solved.travel.span.from_tension, tensions[at])
-          and identical(solved.travel.span.to_tension, tensions[at + 1])
+        is_judged(solved, site, at) and is_part_of(solved, tie, at)
       }
     }
 
@@ -194,6 +265,8 @@ fn solve_spans(site: Site, tensions: [F64], tie: Tie?) -> List<SolvedSpan> {
 
 // Returns what acts on a tower of a tied-off line, for each position of the load in each span.
 fn tied_loadings(spans: [SolvedSpan], tower: Int) -> List<Loading> {
+  claim has_all(result, tower, spans)
+
   spans.flat_map(solved => solved.travel.positions.map(position => position.loadings[tower]))
 }
 
@@ -209,6 +282,17 @@ fn carry_tension(site: Site) -> List<F64> {
 }
 
 fn solve_span(line: Span, tied: TiedSpan?, site: Site) -> SolvedSpan {
+  proved require if tied is some(place) {
+    identical(place.tie.spans.get(place.index), line)
+      and place.tie.empty.get(place.index) is some(arc)
+      and line.is_empty_cable(arc)
+  }
+
+  claim if succeeds { identical(result.travel.tied, tied) }
+  claim if succeeds and tied is some(place) {
+    identical(place.tie.empty.get(place.index), result.empty)
+  }
+
   claim if succeeds {
     identical(result.travel.span, line)
       and line.is_empty_cable(result.empty)

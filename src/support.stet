@@ -60,7 +60,7 @@ pub fn Support.between(
 ) -> Support {
   claim if succeeds { result.is_tied == (tied is not none) }
   claim if succeeds and tied is some(given) {
-    every loading in given { result.bears(loading) }
+    every loading in given { has_loading(result.loadings, loading) }
   }
 
   claim if succeeds { result.is_end == (before is none or after is none) }
@@ -91,8 +91,8 @@ pub fn Support.between(
   }
 }
 
-pub spec fn Support.bears(self, loading: Loading) -> Bool {
-  any own in @loadings { identical(own, loading) }
+pub spec fn has_loading(loadings: [Loading], loading: Loading) -> Bool {
+  any own in loadings { identical(own, loading) }
 }
 
 // In every loading, the forces on the tower's top add up to a downward one, of more than a

@@ -77,8 +77,23 @@ pub fn Tie.hang(self, loaded: Size, load_x: F64) -> Line {
   }
 
   proposed = with Libm = Estimates {} { @propose(loaded, load_x) }
+  @confirm(proposed, loaded, load_x)
+}
+
+// Hangs the line again by the C library, with the rise and the aims that were proposed.
+fn Tie.confirm(self, proposed: Line, loaded: Size, load_x: F64) -> Line {
+  require loaded < @spans.size
+  claim if succeeds {
+    @allows(result, loaded) and result.shapes[loaded].load_x() == load_x
+  }
+
   var shapes = List<Shape>()
   for i in 0..@spans.size {
+    invariant shapes.size == i and (i <= loaded or shapes[loaded].load_x() == load_x)
+    invariant every at, shape in shapes {
+      is_tightened(shape.span, @spans[at], proposed.rise, at == loaded)
+    }
+
     (tight, x) = @tightened(i, proposed.rise, loaded, load_x)
     shapes.push(tight.hang_aimed(proposed.shapes[i].left.start.value, x))
   }

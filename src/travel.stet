@@ -62,7 +62,7 @@ pub data Cell {
 
 pub fn Travel.along(span: Span) -> Travel {
   require span.from.x < span.to.x
-  claim if succeeds { identical(result.span, span) }
+  claim if succeeds { identical(result.span, span) and result.tied is none }
 
   length = span.to.x - span.from.x
   var shapes: List<Shape> = [span.hang(span.from.x)]
@@ -96,13 +96,32 @@ fn Travel.moves_cable(self) -> Bool {
 pub fn Travel.add(edit self, places: [F64]) {
   claim identical(@span, old @span) and identical(@tied, old @tied)
 
-  added = places.map(x => solve(@span, @tied, x))
-  prove every position in added { is_solved(position, @span, @tied) }
+  added = solve_each(@span, @tied, places)
   positions = replace(edit @positions, []) + added
   @positions = in_order(positions)
 }
 
+fn solve_each(span: Span, tied: TiedSpan?, places: [F64]) -> List<Position> {
+  claim if succeeds {
+    every position in result {
+      is_solved(position, span, tied) and span.from.x <= position.load_x() <= span.to.x
+    }
+  }
+
+  var positions = List<Position>()
+  for x in places {
+    invariant every position in positions {
+      is_solved(position, span, tied) and span.from.x <= position.load_x() <= span.to.x
+    }
+
+    positions.push(solve(span, tied, x))
+  }
+
+  positions
+}
+
 fn solve(span: Span, tied: TiedSpan?, load_x: F64) -> Position {
+  require span.from.x <= load_x <= span.to.x
   claim if succeeds { is_solved(result, span, tied) and result.load_x() == load_x }
 
   place = tied else return Position { shape: span.hang(load_x) }

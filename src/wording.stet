@@ -73,6 +73,20 @@ pub fn warnings(plan: Plan) -> List<Text> {
 
   claim plan.is_strong_enough() or result.has(overloaded)
 
+  var lines = warnings_of_places(plan)
+  if plan.is_overloaded() { lines.push(overloaded) }
+  lines
+}
+
+fn warnings_of_places(plan: Plan) -> List<Text> {
+  claim every i, solved in plan.spans {
+    every stretch in solved.clearance.low_stretches { result.has(too_low(i, stretch)) }
+  }
+
+  claim every i, tower in plan.supports {
+    tower.is_end or support.is_pressed_down(tower) or result.has(lift_off(plan, i))
+  }
+
   var lines = List<Text>()
   for i, solved in plan.spans {
     for stretch in solved.clearance.low_stretches { lines.push(too_low(i, stretch)) }
@@ -82,7 +96,6 @@ pub fn warnings(plan: Plan) -> List<Text> {
     if tower.lifts_off() { lines.push(lift_off(plan, i)) }
   }
 
-  if plan.is_overloaded() { lines.push(overloaded) }
   lines
 }
 
