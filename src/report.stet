@@ -24,7 +24,7 @@ fn span_table(plan: Plan) -> Text {
       fixed(plan.site.towers[i].top.x, 1),
       fixed(plan.site.towers[i + 1].top.x, 1),
       wording.clearance(found.worst.y),
-      fixed(found.worst.x, 1),
+      fixed(found.at, 1),
       fixed(found.shape.load_x(), 1),
       if found.low_stretches.is_empty() {
         "ok"

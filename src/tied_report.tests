@@ -1,6 +1,9 @@
 // The owner's reports for lines that are tied off.
 import ./builtin_libm { BuiltinLibm }
 import ./libm { Libm }
+import ./plan
+import ./report
+import ./site
 import ./whole_report { expect_whole_report }
 
 with Libm = BuiltinLibm {}
@@ -157,4 +160,25 @@ test "a tied-off hillside is too low and overloaded" {
     The ground runs straight from each survey point to the next.
     """
   expect_whole_report(text, expected)
+}
+
+test "At and Load at both give the tower, though the ground hardly falls away from it" {
+  text = """
+    cable 4.6 kg/m
+    tension 59.656 kN at first
+    load 41.7 kg
+    clearance 6.4 m
+    tied with stiffness 2454.372 kN
+    tower 0 8
+    tower 172 13
+    tower 456 7
+    ground 0 492
+    ground 172 496.9
+    ground 205.1 505.7
+    ground 306.4 536.6
+    ground 456 616.5
+    """
+  printed = report.write(plan.solve(site.parse(text)))
+  row = printed.lines().first_where(line => line.starts_with("2-3 ")) else panic("{printed}")
+  expect row.words().list().join(" ") == "2-3 172.0 456.0 6.99 456.0 456.0 ok"
 }
