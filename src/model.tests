@@ -100,6 +100,25 @@ pub fn unstretched_length(span: Span, load_x: F64, stiffness: F64) -> F64 {
   end.length - end.strain / stiffness
 }
 
+// Returns a tied-off line's spans with the load at `load_x`, in the one whose index is `loaded`.
+// The secant method finds the rise in tension that keeps the unstretched length.
+pub fn tied_spans(spans: [Span], loaded: Int, load_x: F64, stiffness: F64) -> List<Span> {
+  empty = spans.sum(span => unstretched_length(tightened(span, 0.0, false), span.from.x, stiffness))
+  var rise = 0.0, step = 100.0, before: F64? = none
+  for _ in 0..50 {
+    tight = List.filled_by(spans.size, i => tightened(spans[i], rise, i == loaded))
+    spare = tight.sum(
+      span => unstretched_length(span, load_x.clamp(span.from.x, span.to.x), stiffness)
+    ) - empty
+    if spare.abs() <= 1e-7 { return tight }
+    if before is some(last) { step *= spare / (last - spare) }
+    before = spare
+    rise += step
+  }
+
+  panic("the model found no tension")
+}
+
 // A span that starts at the origin.
 pub fn make_span(length: F64, rise: F64, tension: F64, cable_weight: F64, load: F64) -> Span {
   Span {

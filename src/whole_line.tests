@@ -141,6 +141,127 @@ test "each tower's forces are the slow model's, and each lift-off is told" (seed
   expect printed.contains("FAILS") == has_warning and printed.contains("PASSES") != has_warning
 }
 
+test "tied off, no load in any span does worse than the report says" (seed: u32) {
+  set_time_limit(120s)
+  var rng = random.new(seed)
+  hill = random_hillside(edit rng)
+  stiffness = model.random_stiffness(edit rng, 100e3)
+  printed =
+    Hillside { ..hill, text: "{hill.text}tied with stiffness {stiffness / 1000.0} kN" }.report()
+
+  for loaded, span in hill.spans {
+    load_x = span.from.x + rng.float() * (span.to.x - span.from.x)
+    tight = model.tied_spans(hill.spans, loaded, load_x, stiffness)
+    expect_gaps_covered(printed, hill, tight, load_x)
+    expect_forces_covered(printed, tight, load_x)
+  }
+}
+
+// `tight` is how each span hangs with the load at `load_x`.
+fn expect_gaps_covered(printed: Str, hill: Hillside, tight: [Span], load_x: F64) {
+  for i, span in tight {
+    name = "{i + 1}-{i + 2}"
+    worst = numbers_after("{name} ", printed)[0][2]
+    stretches = numbers_after("TOO LOW: span {name},", printed)
+    for at in 4 * i..4 * i + 4 {
+      (from, to) = (hill.survey[at], hill.survey[at + 1])
+      x = load_x.clamp(from.x, to.x)
+      level = from.y + (to.y - from.y) * (x - from.x) / (to.x - from.x)
+      gap = state_at(span, load_x.clamp(span.from.x, span.to.x), x).y - level
+      expect worst <= gap
+      expect gap >= hill.clearance or stretches.any(ends => ends[0] <= x <= ends[1])
+    }
+  }
+}
+
+fn expect_forces_covered(printed: Str, tight: [Span], load_x: F64) {
+  rounding = 0.006
+  for tower in 0..=tight.size {
+    [_, most_tension, _, _, least_along, most_along, least_down, most_down, greatest] =
+      numbers_after("{tower + 1} ", printed)[0] else panic("a tower's row has nine numbers")
+    tension = if tower == 0 { tight[0].from_tension } else { tight[tower - 1].to_tension }
+    expect tension / 1000.0 <= most_tension + rounding
+
+    force = tied_force_on(tower, tight, load_x)
+    expect least_along - rounding <= force.x <= most_along + rounding
+    expect least_down - rounding <= force.y <= most_down + rounding
+    expect force.x.hypot(force.y) <= greatest + rounding
+    if 0 < tower < tight.size and force.y <= 0.0 {
+      expect printed.contains("LIFT-OFF: the cable lifts off tower {tower + 1}.")
+    }
+  }
+}
+
+fn tied_force_on(tower: Int, tight: [Span], load_x: F64) -> Point {
+  var total = Point { x: 0.0, y: 0.0 }
+  for i in max(tower - 1, 0)..min(tower + 1, tight.size) {
+    part = pull(tight[i], load_x.clamp(tight[i].from.x, tight[i].to.x), i == tower)
+    total = Point { x: total.x + part.x, y: total.y + part.y }
+  }
+
+  total
+}
+
+// Tower 2 is in a dip. The long, sloping span doesn't touch it, and pulls hardest with the load off
+// its middle.
+fn dip_and_slope(load_kg: F64) -> Hillside {
+  tops =
+    [(0.0, 170.0), (60.0, 169.5), (120.0, 170.0), (420.0, 20.0)].map(((x, y)) => Point { x, y })
+  weight = 1.9 * 9.80665
+  spans = List.filled_by(3, i => Span {
+    from: tops[i],
+    to: tops[i + 1],
+    from_tension: 49e3 + weight * (tops[i].y - 170.0),
+    to_tension: 49e3 + weight * (tops[i + 1].y - 170.0),
+    cable_weight: weight,
+    load: 9.80665 * load_kg,
+  })
+
+  text = "cable 1.9 kg/m\ntension 49 kN at first\nload {load_kg} kg\nclearance 4 m\n"
+    + "tied with stiffness 21000 kN\nground 0 0\nground 420 0\n"
+    + tops.map(top => "tower {top.x} {top.y}\n").join("")
+  Hillside { text, survey: [], spans, clearance: 4.0 }
+}
+
+// Returns the spans at their tightest, with the load in the last one, and where it is then.
+fn Hillside.tightest(self) -> (List<Span>, F64) {
+  var low = 120.0, high = 420.0
+  while high - low > 0.1 {
+    places = [low + (high - low) / 3.0, high - (high - low) / 3.0]
+    tensions = places.map(x => model.tied_spans(@spans, 2, x, 21e6)[0].from_tension)
+    if tensions[0] < tensions[1] { low = places[0] } else { high = places[1] }
+  }
+
+  (model.tied_spans(@spans, 2, low, 21e6), low)
+}
+
+test "a tied-off line fails if it's overloaded by 0.1 N, and passes with 0.01 kN to spare" {
+  hill = dip_and_slope(400.0)
+  greatest = hill.tightest().0[0].from_tension
+  for (spare, passes) in [(-0.1, false), (10.0, true)] {
+    text = "{hill.text}strength {(greatest + spare) / 1000.0} kN factor 1"
+    printed = Hillside { ..hill, text }.report()
+    expect printed.contains("PASSES") == passes and printed.contains("OVERLOADED") != passes
+  }
+}
+
+test "the heaviest load that passes keeps the cable on a far tower, by under 0.01 kN" {
+  set_time_limit(120s)
+  var passing = 400.0, failing = 800.0
+  while failing - passing > 0.1 {
+    middle = (passing + failing) / 2.0
+    if dip_and_slope(middle).report().contains("PASSES") {
+      passing = middle
+    } else {
+      failing = middle
+    }
+  }
+
+  expect dip_and_slope(failing).report().contains("LIFT-OFF: the cable lifts off tower 2.")
+  (tight, load_x) = dip_and_slope(passing).tightest()
+  expect 0.0 < tied_force_on(1, tight, load_x).y < 0.01
+}
+
 test "every report and drawing says how a real line can do worse than the plan" (seed: u32) {
   var rng = random.new(seed)
   solved = plan.solve(site.parse(random_hillside(edit rng).text))
