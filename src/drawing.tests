@@ -1,6 +1,7 @@
 import random
 import ./builtin_libm { BuiltinLibm }
 import ./libm { Libm }
+import ./model
 import ./report
 import ./sample_sites
 import ./site
@@ -188,4 +189,23 @@ test "the page grows to hold a sentence with a long name in it" {
   // The first sentence is then 270 characters of 7.8 pixels, between margins of 80 and 10.
   svg = drawing_of(sample.replace("<A&B>", "x".repeat(200)))
   expect svg_reader.page_size(svg).x.is_near(2196.0, 1.0)
+}
+
+test "a tied-off cable is drawn where the slow model hangs it" {
+  svg = drawing_of(mound.replace("50 kN", "20 kN") + "\ntied with stiffness 21000 kN")
+  side = svg_reader.side_view(svg)
+  load_x = side.find("circle", "load")[0].points[0].x
+  for x in [10.0, 30.0, 50.0, 90.0] {
+    for (curve, load_at) in [("empty", 0.0), ("lowest", x), ("loaded", load_x)] {
+      expect side.find("polyline", curve)[0].height_at(x).is_near(tied_height(x, load_at), 0.02)
+    }
+  }
+}
+
+// The cable's height over the mound, if it's tied off at 20 kN.
+fn tied_height(x: F64, load_x: F64) -> F64 {
+  empty = model.make_span(100.0, 0.0, 20e3, 9.80665, 500.0 * 9.80665)
+  tight = model.tied_spans([empty], 0, load_x, 21e6)[0]
+  aim = model.find_aim(tight, load_x) else panic("the model found no shape")
+  10.0 + model.state_at(tight, load_x, aim, x).y
 }

@@ -67,3 +67,21 @@ test "one wrong answer, whenever it comes, names its span and gives no plan" (
     panic("call {bad_call} was wrong, and there's a plan")
   }
 }
+
+test "on a tied-off line too, one wrong answer names a span and gives no plan" (
+  seed: u32,
+  damage: Damage,
+) {
+  set_time_limit(120s)
+  tied = one_span + "\ntied with stiffness 21000 kN"
+  all_calls = calls_to_solve(tied)
+
+  // The first calls try the span held, and the last find its floors and trace its outline.
+  var rng = random.new(seed)
+  for bad_call in [rng.below(all_calls), all_calls - 1 - rng.below(20_000)] {
+    var library = FaultyLibm { bad_call, damage }
+    with Libm = edit library {
+      expect plan.solve(site.parse(tied)) fails Unsolved { problems: [:arithmetic(0, _)] }
+    }
+  }
+}
