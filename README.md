@@ -14,8 +14,8 @@ side view as an SVG file. That example has two faults:
 
 | Exit code | Meaning |
 |-|-|
-| 0 | The line passes. The strength of the cable and the towers isn't judged. |
-| 1 | A stretch is too low, or the cable lifts off a tower. |
+| 0 | The line passes. The towers' strength isn't judged, and the cable's only if it's given. |
+| 1 | A stretch is too low, the cable lifts off a tower, or it's overloaded. |
 | 2 | There's a mistake in the command or the site file, or a file can't be read or written. |
 | 3 | There's no answer. Each span that won't solve is named, with the reason. |
 
@@ -40,6 +40,27 @@ order of distance. The survey has to reach both end towers.
 A tower's name can't begin with a digit from 0 to 9, or with `+`, `-` or `.`, so that a stray number
 isn't taken for one. Name a numbered tower `T10` or `No. 11`. Don't write `#10`, which is a comment.
 
+Two more lines are optional, and each can be used without the other:
+
+    tied with stiffness 21000 kN   # at least 20 times the tension
+    strength 420 kN factor 3       # the breaking strength, and a safety factor of at least 1
+
+**Tied off.** The `tension` line then describes the empty cable. A load in any span raises every
+tower's tension by the same amount, so the Cable tension column is a range, and each tower's
+traveling figures cover loads in every span.
+
+There's a limit: **each span must also solve when it's held at the `tension` line's figure.** One
+that doesn't is named, and there's no plan, even if tying off would tighten it enough to carry the
+load.
+
+**Strength.** The allowed tension is the strength divided by the factor. If the tension anywhere ever
+exceeds it, the plan fails as OVERLOADED.
+
+With either line, the report and the drawing give the greatest tension, which is at the highest
+tower top:
+
+    Greatest tension: 94.67 kN at tower 1. Allowed: 140.00 kN.
+
 ## The drawing
 A tower's name and force are written over it. Where they'd be crowded, they move to a row above the
 side view, and a thin line joins them to their tower. A span's worst clearance is written under its
@@ -47,15 +68,27 @@ dot, with its middle inside the span. If it's crowded, or wider than the span, t
 beside it, and it moves down until it has room. The page grows to hold every label.
 
 ## How it's worked out
-The tension is held at one end, as by a counterweight. The cable doesn't stretch, and slides over
-the towers without friction, and the load rolls on it. **A cable that's tied off at both ends pulls
-harder under load than this shows, and can then lift off a tower that passes here. A load that grips
-the cable can hang lower than shown.**
+The cable slides over the towers without friction, and the load rolls on it. **A load that grips the
+cable can hang lower than shown.**
+
+Without a `tied` line, the tension is held at one end, as by a counterweight, and the cable doesn't
+stretch. **A cable that's tied off at both ends pulls harder under load than that plan shows, and can
+then lift off a tower that passes.**
+
+With a `tied` line, a hanging meter under tension T holds 1 - T/stiffness meters of unstretched
+cable, and still weighs what the `cable` line says. The unstretched length of the whole line never
+changes. **Cold, or friction at the towers, can make it pull harder than shown. Heat, or an anchor
+that gives, can make it hang lower.**
 
 A span is two catenaries that meet at the load, and a search aims them from one tower at the next
 (src/span.stet). The shapes for many positions of the load give a floor that the cable stays above,
 also between those positions (src/travel.stet). More positions are solved until the floor is within
 5 mm of the cable wherever that matters (src/clearance.stet). Its error is on the safe side.
+
+On a tied-off line, each position takes another search, for the rise in tension that keeps the
+unstretched length (src/tie.stet). That uses Stet's own hyperbolic functions, for speed, and then
+every span is hung again with the C library's, and checked. Positions are added until they come near
+the greatest tension and each tower's least and greatest forces (src/tied_travel.stet).
 
 ## How far it can be trusted
 **Checked on every run,** with a proof that the check can't be skipped or loosened. The claims spell
@@ -65,6 +98,9 @@ out each condition and its tolerance apart from the code that checks it.
   cable reaches both towers with the tension that was carried there.
 - In each loading of a tower, the cable has the same tension on both sides, so that no force along
   the saddle is left over.
+- In each position that's solved on a tied-off line, one span has the load, all the tensions have
+  risen alike, and the unstretched length matches the empty cable's to 0.01 mm. That the formula for
+  that length is right is only tested.
 
 **Proved of every site file that's accepted:** no tower's name begins with a digit from 0 to 9, `+`,
 `-` or `.`. That such a line is refused with its number, that other names are accepted, and that a
@@ -72,37 +108,51 @@ number can't hide behind a no-break space, are only tested.
 
 **Proved of every plan,** for the site as it was read:
 - Each span is solved between its own two towers, with the site's cable and load, and again empty.
-  The tension at each tower is the one that's held, changed only by the difference in elevation.
+  The tension at each tower is the site's, changed only by the difference in elevation, and on a
+  tied-off line by the load's rise. A line is solved as tied off exactly when the site says so.
 - A span's floor reaches from tower to tower with no hole. Its gap to the ground is measured at each
   of its corners, and at every survey point under it.
 - The worst clearance is the least of those gaps, and each one that's too small is inside a flagged
   stretch. If two neighbors are both too small, all that's between them is flagged. That the floor
   is under the cable, and where a stretch ends between two gaps, are only tested.
-- A plan passes exactly when each span's worst clearance is enough, and the cable presses down on
-  each tower between the ends in every loading that was worked out. Those include the empty cable.
-  Gathering the others is only tested.
-- The list of warnings has a line for each flagged stretch, and for each of those towers that isn't
-  pressed down. The words and numbers in a line, and printing the list, are only tested.
+- A plan passes exactly when each span's worst clearance is enough and, in every loading that was
+  worked out, the cable presses down on each tower between the ends, and no tower's tension is over
+  the allowed one. A tied-off line needs 2 N to spare in both.
+- Those loadings include the empty cable. On a tied-off line, every tower's also include each
+  position that was solved, in every span. That the worst positions are among those, and gathering
+  a held line's loadings, are only tested.
+- The list of warnings has a line for each flagged stretch, for each of those towers that isn't
+  pressed down, and for an overload. The words and numbers in a line, and printing the list, are
+  only tested.
 
 **Proved of a line that won't solve:**
-- Every span is tried, and each one that fails is in the list of problems. Printing that list is
-  only tested.
+- Every span is tried, and each one that fails is in the list of problems. A tied-off line's spans
+  are all tried held first, and then tied off if none has failed. Printing the list is only tested.
 - There's no plan, so no report is printed and no drawing is saved.
 
 **Only tested:**
 - That the floor is under the cable for every position of the load, and within 5 mm of it where
   that matters. Random spans, including ones near collapse, are compared with other positions of
   the load, and with a slow model that uses no hyperbolic functions.
+- That a tied-off line's search finds the greatest tension, and the least force on a tower that's far
+  from the load. The slow model checks a line at the very edge of overload, and of lift-off.
+- Where a worst clearance is said to be, and which tower is named for the greatest tension.
 - That the curves are catenaries, and that the search finds a shape when there is one. A program
   that solved nothing would meet the claims above.
 - That a wrong answer from the C library names its span, whichever call it comes from.
-- The report. On random lines, its clearances, warnings and forces are compared with the slow model.
-  One with several of each finding is compared word for word, including the assumptions.
-- That the report and the drawing both caution against a tied-off cable and a load that grips.
+- The report. On random lines, held and tied off, its clearances, warnings and forces are compared
+  with the slow model. Several reports are compared word for word, including the assumptions.
+- That the report and the drawing both give the cautions that are in bold under "How it's worked
+  out".
 - The drawing, which is read back in meters against its own axes.
 - That its labels don't overlap or leave the page, and that each can be traced to its tower or span.
   Random lines have towers as close as a millimeter, and names of up to 200 characters.
 - Reading the site file, and the exit codes.
 - That a light load, or none, doesn't make a span slow to solve.
 
-A 10 km line with 51 towers and 200,000 survey points takes about 4 seconds and 45 MB.
+A 10 km line with 51 towers and 200,000 survey points takes 4 to 7 seconds and 45 MB. Tied off, it
+takes about a minute and 110 MB.
+
+Ten towers, tied off, take under 10 seconds, or about 20 with a load that outweighs the tension. The
+exception is ground that's shaped to the load's own path, so that every place is within millimeters
+of the worst clearance. The load then has to be solved every few centimeters, which takes minutes.
