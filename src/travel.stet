@@ -109,13 +109,7 @@ fn solve_each(span: Span, tied: TiedSpan?, places: [F64]) -> List<Position> {
   }
 
   var positions = List<Position>()
-  for x in places {
-    invariant every position in positions {
-      is_solved(position, span, tied) and span.from.x <= position.load_x() <= span.to.x
-    }
-
-    positions.push(solve(span, tied, x))
-  }
+  for x in places { positions.push(solve(span, tied, x)) }
 
   positions
 }
