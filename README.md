@@ -153,6 +153,7 @@ number can't hide behind a no-break space, are only tested.
 A 10 km line with 51 towers and 200,000 survey points takes 4 to 7 seconds and 45 MB. Tied off, it
 takes about a minute and 110 MB.
 
-Ten towers, tied off, take under 10 seconds, or about 20 with a load that outweighs the tension. The
-exception is ground that's shaped to the load's own path, so that every place is within millimeters
-of the worst clearance. The load then has to be solved every few centimeters, which takes minutes.
+Ten towers, tied off, take about 7 seconds, and up to 20 with very long spans or a load that
+outweighs the tension. The exception is ground that's shaped to the load's own path, so that every
+place is within millimeters of the worst clearance. The load then has to be solved every few
+centimeters, which takes minutes.
