@@ -1,16 +1,19 @@
 # Notes
 
 ## Open questions about the spec
-- **What if a tied-off cable's tension reaches its stiffness?** The stiffness is compared with the
-  `tension` line's figure, but the tension grows uphill. Where it reaches the stiffness, a hanging
-  meter would hold no cable at all, so that span is named as one that won't solve.
+- **Should a span that isn't traveled fail the line if even its empty cable is too low?** I asked
+  for a verdict only on the spans that I use, but rule 1 and SPEC.md have every low stretch flagged.
+  The rule is kept: the span's row says `not traveled`, its stretch is flagged as TOO LOW, and the
+  line fails. So a tail anchor that's no taller than the clearance still fails a line.
 
 ## Rules that must always hold
 1. Every stretch where the cable can come closer to the ground than my clearance is flagged,
    wherever the load is, and even between survey points, whether the cable is held or tied off.
+   That includes the empty cable in a span that isn't traveled.
 2. The worst clearance that I'm shown for a span is never more than the real one, held or tied off.
 3. I'm never shown an answer unless the forces balance at every tower and at the load.
-4. A span that won't solve is named. On a tied-off line, so is one that wouldn't solve if held.
+4. A span that won't solve is named. On a tied-off line, so is one that wouldn't solve if held, and
+   one where the tension reaches the stiffness. A span that isn't traveled needn't hold up the load.
 5. If the cable would lift off a tower, I'm told.
 6. No answer rests on a result from the C library that isn't finite and consistent.
 7. Every plan states what it assumes about stretch and friction.
@@ -24,6 +27,9 @@
     the empty cable's, to 0.01 mm, in every position that's solved.
 12. A line never passes if any position of the load overloads the cable, or lifts it off a tower,
     however far from the load.
+13. No figure comes from a position of the load outside its travel.
+14. Travel from the first tower to the last gives the same plan as no `travel` line, apart from the
+    sentence that says so.
 
 ## Other rules
 - Clearances are rounded down to the centimeter, so a 9 m tower shows as 8.99. The ends of a low
@@ -43,10 +49,14 @@
   within a millionth of a millimeter.
 - On a tied-off line, if a span's worst clearance is at a tower, or on a survey point with the load
   right there, At and Load at both give that distance.
+- If it takes the load to bring a tied-off cable's tension up to its stiffness, the span that has
+  the load is named. So is a span that isn't traveled, if it ends at the highest tower.
+- In a span that isn't traveled, At is the first place where the empty cable is closest to the
+  ground. Its dot on the drawing's graph is gray, so that it isn't taken for a load.
 - A load that's on a tower puts all of its weight straight down on it.
-- A tower's least and greatest forces are taken from at least 65 positions of the load in each span.
-  On a held line, the force along it can pass them in between, by around 0.1% of the tension, if
-  the load weighs more than the tension.
+- A tower's least and greatest forces are taken from at least 65 positions of the load in each span
+  that's traveled. On a held line, the force along it can pass them in between, by around 0.1% of
+  the tension, if the load weighs more than the tension.
 - The force on an end tower is the cable's pull and the load's weight. It leaves out guys, a
   backstay and the counterweight itself.
 - With a load of 0, the load's worst position means nothing.
@@ -62,5 +72,6 @@
   `feet` or `cm`, is refused.
 - A name that begins like a number is refused even if a character that doesn't show, such as a
   no-break space, comes first. Other ways of writing a number, such as `１０`, count as names.
+- A tower's number in the `travel` line is written in digits alone, so `2.0` and `+2` are refused.
 - Two ground points can't be at the same distance, so a cliff needs a small step forward.
 - A setting that's given twice is refused, and so is a drawing that would replace the site file.
