@@ -28,6 +28,9 @@ pub fn Strength.allowed(self) -> F64 { @breaking / @safety_factor }
 // Figures that are equal as they were typed, such as 50.1 and 150.3 / 3, may not be as floats.
 pub fn exceeds(figure: F64, limit: F64) -> Bool { not (figure <= limit * (1.0 + 1e-12)) }
 
+// The indexes of the two towers that the load travels between.
+pub data Route { from: Int, to: Int }
+
 pub data Site {
   ground: Ground,
   towers: List<Tower>,  // in order along the line, and all on surveyed ground
@@ -38,6 +41,7 @@ pub data Site {
   clearance: F64,
   stiffness: F64? = none,  // given if the cable is tied off, empty, at that tension
   strength: Strength? = none,
+  route: Route? = none,  // without one, the load travels the whole line
 } where towers.size >= 2
 
 pub data Mistake { line: Int?, message: Text }
@@ -49,6 +53,7 @@ table Keyword | example: Str {
   clearance   | "clearance 4 m"
   tied        | "tied with stiffness 21000 kN"
   strength    | "strength 420 kN factor 3"
+  travel      | "travel from tower 2 to tower 4"
   tower       | "tower DISTANCE HEIGHT [NAME]"
   ground      | "ground DISTANCE ELEVATION"
 }
@@ -60,6 +65,9 @@ type TowerLine { line: Int, x: F64, height: F64, name: Text }
 // A stiffness that isn't checked yet, since the tension may come after it.
 data TiedLine { line: Int, stiffness: F64 }
 
+// A route that isn't checked against the towers yet, since they may come after it.
+data TravelLine { line: Int, route: Route }
+
 type Draft {
   line: Int = 0,
   points: List<Point> = [],
@@ -70,6 +78,7 @@ type Draft {
   clearance: F64? = none,
   tied: TiedLine? = none,
   strength: Strength? = none,
+  travel: TravelLine? = none,
 }
 
 spec fn is_plain_name(name: Str) -> Bool {
@@ -79,6 +88,10 @@ spec fn is_plain_name(name: Str) -> Bool {
 pub fn parse(text: Str) -> Site {
   claim if succeeds {
     every tower in result.towers { is_plain_name(tower.name) }
+  }
+
+  claim if succeeds and result.route is some(route) {
+    0 <= route.from < route.to < result.towers.size
   }
 
   var draft = Draft {}
@@ -104,7 +117,7 @@ fn with_plain_endings(text: Str) -> Text {
 
 fn Draft.read_line(edit self, words: [Str]) {
   keyword = Keyword.from_name(words[0]) else fail @mistake(
-    "expected cable, tension, load, clearance, tower or ground (or tied or strength)"
+    "expected cable, tension, load, clearance, tower or ground (or tied, strength or travel)"
   )
   if @has_setting(keyword) {
     setting = if keyword is :tied { "tied with stiffness" } else { keyword.name }
@@ -128,6 +141,10 @@ fn Draft.read_line(edit self, words: [Str]) {
       breaking: @number(force, "the strength", smallest_positive) * 1000.0,
       safety_factor: @number(factor, "the safety factor", 1.0),
     }
+    (:travel, ["from", "tower", from, "to", "tower", to]) => @travel = TravelLine {
+      line: @line,
+      route: Route { from: @tower_index(from), to: @tower_index(to) },
+    }
     (:tower, [_, _, unit, ..]) if other_units.has(unit.lower_ascii()) =>
       fail @mistake("the height must be in meters")
     (:tower, [distance, height, "m", ..]) => @add_tower(distance, height, words[4..].join(" "))
@@ -145,6 +162,7 @@ fn Draft.has_setting(self, keyword: Keyword) -> Bool {
     :clearance => @clearance is not none
     :tied => @tied is not none
     :strength => @strength is not none
+    :travel => @travel is not none
     :tower | :ground => false
   }
 }
@@ -188,6 +206,11 @@ fn Draft.number(self, word: Str, what: Str, least: F64 = -largest_number) -> F64
   fail @mistake("{what} must be a number from {least} to {largest_number}")
 }
 
+fn Draft.tower_index(self, word: Str) -> Int {
+  number = word.parse_digits(10) else fail @mistake("travel takes whole numbers of towers")
+  number - 1
+}
+
 fn Draft.mistake(self, message: Str) -> Mistake { Mistake { line: @line, message } }
 
 fn Draft.finish(self) -> Site {
@@ -210,6 +233,13 @@ fn Draft.finish(self) -> Site {
     }
   }
 
+  if @travel is some(travel) and not (0 <= travel.route.from < travel.route.to < @towers.size) {
+    fail Mistake {
+      line: travel.line,
+      message: "travel must be from one tower to a later one, and they're 1 to {@towers.size}",
+    }
+  }
+
   ground = Ground { points: @points }
   towers = @towers.map(tower => tower.stand_on(ground))
   Site {
@@ -222,6 +252,7 @@ fn Draft.finish(self) -> Site {
     clearance,
     stiffness: @tied?.stiffness,
     strength: @strength,
+    route: @travel?.route,
   }
 }
 

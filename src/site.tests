@@ -68,7 +68,7 @@ test "a line that's malformed, repeated or missing is refused" {
   expect complaint("1000 kg", "1000 lb") == "3: expected a line like: load 1200 kg"
   expect complaint("last", "top") == "2: the tension must be at first or at last"
   expect complaint("load", "lode")
-    == "3: expected cable, tension, load, clearance, tower or ground (or tied or strength)"
+    == "3: expected cable, tension, load, clearance, tower or ground (or tied, strength or travel)"
   expect complaint("clearance 4 m", "load 5 kg") == "4: load is given twice"
   expect complaint("clearance 4 m", "") == "a line is missing, like: clearance 4 m"
   expect complaint("tower 50 12", "") == "two towers are needed"
@@ -108,6 +108,35 @@ test "a strength is read once, and needs a force and a safety factor of at least
     ("strength 420 kN factor 3\nstrength 420 kN factor 3", "2: strength is given twice"),
   )
   expect complaint("cable", "{lines}\ncable") == message
+}
+
+test "the load's travel is read wherever its line is" {
+  lines = (sample + "\ntower 70 12\ntower 90 12").lines().map(line => Text(line))
+  at = each(0..=lines.size)
+  (from, to) = each((1, 2), (2, 4), (1, 4))
+  text = (lines[..at] + ["travel from tower {from} to tower {to}"] + lines[at..]).join("\n")
+  expect parse(text)
+    == Site { ..parse(lines.join("\n")), route: Route { from: from - 1, to: to - 1 } }
+}
+
+test "the load travels from a tower that exists to a later one" {
+  (from, to) = each((0, 2), (1, 3), (2, 2), (2, 1), (3, 4), (1, Int.max_value()))
+  expect complaint("cable", "travel from tower {from} to tower {to}\ncable")
+    == "1: travel must be from one tower to a later one, and they're 1 to 2"
+}
+
+test "the load's travel is given once, by whole numbers" {
+  word = each("1.5", "2.0", "-1", "+2", "2e0", "nan", "Landing", "9".repeat(30))
+  towers = each("{word} to tower 2", "1 to tower {word}")
+  expect complaint("cable", "travel from tower {towers}\ncable")
+    == "1: travel takes whole numbers of towers"
+
+  line = "travel from tower 1 to tower 2"
+  expect complaint("cable", "{line}\n{line}\ncable") == "2: travel is given twice"
+  for malformed in ["travel", "travel from 1 to 2", "travel from tower 1", "{line} 3"] {
+    expect complaint("cable", "{malformed}\ncable")
+      == "1: expected a line like: travel from tower 2 to tower 4"
+  }
 }
 
 test "a number that's followed by another unit of length is refused, on whichever line" {
