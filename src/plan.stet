@@ -15,7 +15,8 @@ pub data SolvedSpan { empty: Arc, travel: Travel, clearance: Clearance, outline:
 // The curves to draw. They're traced here so that a fault in the C library names its span.
 pub data Outline { empty: List<Point>, lowest: List<Point>, at_worst: List<Point> }
 
-// Span i runs from tower i to tower i + 1.
+// Span i runs from tower i to tower i + 1. One that isn't traveled is solved as if it were held,
+// with a load of 0, so all of its shapes are the empty cable.
 pub type Plan {
   pub readonly site: Site,
   pub readonly spans: List<SolvedSpan>,
@@ -127,7 +128,7 @@ pub fn solve(site: Site) -> Plan {
   claim site.stiffness is none or try_held.calls.size == site.towers.size - 1
   claim if try_held never failed { solve_span.calls.size == site.towers.size - 1 }
   claim if fails Unsolved { problems } {
-    (every solve_span(line, _, _) failed _ { is_named(line, problems, site) })
+    (every solve_span(line, _, _, _) failed _ { is_named(line, problems, site) })
       and every try_held(line) failed _ { is_named(line, problems, site) }
   }
 
@@ -149,7 +150,8 @@ pub fn solve(site: Site) -> Plan {
     before = if i > 0 { spans[i - 1].at_end() } else { none }
     after = if i < spans.size { spans[i].at_start() } else { none }
     tied = if tie is none { none } else { tied_loadings(spans, i) }
-    supports.push(Support.between(before, after, tensions[i], site.load, tied) catch _ {
+    load = if site.is_reached(i) { site.load } else { 0.0 }
+    supports.push(Support.between(before, after, tensions[i], load, tied) catch _ {
       fail Unsolved { problems: [:unbalanced_tower(i)] }
     })
   }
@@ -172,7 +174,7 @@ fn span_after(site: Site, tensions: [F64], i: Int) -> Span {
     from_tension: tensions[i],
     to_tension: tensions[i + 1],
     cable_weight: site.cable_weight,
-    load: site.load,
+    load: if site.is_traveled(i) { site.load } else { 0.0 },
   }
 }
 
@@ -212,7 +214,7 @@ fn tie_off(site: Site, tensions: [F64], stiffness: F64) -> Tie {
   Tie { spans, empty, stiffness }
 }
 
-// Returns the empty cable, if the span can carry the load all the way with its tension held.
+// Returns the empty cable, if the span can carry its load all the way with its tension held.
 fn try_held(line: Span) -> Arc {
   claim if succeeds { line.is_empty_cable(result) }
 
@@ -231,7 +233,7 @@ fn solve_spans(site: Site, tensions: [F64], tie: Tie?) -> List<SolvedSpan> {
 
   claim solve_span.calls.size == site.towers.size - 1
   claim if fails Unsolved { problems } {
-    every solve_span(line, _, _) failed _ { is_named(line, problems, site) }
+    every solve_span(line, _, _, _) failed _ { is_named(line, problems, site) }
   }
 
   var spans = List<SolvedSpan>(), problems = List<Problem>()
@@ -246,7 +248,7 @@ fn solve_spans(site: Site, tensions: [F64], tie: Tie?) -> List<SolvedSpan> {
     tied = if tie is some(whole) { TiedSpan { tie: copy whole, index: i } } else { none }
 
     // The other spans are still tried, so that she hears of all that fail.
-    solved = solve_span(line, tied, site) catch failure {
+    solved = solve_span(line, tied, site, site.is_traveled(i)) catch failure {
       problems.push(match failure {
         span.Trouble(trouble) => :span(i, trouble)
         hyperbolic.Fault(fault) => :arithmetic(i, fault)
@@ -263,11 +265,14 @@ fn solve_spans(site: Site, tensions: [F64], tie: Tie?) -> List<SolvedSpan> {
   spans
 }
 
-// Returns what acts on a tower of a tied-off line, for each position of the load in each span.
+// Returns what acts on a tower of a tied-off line, for each position of the load in its travel.
 fn tied_loadings(spans: [SolvedSpan], tower: Int) -> List<Loading> {
   claim has_all(result, tower, spans)
 
-  spans.flat_map(solved => solved.travel.positions.map(position => position.loadings[tower]))
+  spans.flat_map(solved => {
+    if solved.travel.tied is none { return [] }
+    solved.travel.positions.map(position => position.loadings[tower])
+  })
 }
 
 // Returns the tension at each tower. Neither a tower nor a rolling load changes it, so it differs
@@ -281,7 +286,7 @@ fn carry_tension(site: Site) -> List<F64> {
   site.towers.map(tower => site.tension + site.cable_weight * (tower.top.y - held.top.y))
 }
 
-fn solve_span(line: Span, tied: TiedSpan?, site: Site) -> SolvedSpan {
+fn solve_span(line: Span, tied: TiedSpan?, site: Site, is_traveled: Bool) -> SolvedSpan {
   proved require if tied is some(place) {
     identical(place.tie.spans.get(place.index), line)
       and place.tie.empty.get(place.index) is some(arc)
@@ -301,7 +306,14 @@ fn solve_span(line: Span, tied: TiedSpan?, site: Site) -> SolvedSpan {
   }
 
   empty = if tied is some(place) { place.tie.empty[place.index] } else { line.hang_empty() }
-  var travel = if tied is some(place) { Travel.along_tied(place) } else { Travel.along(line) }
+
+  // A load in another span of a tied-off line only tightens this one, so it's lowest when empty.
+  var travel = if is_traveled and tied is some(place) {
+    Travel.along_tied(place)
+  } else {
+    Travel.along(line)
+  }
+
   clearance = clearance.judge(edit travel, site.ground, site.clearance)
   lowest = travel.lowest_points()
   outline = Outline {

@@ -45,6 +45,44 @@ test "every span that won't solve is named" {
   ) fails Unsolved { problems: [:span(2, :cable_too_heavy), :span(3, :no_tension)] }
 }
 
+// The same, with a load that travels between the towers with these indexes, held or tied off.
+fn with_route(whole: Site, from: Int, to: Int, stiffness: F64?) -> Site {
+  Site { ..whole, route: site.Route { from, to }, stiffness }
+}
+
+test "only the towers that the load reaches bear its weight" {
+  plan = solve(with_route(level_site(List.filled(5, 10.0)), 1, 2, each(none, 21e6)))
+  for i, added in [0.0, 4903.3, 4903.3, 0.0, 0.0] {
+    tower = plan.supports[i]
+    expect (tower.empty.total().y - tower.range(force => force.y).0).is_near(added, 0.1)
+  }
+}
+
+test "a span that the load never enters has to hold up only the empty cable" {
+  // The second span is 300 m lower than the first, and its tension is 1.06 kN.
+  whole = level_site([310.0, 310.0, 10.0, 10.0], "4 kN at first", 100.0)
+  stiffness = each(none, 21e6)
+  expect solve(with_route(whole, 0, 1, stiffness)).spans.size == 3
+  expect solve(with_route(whole, 2, 3, stiffness)) fails Unsolved {
+    problems: [:span(2, :load_too_heavy(_))],
+  }
+
+  expect solve(with_route(Site { ..whole, tension: 3500.0 }, 0, 1, stiffness)) fails Unsolved {
+    problems: [:span(2, :cable_too_heavy)],
+  }
+}
+
+test "a span that isn't traveled fails the plan only if its empty cable is too low" {
+  // The empty cable sags by 0.25 m, and this load adds up to 0.49 m.
+  stiffness = each(none, 21e6)
+  expect solve(with_route(level_site([5.4, 4.4, 4.4], load_kg: 100.0), 0, 1, stiffness)).passes()
+  expect not solve(with_route(level_site([5.4, 4.4, 4.4], load_kg: 100.0), 0, 2, stiffness))
+    .passes()
+  plan = solve(with_route(level_site([5.4, 4.4, 4.0], load_kg: 100.0), 0, 1, stiffness))
+  expect plan.spans.map(solved => solved.clearance.low_stretches.size) == [0, 1]
+  expect not plan.passes()
+}
+
 test "a fault in the library names its span, and gives no plan" {
   Libm.asinh.answer_next(F64.nan())
   expect solve(level_site([10.0, 10.0, 10.0])) fails Unsolved {

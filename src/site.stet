@@ -44,6 +44,18 @@ pub data Site {
   route: Route? = none,  // without one, the load travels the whole line
 } where towers.size >= 2
 
+// Whether the load enters the span that starts at the tower with this index.
+pub fn Site.is_traveled(self, span: Int) -> Bool {
+  route = @route else return true
+  route.from <= span < route.to
+}
+
+// Whether the load gets onto the tower with this index.
+pub fn Site.is_reached(self, tower: Int) -> Bool {
+  route = @route else return true
+  route.from <= tower <= route.to
+}
+
 pub data Mistake { line: Int?, message: Text }
 
 table Keyword | example: Str {
