@@ -147,6 +147,33 @@ test "a mistake is reported with its line, and a missing file by its name" with 
   })
 }
 
+test "a mistake in the load's travel is reported with its line" with scenarios {
+  order = "line 9: travel must be from one tower to a later one, and they're 1 to 2"
+  (lines, message) = each(
+    ("travel from tower 2 to tower 2", order),
+    ("travel from tower 1 to tower 4", order),
+    (
+      "travel from tower 1 to tower 2\ntravel from tower 1 to tower 2",
+      "line 10: travel is given twice",
+    ),
+  )
+  with_site("{level}\n{lines}", () => {
+    expect run_site() == CommandResult { exit_code: 2, stderr: "cableway: {message}\n" }
+  })
+}
+
+test "an empty cable that's too low is flagged, though its span isn't traveled" with scenarios {
+  // The cable sags to 9.75 m over the rock.
+  tail = "tower 200 10\nground 140 0\nground 150 6\nground 160 0\nground 200 0"
+  with_site("{level}\n{tail}\ntravel from tower 1 to tower 2", () => {
+    result = run_site()
+    warning = "TOO LOW: span 2-3, from 149.5 m to 150.5 m."
+    expect result.exit_code == 1 and result.stdout.contains("as planned.\n{warning}\n\n")
+    expect result.stdout.contains("\n2-3   100.0  200.0       3.75  150.0        -  not traveled\n")
+    expect (read_file("view.svg") else "").contains(warning)
+  })
+}
+
 test "a tower's height in feet isn't taken for meters" with scenarios {
   with_site(level.replace("10 West", "20 ft").replace("10 East", "20 ft"), () => {
     expect run_site()

@@ -19,14 +19,17 @@ fn span_table(plan: Plan) -> Text {
   var rows: List<List<Text>> = [["Span", "From", "To", "Clearance", "At", "Load at", "Verdict"]]
   for i, solved in plan.spans {
     found = solved.clearance
+    is_traveled = plan.site.is_traveled(i)
     rows.push([
       wording.span_name(i),
       fixed(plan.site.towers[i].top.x, 1),
       fixed(plan.site.towers[i + 1].top.x, 1),
       wording.clearance(found.worst.y),
       fixed(found.at, 1),
-      fixed(found.shape.load_x(), 1),
-      if found.low_stretches.is_empty() {
+      if is_traveled { fixed(found.shape.load_x(), 1) } else { "-" },
+      if not is_traveled {
+        "not traveled"
+      } else if found.low_stretches.is_empty() {
         "ok"
       } else if found.worst.y < 0.0 {
         "ON THE GROUND"

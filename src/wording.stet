@@ -3,7 +3,7 @@ import printf
 import ./flags { Stretch }
 import ./hyperbolic { Fault }
 import ./plan { Plan, Problem }
-import ./site { Site, Strength, gravity }
+import ./site { Route, Site, Strength, gravity }
 import ./span { Trouble }
 import ./support
 
@@ -47,6 +47,12 @@ pub fn inputs(site: Site) -> Text {
   if site.stiffness is some(stiffness) { line.add(" Stiffness {plain(stiffness / 1000.0)} kN.") }
   if site.strength is some(Strength { breaking, safety_factor }) {
     line.add(" Strength {plain(breaking / 1000.0)} kN, safety factor {plain(safety_factor)}.")
+  }
+
+  if site.route is some(Route { from, to }) {
+    line.add(
+      " The load travels from tower {tower_name(site, from)} to tower {tower_name(site, to)}."
+    )
   }
 
   line

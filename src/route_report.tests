@@ -1,0 +1,287 @@
+// The owner's reports for lines where the load travels only part of the way.
+import ./builtin_libm { BuiltinLibm }
+import ./libm { Libm }
+import ./whole_report { expect_whole_report }
+
+with Libm = BuiltinLibm {}
+
+test "the load stops short of a tail span" {
+  text = """
+    cable 1.9 kg/m
+    tension 62 kN at first
+    load 1200 kg
+    clearance 6 m
+    travel from tower 1 to tower 2
+    tower 0 12 Landing
+    tower 120 14 Knoll
+    tower 360 14 Tail
+    ground 0 100
+    ground 50 104
+    ground 60 109.3
+    ground 70 108
+    ground 120 118
+    ground 220 116
+    ground 240 128.099
+    ground 260 120
+    ground 360 140
+    """
+  expected = """
+    Cable 1.9 kg/m, held at 62 kN at tower 1 (Landing). Load 1200 kg. Clearance 6 m. The load travels from tower 1 (Landing) to tower 2 (Knoll).
+
+    PASSES: the cable keeps its clearance everywhere, and stays on every tower.
+    Note: the cable pulls end tower 1 (Landing) upward, by up to 9.09 kN.
+
+    Worst clearance as the load travels, in meters
+    Span   From     To  Clearance     At  Load at  Verdict
+    1-2     0.0  120.0       6.34   60.0     60.0  ok
+    2-3   120.0  360.0      12.73  240.0        -  not traveled
+
+    Force on each tower, in kN (along is toward the last tower)
+                   Cable   Empty  Empty         Traveling      Traveling  Greatest
+    Tower        tension   along   down             along           down     force  Verdict
+    1 (Landing)    62.00   61.33  -9.09    61.33 to 62.00  -9.09 to 2.68     62.00  pulled up
+    2 (Knoll)      62.37    0.95   7.89      0.95 to 4.01  7.89 to 19.66     19.68  ok
+    3 (Tail)       62.78  -62.28   7.96  -62.28 to -62.28   7.96 to 7.96     62.78  ok
+
+    Assumptions
+    Stretch: none. The tension is held at one end, as by a counterweight that takes up any slack.
+    A cable that's tied off at both ends gets tighter under load, and pulls harder than shown.
+    It can then lift off a tower that passes here.
+    Friction: none. The cable slides freely over each tower, and is fastened at the end towers.
+    One load rolls on the cable, held by a haul rope whose weight and pull on towers are left out.
+    A load that grips the cable can hang lower than shown.
+    Nothing swings or bounces, the towers don't bend, and there's no wind, ice or safety factor.
+    Clearance is straight down from the cable, so it has to include the depth of the load.
+    The ground runs straight from each survey point to the next.
+    """
+  expect_whole_report(text, expected)
+}
+
+test "a low stretch is flagged between two spans that aren't traveled" {
+  text = """
+    travel from tower 2 to tower 3
+    cable 1.9 kg/m
+    tension 71 kN at last
+    load 1500 kg
+    clearance 5 m
+    tower 0 9
+    tower 60 14
+    tower 220 15
+    tower 300 9
+    ground 0 200
+    ground 25 199
+    ground 30 204.493
+    ground 35 199
+    ground 60 200
+    ground 138 190
+    ground 140 202.701
+    ground 142 190
+    ground 220 200
+    ground 255 199
+    ground 260 204.601
+    ground 265 199
+    ground 300 200
+    """
+  expected = """
+    Cable 1.9 kg/m, held at 71 kN at tower 4. Load 1500 kg. Clearance 5 m. The load travels from tower 2 to tower 3.
+
+    FAILS: this line can't be rigged as planned.
+    TOO LOW: span 2-3, from 139.6 m to 140.4 m.
+    Note: the cable pulls end tower 1 upward, by up to 5.34 kN.
+    Note: the cable pulls end tower 4 upward, by up to 4.57 kN.
+
+    Worst clearance as the load travels, in meters
+    Span   From     To  Clearance     At  Load at  Verdict
+    1-2     0.0   60.0       6.88   30.0        -  not traveled
+    2-3    60.0  220.0       2.60  140.0    140.0  TOO LOW
+    3-4   220.0  300.0       7.18  260.0        -  not traveled
+
+    Force on each tower, in kN (along is toward the last tower)
+             Cable   Empty  Empty         Traveling       Traveling  Greatest
+    Tower  tension   along   down             along            down     force  Verdict
+    1        71.00   70.80  -5.34    70.80 to 70.80  -5.34 to -5.34     71.00  pulled up
+    2        71.09    0.29   7.51     -1.43 to 0.29   7.51 to 22.22     22.22  ok
+    3        71.11   -0.23   8.00     -0.23 to 1.66   8.00 to 22.71     22.71  ok
+    4        71.00  -70.85  -4.57  -70.85 to -70.85  -4.57 to -4.57     71.00  pulled up
+
+    Assumptions
+    Stretch: none. The tension is held at one end, as by a counterweight that takes up any slack.
+    A cable that's tied off at both ends gets tighter under load, and pulls harder than shown.
+    It can then lift off a tower that passes here.
+    Friction: none. The cable slides freely over each tower, and is fastened at the end towers.
+    One load rolls on the cable, held by a haul rope whose weight and pull on towers are left out.
+    A load that grips the cable can hang lower than shown.
+    Nothing swings or bounces, the towers don't bend, and there's no wind, ice or safety factor.
+    Clearance is straight down from the cable, so it has to include the depth of the load.
+    The ground runs straight from each survey point to the next.
+    """
+  expect_whole_report(text, expected)
+}
+
+test "a tied-off line is strong enough for a load in its short span" {
+  text = """
+    cable 1.9 kg/m
+    tension 51 kN at first
+    load 1200 kg
+    clearance 4 m
+    tied with stiffness 21000 kN
+    strength 240 kN factor 3
+    travel from tower 1 to tower 2
+    tower 0 12
+    tower 80 17
+    tower 380 12
+    ground 0 0
+    ground 35 0
+    ground 40 4.501
+    ground 45 0
+    ground 80 0
+    ground 220 -5
+    ground 230 3.997
+    ground 240 -5
+    ground 380 0
+    """
+  expected = """
+    Cable 1.9 kg/m, tied off at 51 kN at tower 1. Load 1200 kg. Clearance 4 m. Stiffness 21000 kN. Strength 240 kN, safety factor 3. The load travels from tower 1 to tower 2.
+
+    PASSES: the cable keeps its clearance everywhere, and stays on every tower.
+    Note: the cable pulls end tower 1 upward, by up to 2.44 kN.
+    Greatest tension: 66.90 kN at tower 2. Allowed: 80.00 kN.
+
+    Worst clearance as the load travels, in meters
+    Span  From     To  Clearance     At  Load at  Verdict
+    1-2    0.0   80.0       6.22   40.0     40.0  ok
+    2-3   80.0  380.0       6.38  230.0        -  not traveled
+
+    Force on each tower, in kN (along is toward the last tower)
+                    Cable   Empty  Empty         Traveling      Traveling  Greatest
+    Tower         tension   along   down             along           down     force  Verdict
+    1      51.00 to 66.81   50.94  -2.44    50.15 to 66.76  -2.44 to 9.33     66.81  pulled up
+    2      51.09 to 66.90    0.02   7.58      0.02 to 2.21  7.58 to 19.35     19.35  ok
+    3      51.00 to 66.81  -50.96   1.95  -66.79 to -50.96   1.68 to 1.95     66.81  ok
+
+    Assumptions
+    Stretch: in proportion to tension. The cable is tied off empty, and keeps its weight per meter.
+    Cold, or friction at the towers, can make it pull harder than shown.
+    Heat, or an anchor that gives, can make it hang lower than shown.
+    Friction: none. The cable slides freely over each tower, and is fastened at the end towers.
+    One load rolls on the cable, held by a haul rope whose weight and pull on towers are left out.
+    A load that grips the cable can hang lower than shown.
+    Nothing swings or bounces, the towers don't bend, and there's no wind or ice.
+    Clearance is straight down from the cable, so it has to include the depth of the load.
+    The ground runs straight from each survey point to the next.
+    """
+  expect_whole_report(text, expected)
+}
+
+test "a tied-off line is overloaded by a load in its long span" {
+  text = """
+    cable 1.9 kg/m
+    tension 55 kN at first
+    load 1200 kg
+    clearance 4 m
+    tied with stiffness 21000 kN
+    strength 240 kN factor 3
+    travel from tower 2 to tower 3
+    tower 0 12
+    tower 80 17
+    tower 380 12
+    ground 0 0
+    ground 35 0
+    ground 40 6.5
+    ground 45 0
+    ground 80 0
+    ground 150 -12
+    ground 220 -12
+    ground 230 -3.003
+    ground 240 -12
+    ground 310 -12
+    ground 380 0
+    """
+  expected = """
+    Cable 1.9 kg/m, tied off at 55 kN at tower 1. Load 1200 kg. Clearance 4 m. Stiffness 21000 kN. Strength 240 kN, safety factor 3. The load travels from tower 2 to tower 3.
+
+    FAILS: this line can't be rigged as planned.
+    OVERLOADED: the tension is more than the cable's strength allows.
+    Note: the cable pulls end tower 1 upward, by up to 5.25 kN.
+    Greatest tension: 96.19 kN at tower 2. Allowed: 80.00 kN.
+
+    Worst clearance as the load travels, in meters
+    Span  From     To  Clearance     At  Load at  Verdict
+    1-2    0.0   80.0       7.72   40.0        -  not traveled
+    2-3   80.0  380.0       6.08  230.0    230.0  ok
+
+    Force on each tower, in kN (along is toward the last tower)
+                    Cable   Empty  Empty         Traveling       Traveling  Greatest
+    Tower         tension   along   down             along            down     force  Verdict
+    1      55.00 to 96.09   54.93  -2.69    54.93 to 95.95  -5.25 to -2.69     96.09  pulled up
+    2      55.09 to 96.19    0.03   7.89     -1.96 to 0.04   7.89 to 20.10     20.14  ok
+    3      55.00 to 96.09  -54.97   1.88  -95.83 to -53.34   1.88 to 13.65     96.09  ok
+
+    Assumptions
+    Stretch: in proportion to tension. The cable is tied off empty, and keeps its weight per meter.
+    Cold, or friction at the towers, can make it pull harder than shown.
+    Heat, or an anchor that gives, can make it hang lower than shown.
+    Friction: none. The cable slides freely over each tower, and is fastened at the end towers.
+    One load rolls on the cable, held by a haul rope whose weight and pull on towers are left out.
+    A load that grips the cable can hang lower than shown.
+    Nothing swings or bounces, the towers don't bend, and there's no wind or ice.
+    Clearance is straight down from the cable, so it has to include the depth of the load.
+    The ground runs straight from each survey point to the next.
+    """
+  expect_whole_report(text, expected)
+}
+
+test "a tail span needn't be able to hold up the load" {
+  text = """
+    cable 3 kg/m
+    tension 21.4 kN at first
+    load 1800 kg
+    clearance 3 m
+    travel from tower 1 to tower 2
+    tower 0 20
+    tower 40 20
+    tower 840 20
+    ground 0 0
+    ground 18 0
+    ground 20 4.993
+    ground 22 0
+    ground 40 0
+    ground 60 -60
+    ground 200 -200
+    ground 420 -200
+    ground 440 -129.999
+    ground 460 -200
+    ground 680 -200
+    ground 820 -60
+    ground 840 0
+    """
+  expected = """
+    Cable 3 kg/m, held at 21.4 kN at tower 1. Load 1800 kg. Clearance 3 m. The load travels from tower 1 to tower 2.
+
+    PASSES: the cable keeps its clearance everywhere, and stays on every tower.
+
+    Worst clearance as the load travels, in meters
+    Span  From     To  Clearance     At  Load at  Verdict
+    1-2    0.0   40.0       5.46   20.0     20.0  ok
+    2-3   40.0  840.0       7.91  440.0        -  not traveled
+
+    Force on each tower, in kN (along is toward the last tower)
+             Cable   Empty  Empty         Traveling       Traveling  Greatest
+    Tower  tension   along   down             along            down     force  Verdict
+    1        21.40   21.39   0.59    14.88 to 21.39   0.59 to 18.24     28.11  ok
+    2        21.40   -4.17  13.29     -4.17 to 2.34  13.29 to 30.95     31.23  ok
+    3        21.40  -17.22  12.71  -17.22 to -17.22  12.71 to 12.71     21.40  ok
+
+    Assumptions
+    Stretch: none. The tension is held at one end, as by a counterweight that takes up any slack.
+    A cable that's tied off at both ends gets tighter under load, and pulls harder than shown.
+    It can then lift off a tower that passes here.
+    Friction: none. The cable slides freely over each tower, and is fastened at the end towers.
+    One load rolls on the cable, held by a haul rope whose weight and pull on towers are left out.
+    A load that grips the cable can hang lower than shown.
+    Nothing swings or bounces, the towers don't bend, and there's no wind, ice or safety factor.
+    Clearance is straight down from the cable, so it has to include the depth of the load.
+    The ground runs straight from each survey point to the next.
+    """
+  expect_whole_report(text, expected)
+}
