@@ -130,9 +130,10 @@ fn side_view(plan: Plan, side: Chart, ground: [Point]) -> List<Html> {
   parts += low_bands(plan, side)
   parts.push(side.line("ground", ground))
   parts.push(side.line("limit", raised(ground, plan.site.clearance)))
-  for solved in plan.spans {
+  for i, solved in plan.spans {
     parts.push(side.line("empty", solved.outline.empty))
     parts.push(side.line("lowest", solved.outline.lowest))
+    if not plan.site.is_traveled(i) { continue }
     parts.push(side.line("loaded", solved.outline.at_worst))
     parts.push(side.dot("load", solved.clearance.shape.left.to))
   }
@@ -171,7 +172,11 @@ fn clearance_graph(plan: Plan, graph: Chart, gaps: [Point]) -> List<Html> {
   }
 
   parts.push(graph.line("lowest", gaps))
-  for solved in plan.spans { parts.push(graph.dot("load", solved.clearance.mark())) }
+  for i, solved in plan.spans {
+    kind = if plan.site.is_traveled(i) { "load" } else { "span" }
+    parts.push(graph.dot(kind, solved.clearance.mark()))
+  }
+
   parts
 }
 

@@ -209,3 +209,29 @@ fn tied_height(x: F64, load_x: F64) -> F64 {
   aim = model.find_aim(tight, load_x) else panic("the model found no shape")
   10.0 + model.state_at(tight, load_x, aim, x).y
 }
+
+test "no load is drawn in a span that isn't traveled, and its clearance is the empty cable's" {
+  tails = mound.replace("tower 0", "ground -100 0\ntower -100 10\ntower 0")
+    + "\ntower 200 10\nground 200 0"
+  tied = each("", "tied with stiffness 21000 kN")
+  svg = drawing_of("{tails}\ntravel from tower 2 to tower 3\n{tied}")
+  (side, graph) = (svg_reader.side_view(svg), svg_reader.clearance_graph(svg))
+  for marks in [
+    side.find("polyline", "loaded"),
+    side.find("circle", "load"),
+    graph.find("circle", "load"),
+  ] {
+    expect marks.size == 1 and marks[0].points.all(point => -0.05 < point.x < 100.05)
+  }
+
+  sagged = handbook_height(50.0, 0.0, 50.0)
+  for (span, x) in [(0, -50.0), (2, 150.0)] {
+    expect side.find("polyline", "lowest")[span].height_at(x).is_near(sagged, 0.02)
+    expect graph.find("polyline", "lowest")[0].height_at(x).is_near(sagged, 0.02)
+  }
+
+  dots = graph.find("circle", "span")
+  expect dots.size == 2 and is_at(dots[0], [(-50.0, sagged)]) and is_at(dots[1], [(150.0, sagged)])
+  labels = graph.find("text", "middle")
+  expect labels[0].words == "9.75 m" and labels[2].words == "9.75 m"
+}
