@@ -143,3 +143,29 @@ test "near collapse, a span is judged safely, or else the slow model can't hang 
     }
   }
 }
+
+test "an empty cable is closest where its slope is the ground's, or at a rock or the first tower" {
+  // Its horizontal pull is 49,997.5 N, so its slope is about (x - 50) / 4999.75.
+  (points, place): (List<(F64, F64)>, F64) = each(
+    ([(0.0, -6.0), (100.0, -5.6)], 69.999),
+    ([(0.0, -6.0), (30.0, -9.0), (30.1, -5.0), (30.2, -9.0), (100.0, -6.0)], 30.1),
+    ([(0.0, -6.0), (50.0, -9.0), (100.0, -6.0)], 0.0),
+    ([(0.0, -6.0), (50.0, -9.0), (100.0, -5.999)], 100.0),
+    ([(0.0, -1.0), (1e-300, -9.0), (100.0, -6.0)], 0.0),
+  )
+  expect closest_place(level_span().hang_empty(), survey(points)).is_near(place, 0.001)
+}
+
+test "by the slow model, an empty cable is nowhere closer than where it's said to be" (seed: u32) {
+  var rng = random.new(seed)
+  span = Span { ..random_span(edit rng), load: 0.0 }
+  ground = random_ground(edit rng, span)
+  at = closest_place(span.hang_empty(), ground)
+
+  aim = model.find_aim(span, 0.0) else panic("the model found no shape")
+  closest = model.state_at(span, 0.0, aim, at).y - ground.height_at(at)
+  beside = [at - 0.5, at + 0.5].filter(x => ground.covers(x))
+  for x in beside + ground.points.map(point => point.x) + [span.to.x * rng.float()] {
+    expect model.state_at(span, 0.0, aim, x).y - ground.height_at(x) >= closest - 1e-6
+  }
+}

@@ -1,6 +1,10 @@
-// Says where a tied-off span's worst clearance is. The floor is jagged, so its lowest corner can be
-// beside the tower or the survey point where the cable itself comes closest.
+// Says where the worst clearance is in a span that's tied off, or isn't traveled. The floor is
+// jagged, so its lowest corner can be beside the place where the cable itself comes closest.
 part of clearance
+
+import ./catenary { Arc }
+import ./hyperbolic { Angle, Estimates }
+import ./libm { Libm }
 
 // In meters. Gaps that are this close differ only by rounding.
 const same_gap_within = 1e-7
@@ -54,4 +58,29 @@ fn pinpoint(edit travel: Travel, ground: Ground, cells: [Measured], least: F64) 
 fn is_landmark(x: F64, travel: Travel, ground: Ground) -> Bool {
   next = ground.points.partition_point(point => point.x < x)
   x == travel.span.from.x or x == travel.span.to.x or x == ground.points[next].x
+}
+
+// Returns the first place where an empty cable is closest to the ground.
+pub fn closest_place(cable: Arc, ground: Ground) -> F64 {
+  pieces = terrain.segments(ground.between(cable.from.x, cable.to.x))
+  gaps = with Libm = Estimates {} {
+    pieces.map(piece => {
+      x = closest_over(piece, cable)
+      cable.height_at(x) - piece.height_at(x)
+    })
+  }
+
+  closest = gaps.min() else panic("there's a piece")
+  chosen = gaps.find_where(gap => gap <= closest + same_gap_within) else panic("one is closest")
+  closest_over(pieces[chosen], cable)
+}
+
+// A cable is convex, so it's closest to straight ground where their slopes match, or else at an
+// end.
+fn closest_over(piece: Segment, cable: Arc) -> F64 {
+  slope = (piece.to.y - piece.from.y) / (piece.to.x - piece.from.x)
+  if slope <= cable.start.sinh { return piece.from.x }
+  if slope >= cable.end.sinh { return piece.to.x }
+  parallel = cable.from.x + cable.scale * (Angle.from_slope(slope).value - cable.start.value)
+  parallel.clamp(piece.from.x, piece.to.x)
 }

@@ -314,15 +314,16 @@ fn solve_span(line: Span, tied: TiedSpan?, site: Site, is_traveled: Bool) -> Sol
     Travel.along(line)
   }
 
-  clearance = clearance.judge(edit travel, site.ground, site.clearance)
+  var found = clearance.judge(edit travel, site.ground, site.clearance)
+  if not is_traveled { found.at = clearance.closest_place(empty, site.ground) }
   lowest = travel.lowest_points()
   outline = Outline {
     empty: lowest.map(point => Point { ..point, y: empty.height_at(point.x) }),
-    at_worst: lowest.map(point => Point { ..point, y: clearance.shape.height_at(point.x) }),
+    at_worst: lowest.map(point => Point { ..point, y: found.shape.height_at(point.x) }),
     lowest,
   }
 
-  SolvedSpan { empty, travel, clearance, outline }
+  SolvedSpan { empty, travel, clearance: found, outline }
 }
 
 fn SolvedSpan.at_start(self) -> Side {

@@ -224,3 +224,21 @@ test "a line with close towers at its landing has all of its figures" {
     """
   expect_report(sample_sites.landing, findings)
 }
+
+test "in a span that isn't traveled, At is the very place where the empty cable is closest" {
+  // The cable's slope is the ground's 0.01 at 50.9 m past the middle, where it sags by 3.671 m.
+  printed = report_of("""
+    cable 1 kg/m
+    tension 50 kN at first
+    load 500 kg
+    clearance 4 m
+    travel from tower 1 to tower 2
+    tower 0 14
+    tower 100 14
+    tower 500 10
+    ground 0 0
+    ground 100 0
+    ground 500 4
+    """)
+  expect printed.contains("\n2-3   100.0  500.0       7.81  350.9        -  not traveled\n")
+}
