@@ -75,8 +75,7 @@ pub fn closest_place(cable: Arc, ground: Ground) -> F64 {
   closest_over(pieces[chosen], cable)
 }
 
-// A cable is convex, so it's closest to straight ground where their slopes match, or else at an
-// end.
+// A cable is convex, so it's closest to straight ground where their slopes match, or at an end.
 fn closest_over(piece: Segment, cable: Arc) -> F64 {
   slope = (piece.to.y - piece.from.y) / (piece.to.x - piece.from.x)
   if slope <= cable.start.sinh { return piece.from.x }

@@ -260,9 +260,28 @@ fn solve_spans(site: Site, tensions: [F64], tie: Tie?) -> List<SolvedSpan> {
     spans.push(solved)
   }
 
-  if not problems.is_empty() { fail Unsolved { problems } }
+  if not problems.is_empty() {
+    fail Unsolved { problems: problems + overstretched_tails(site, tensions, problems) }
+  }
 
   spans
+}
+
+// A tension that reaches the stiffness is met while solving the span that has the load. This names
+// the spans that it's in, if they aren't traveled and so never have their own turn with the load.
+fn overstretched_tails(site: Site, tensions: [F64], problems: [Problem]) -> List<Problem> {
+  some(:span(_, trouble)) =
+    problems.first_where(problem => problem is :span(_, :overstretched(_))) else return []
+  stiffness = site.stiffness else panic("only a tied-off cable stretches")
+  greatest = tensions.max() else panic("there's a tower")
+  var tails = List<Problem>()
+  for i in 0..tensions.size - 1 {
+    if not site.is_traveled(i) and max(tensions[i], tensions[i + 1]) >= min(greatest, stiffness) {
+      tails.push(:span(i, trouble))
+    }
+  }
+
+  tails
 }
 
 // Returns what acts on a tower of a tied-off line, for each position of the load in its travel.

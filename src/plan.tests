@@ -83,6 +83,25 @@ test "a span that isn't traveled fails the plan only if its empty cable is too l
   expect not plan.passes()
 }
 
+test "a span where the tension reaches the stiffness is named, though it isn't traveled" {
+  // The tension is 2 kN at the foot, and grows by 1 kN in every 102 m of height.
+  whole = level_site([10.0, 10.0, 20.0, 4000.0, 4100.0], "2 kN at first", 10.0)
+  expect solve(with_route(whole, 0, 1, 40_000.0)) fails Unsolved {
+    problems: [
+      :span(0, :overstretched(_)),
+      :span(2, :overstretched(_)),
+      :span(3, :overstretched(_)),
+    ],
+  }
+
+  // The empty cable's greatest tension is 42,109 N, so here it takes the load to reach it.
+  expect solve(with_route(whole, 0, 1, 42_110.0)) fails Unsolved {
+    problems: [:span(0, :overstretched(_)), :span(3, :overstretched(_))],
+  }
+
+  expect solve(with_route(whole, 0, 1, 50_000.0)).spans.size == 4
+}
+
 test "a fault in the library names its span, and gives no plan" {
   Libm.asinh.answer_next(F64.nan())
   expect solve(level_site([10.0, 10.0, 10.0])) fails Unsolved {
