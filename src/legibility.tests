@@ -122,7 +122,7 @@ fn expect_spans_told_apart(solved: Plan, marks: [Mark]) {
     place = figure.points[0]
     expect tops[i].x <= place.x <= tops[i + 1].x
     Ink { left, right, .. } = ink(figure)
-    is_under_dot = place.y.is_near(dots[figures.size + i].y + 19.0, 0.02)
+    is_under_dot = place.y.is_near(dots[dots.size - figures.size + i].y + 19.0, 0.02)
     is_named = marks.any(mark => {
       mark.words == "span {i + 1}-{i + 2}" and is_at(mark.points[0], right + 4.0, place.y)
     })
@@ -141,6 +141,13 @@ fn expect_legible(solved: Plan) {
 
 test "each label can be read and told apart, however close the towers stand" (seed: u32) {
   expect_legible(random_plan(seed))
+}
+
+test "each label can be read and told apart, wherever the load travels" (seed: u32) {
+  whole = random_plan(seed).site
+  var rng = random.new(seed)
+  to = 1 + rng.below(whole.towers.size - 1)
+  expect_legible(plan.solve(site.Site { ..whole, route: site.Route { from: rng.below(to), to } }))
 }
 
 // Returns the numbers of the towers that have a leader.

@@ -55,6 +55,13 @@ fn random_hillside(edit rng: random.Rng) -> Hillside {
   Hillside { text, survey, spans, clearance }
 }
 
+fn Hillside.with_line(self, line: Str) -> Hillside { Hillside { ..self, text: "{@text}{line}\n" } }
+
+// The load travels between the towers with these indexes.
+fn Hillside.with_route(self, from: Int, to: Int) -> Hillside {
+  @with_line("travel from tower {from + 1} to tower {to + 1}")
+}
+
 fn Hillside.report(self) -> Text { report.write(plan.solve(site.parse(@text))) }
 
 // Returns the numbers in each line that starts with `start`, leaving that out.
@@ -260,6 +267,120 @@ test "the heaviest load that passes keeps the cable on a far tower, by under 0.0
   expect dip_and_slope(failing).report().contains("LIFT-OFF: the cable lifts off tower 2.")
   (tight, load_x) = dip_and_slope(passing).tightest()
   expect 0.0 < tied_force_on(1, tight, load_x).y < 0.01
+}
+
+fn random_route(edit rng: random.Rng, hill: Hillside) -> (Int, Int) {
+  from = rng.below(hill.spans.size)
+  (from, from + 1 + rng.below(hill.spans.size - from))
+}
+
+test "a held tower's forces are those of the load's travel, and no others" (seed: u32) {
+  var rng = random.new(seed)
+  hill = random_hillside(edit rng)
+  (from, to) = random_route(edit rng, hill)
+  printed = hill.with_route(from, to).report()
+  for tower in 0..=hill.spans.size {
+    var forces: List<Point> = [hill.force_on(tower, none, 0.5)]
+    for loaded in max(tower - 1, from)..min(tower + 1, to) {
+      for step in 0..=8 {
+        forces.push(hill.force_on(tower, loaded, 1e-9 + (1.0 - 2e-9) * F64(step) / 8.0))
+      }
+    }
+
+    if from <= tower <= to {
+      forces.push(Point { ..forces[0], y: forces[0].y + hill.spans[0].load / 1000.0 })
+    }
+
+    along = forces.map(force => force.x).sorted()
+    down = forces.map(force => force.y).sorted()
+    ends = [along[0], along[along.size - 1], down[0], down[down.size - 1]]
+    for i, figure in numbers_after("{tower + 1} ", printed)[0][3..7] {
+      // The model's few steps can miss a peak by a little.
+      expect figure.is_near(ends[i], if forces.size == 1 { 0.006 } else { 0.03 })
+    }
+  }
+}
+
+test "a span that isn't traveled has the empty cable's clearance, and the others keep theirs" (
+  seed: u32,
+) {
+  set_time_limit(120s)
+  var rng = random.new(seed), hill = random_hillside(edit rng)
+  if rng.below(2) == 0 { hill = hill.with_line("tied with stiffness 21000 kN") }
+  (from, to) = random_route(edit rng, hill)
+  (printed, whole) = (hill.with_route(from, to).report(), hill.report())
+  for i, span in hill.spans {
+    (row, warning) = ("{i + 1}-{i + 2} ", "TOO LOW: span {i + 1}-{i + 2},")
+    stretches = numbers_after(warning, printed)
+    if from <= i < to {
+      expect numbers_after(row, printed) == numbers_after(row, whole)
+      expect stretches == numbers_after(warning, whole)
+      continue
+    }
+
+    [_, _, worst, at] = numbers_after(row, printed)[0] else panic("the row has no Load at")
+    empty = Span { ..span, load: 0.0 }
+    ground = terrain.Ground { points: hill.survey }
+    survey = hill.survey[4 * i..=4 * i + 4].map(point => point.x)
+    places = survey + [at, span.from.x + rng.float() * (span.to.x - span.from.x)].map(
+      x => x.clamp(span.from.x, span.to.x)
+    )
+    gaps = places.map(x => state_at(empty, span.from.x, x).y - ground.height_at(x))
+    expect gaps.all(gap => worst <= gap) and gaps.any(gap => gap <= worst + 0.016)
+    for j, x in places {
+      expect gaps[j] >= hill.clearance or stretches.any(ends => ends[0] <= x <= ends[1])
+    }
+
+    expect stretches.is_empty() or worst < hill.clearance
+  }
+}
+
+test "tied off, no load in its travel does worse than the report says, in any span" (seed: u32) {
+  set_time_limit(120s)
+  var rng = random.new(seed)
+  hill = random_hillside(edit rng)
+  stiffness = model.random_stiffness(edit rng, 100e3)
+  (from, to) = random_route(edit rng, hill)
+  printed =
+    hill.with_route(from, to).with_line("tied with stiffness {stiffness / 1000.0} kN").report()
+
+  for loaded in from..to {
+    span = hill.spans[loaded]
+    load_x = span.from.x + rng.float() * (span.to.x - span.from.x)
+    tight = model.tied_spans(hill.spans, loaded, load_x, stiffness)
+    expect_gaps_covered(printed, hill, tight, load_x)
+    expect_forces_covered(printed, tight, load_x)
+  }
+}
+
+test "a tied-off line isn't lifted off or overloaded by a load where it never goes" {
+  hill = dip_and_slope(800.0).with_line("strength 70 kN factor 1")
+  far = hill.with_route(2, 3).report()
+  expect far.contains("LIFT-OFF: the cable lifts off tower 2.") and far.contains("OVERLOADED")
+
+  // The first span is all but level, so it pulls hardest with the load at its middle.
+  near = hill.with_route(0, 1).report()
+  tight = model.tied_spans(hill.spans, 0, 30.0, 21e6)
+  expect near.contains("PASSES")
+  expect numbers_after("Greatest tension:", near)[0][0]
+    .is_near(tight[0].from_tension / 1000.0, 0.006)
+}
+
+test "travel from the first tower to the last changes only the first sentence" (seed: u32) {
+  set_time_limit(120s)
+  var rng = random.new(seed), hill = random_hillside(edit rng)
+  if rng.below(2) == 0 { hill = hill.with_line("tied with stiffness 21000 kN") }
+  plain = plan.solve(site.parse(hill.text))
+  routed = plan.solve(site.parse(hill.with_route(0, hill.spans.size).text))
+  sentence = " The load travels from tower 1 to tower {hill.spans.size + 1}."
+  expect report.write(routed)
+    == report.write(plain)
+      .replace("\n\nPASSES", "{sentence}\n\nPASSES")
+      .replace("\n\nFAILS", "{sentence}\n\nFAILS")
+
+  // The page may be wider, to hold the sentence.
+  expect svg_reader.marks(drawing.draw(routed).replace(sentence, ""))
+    == svg_reader.marks(drawing.draw(plain))
 }
 
 test "every report and drawing says how a real line can do worse than the plan" (seed: u32) {
