@@ -32,8 +32,25 @@ pub type Plan {
 
   // A line is solved as tied off just if its site says so, and then as a whole.
   claim is_tie_of(@tie, @site)
-  claim every i, solved in @spans { is_part_of(solved, @tie, i) }
+  claim every i, solved in @spans { is_part_of(solved, @tie, @site, i) }
   claim every i, tower in @supports { bears_all(tower, i, @spans, @tie is not none) }
+
+  // The load gets onto each tower of its travel, and no other, and no other span is solved with it.
+  claim every i, tower in @supports { support.bears(tower, load_between(@site, i, i)) }
+  claim every i, solved in @spans {
+    is_in_travel(@site, i, i + 1)
+      or every position in solved.travel.positions { position.shape.span.load == 0.0 }
+  }
+
+// The load goes everywhere from one of these towers to the other.
+pub spec fn is_in_travel(site: Site, first: Int, last: Int) -> Bool {
+  route = site.route else return true
+  route.from <= first and last <= route.to
+}
+
+pub spec fn load_between(site: Site, first: Int, last: Int) -> F64 {
+  if is_in_travel(site, first, last) { site.load } else { 0.0 }
+}
 
 pub spec fn is_tie_of(tie: Tie?, site: Site) -> Bool {
   whole = tie else return site.stiffness is none
@@ -52,22 +69,28 @@ pub spec fn is_span_of(line: Span, site: Site, i: Int) -> Bool {
     and identical(line.from_tension, tension_at(site, i))
     and identical(line.to_tension, tension_at(site, i + 1))
     and identical(line.cable_weight, site.cable_weight)
-    and identical(line.load, site.load)
+    and identical(line.load, load_between(site, i, i + 1))
 }
 
-pub spec fn is_part_of(solved: SolvedSpan, tie: Tie?, i: Int) -> Bool {
-  place = solved.travel.tied else return tie is none
-  identical(tie, place.tie) and place.index == i and identical(place.tie.empty.get(i), solved.empty)
+pub spec fn is_part_of(solved: SolvedSpan, tie: Tie?, site: Site, i: Int) -> Bool {
+  whole = tie else return solved.travel.tied is none
+  identical(whole.empty.get(i), solved.empty)
+    and if is_in_travel(site, i, i + 1) {
+      solved.travel.tied is some(place) and identical(whole, place.tie) and place.index == i
+    } else {
+      solved.travel.tied is none
+    }
 }
 
-// Tower i of a tied-off line is judged for every position of the load, in every span.
+// Tower i of a tied-off line is judged for every position of the load, in every span that it
+// enters. By `is_part_of`, those are the ones that are solved as tied off.
 pub spec fn bears_all(tower: Support, i: Int, spans: [SolvedSpan], is_tied: Bool) -> Bool {
   tower.is_tied == is_tied and (not is_tied or has_all(tower.loadings, i, spans))
 }
 
 pub spec fn has_all(loadings: [Loading], tower: Int, spans: [SolvedSpan]) -> Bool {
   every solved in spans {
-    every position in solved.travel.positions {
+    solved.travel.tied is none or every position in solved.travel.positions {
       0 <= tower < position.loadings.size
         and support.has_loading(loadings, position.loadings[tower])
     }
@@ -140,6 +163,7 @@ pub fn solve(site: Site) -> Plan {
   for i in 0..site.towers.size {
     invariant supports.size == i
     invariant every at, tower in supports { bears_all(tower, at, spans, tie is not none) }
+    invariant every at, tower in supports { support.bears(tower, load_between(site, at, at)) }
     invariant every at, tower in supports {
       tower.is_end == (at == 0 or at == spans.size)
         and identical(tower.tension, tensions[at])
@@ -226,9 +250,9 @@ fn try_held(line: Span) -> Arc {
 fn solve_spans(site: Site, tensions: [F64], tie: Tie?) -> List<SolvedSpan> {
   proved require is_carried(tensions, site), is_tie_of(tie, site)
   claim if succeeds {
-    solve_span never failed
-      and result.size == site.towers.size - 1
-      and every i, solved in result { is_judged(solved, site, i) and is_part_of(solved, tie, i) }
+    solve_span never failed and result.size == site.towers.size - 1 and every i, solved in result {
+      is_judged(solved, site, i) and is_part_of(solved, tie, site, i)
+    }
   }
 
   claim solve_span.calls.size == site.towers.size - 1
@@ -240,7 +264,7 @@ fn solve_spans(site: Site, tensions: [F64], tie: Tie?) -> List<SolvedSpan> {
   for i in 0..site.towers.size - 1 {
     invariant if problems.is_empty() {
       spans.size == i and every at, solved in spans {
-        is_judged(solved, site, at) and is_part_of(solved, tie, at)
+        is_judged(solved, site, at) and is_part_of(solved, tie, site, at)
       }
     }
 
@@ -287,6 +311,7 @@ fn overstretched_tails(site: Site, tensions: [F64], problems: [Problem]) -> List
 // Returns what acts on a tower of a tied-off line, for each position of the load in its travel.
 fn tied_loadings(spans: [SolvedSpan], tower: Int) -> List<Loading> {
   claim has_all(result, tower, spans)
+  claim every loading in result { loading.weight == 0.0 }
 
   spans.flat_map(solved => {
     if solved.travel.tied is none { return [] }
@@ -312,7 +337,10 @@ fn solve_span(line: Span, tied: TiedSpan?, site: Site, is_traveled: Bool) -> Sol
       and line.is_empty_cable(arc)
   }
 
-  claim if succeeds { identical(result.travel.tied, tied) }
+  claim if succeeds {
+    identical(result.travel.tied, if is_traveled { tied } else { none })
+  }
+
   claim if succeeds and tied is some(place) {
     identical(place.tie.empty.get(place.index), result.empty)
   }

@@ -65,6 +65,13 @@ pub fn Support.between(
 
   claim if succeeds { result.is_end == (before is none or after is none) }
   claim if succeeds { identical(result.tension, tension) }
+  claim if succeeds
+      and (if tied is some(given) {
+        every loading in given { loading.weight == 0.0 }
+      }) {
+    bears(result, load)
+  }
+
   claim if succeeds {
     identical(result.empty, Loading { back: before?.empty, onward: after?.empty })
   }
@@ -93,6 +100,14 @@ pub fn Support.between(
 
 pub spec fn has_loading(loadings: [Loading], loading: Loading) -> Bool {
   any own in loadings { identical(own, loading) }
+}
+
+// This weight stands on the tower in one of its loadings, and no other weight does in any.
+pub spec fn bears(support: Support, weight: F64) -> Bool {
+  has_loading(support.loadings, Loading { ..support.empty, weight })
+    and every loading in support.loadings {
+      loading.weight == 0.0 or identical(loading.weight, weight)
+    }
 }
 
 // In every loading, the forces on the tower's top add up to a downward one, of more than a
