@@ -17,3 +17,9 @@ test "$code" = 1
 grep -E '^(TOO LOW|LIFT-OFF)' out > warnings
 echo 'TOO LOW: span 26-27, from 5100.0 m to 5100.1 m.' | diff - warnings
 grep -qF '</svg>' view.svg
+
+# The empty cable clears that rock, so the line passes if the load stops short of it.
+echo 'travel from tower 2 to tower 26' >> site
+"$PROGRAM" site --drawing view.svg > out
+test "$(grep -c 'not traveled$' out)" = 26
+grep -qE '^26-27 .* 5100\.[01] +- +not traveled$' out
