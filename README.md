@@ -40,14 +40,15 @@ order of distance. The survey has to reach both end towers.
 A tower's name can't begin with a digit from 0 to 9, or with `+`, `-` or `.`, so that a stray number
 isn't taken for one. Name a numbered tower `T10` or `No. 11`. Don't write `#10`, which is a comment.
 
-Two more lines are optional, and each can be used without the other:
+Three more lines are optional, and each can be used without the others:
 
-    tied with stiffness 21000 kN   # at least 20 times the tension
-    strength 420 kN factor 3       # the breaking strength, and a safety factor of at least 1
+    tied with stiffness 21000 kN     # at least 20 times the tension
+    strength 420 kN factor 3         # the breaking strength, and a safety factor of at least 1
+    travel from tower 2 to tower 4   # numbered as in the report, with the lesser first
 
 **Tied off.** The `tension` line then describes the empty cable. A load in any span raises every
 tower's tension by the same amount, so the Cable tension column is a range, and each tower's
-traveling figures cover loads in every span.
+traveling figures cover loads in every span that's traveled.
 
 There's a limit: **each span must also solve when it's held at the `tension` line's figure.** One
 that doesn't is named, and there's no plan, even if tying off would tighten it enough to carry the
@@ -56,10 +57,21 @@ load.
 **Strength.** The allowed tension is the strength divided by the factor. If the tension anywhere ever
 exceeds it, the plan fails as OVERLOADED.
 
-With either line, the report and the drawing give the greatest tension, which is at the highest
-tower top:
+With either of those two, the report and the drawing give the greatest tension, which is at the
+highest tower top:
 
     Greatest tension: 94.67 kN at tower 1. Allowed: 140.00 kN.
+
+**Travel.** The load goes everywhere from the one tower to the other, onto both, and nowhere else.
+The forces, lift-off and the greatest tension follow from those positions. Each other span only has
+to hold up the empty cable, though on a tied-off line the load still draws cable from it. Its row
+gives the empty cable's clearance, and the drawing shows no load in it:
+
+    Span   From     To  Clearance     At  Load at  Verdict
+    1-2     0.0  120.0       6.34   60.0     60.0  ok
+    2-3   120.0  360.0      12.73  240.0        -  not traveled
+
+**If even the empty cable is too low there, the stretch is still flagged, and the line fails.**
 
 ## The drawing
 A tower's name and force are written over it. Where they'd be crowded, they move to a row above the
@@ -104,12 +116,15 @@ out each condition and its tolerance apart from the code that checks it.
 
 **Proved of every site file that's accepted:** no tower's name begins with a digit from 0 to 9, `+`,
 `-` or `.`. That such a line is refused with its number, that other names are accepted, and that a
-number can't hide behind a no-break space, are only tested.
+number can't hide behind a no-break space, are only tested. Any travel is from a tower that exists
+to a later one. That they're the towers that the line names is only tested.
 
 **Proved of every plan,** for the site as it was read:
-- Each span is solved between its own two towers, with the site's cable and load, and again empty.
-  The tension at each tower is the site's, changed only by the difference in elevation, and on a
-  tied-off line by the load's rise. A line is solved as tied off exactly when the site says so.
+- Each span is solved between its own two towers, with the site's cable, and again empty. It has
+  the site's load if it's traveled, and no load otherwise. The tension at each tower is the site's,
+  changed only by the difference in elevation, and on a tied-off line by the load's rise. A traveled
+  span is solved as tied off exactly when the site says so, and any other at the empty tension.
+- The load's weight stands on each tower of its travel in one loading, and never on another tower.
 - A span's floor reaches from tower to tower with no hole. Its gap to the ground is measured at each
   of its corners, and at every survey point under it.
 - The worst clearance is the least of those gaps, and each one that's too small is inside a flagged
@@ -119,15 +134,17 @@ number can't hide behind a no-break space, are only tested.
   worked out, the cable presses down on each tower between the ends, and no tower's tension is over
   the allowed one. A tied-off line needs 2 N to spare in both.
 - Those loadings include the empty cable. On a tied-off line, every tower's also include each
-  position that was solved, in every span. That the worst positions are among those, and gathering
-  a held line's loadings, are only tested.
+  position that was solved, in every span that's traveled. That the worst positions are among those,
+  and gathering a held line's loadings, are only tested.
 - The list of warnings has a line for each flagged stretch, for each of those towers that isn't
   pressed down, and for an overload. The words and numbers in a line, and printing the list, are
   only tested.
 
 **Proved of a line that won't solve:**
 - Every span is tried, and each one that fails is in the list of problems. A tied-off line's spans
-  are all tried held first, and then tied off if none has failed. Printing the list is only tested.
+  are all tried held first, and then the traveled ones tied off if none has failed. Printing the
+  list is only tested, and so is naming a span that isn't traveled when its tension reaches the
+  stiffness.
 - There's no plan, so no report is printed and no drawing is saved.
 
 **Only tested:**
@@ -136,6 +153,8 @@ number can't hide behind a no-break space, are only tested.
   the load, and with a slow model that uses no hyperbolic functions.
 - That a tied-off line's search finds the greatest tension, and the least force on a tower that's far
   from the load. The slow model checks a line at the very edge of overload, and of lift-off.
+- That a span that isn't traveled is lowest when the line is empty, that the printed forces come
+  only from the load's travel, and that travel over the whole line changes only the first line.
 - Where a worst clearance is said to be, and which tower is named for the greatest tension.
 - That the curves are catenaries, and that the search finds a shape when there is one. A program
   that solved nothing would meet the claims above.
