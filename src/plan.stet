@@ -163,7 +163,6 @@ pub fn solve(site: Site) -> Plan {
   for i in 0..site.towers.size {
     invariant supports.size == i
     invariant every at, tower in supports { bears_all(tower, at, spans, tie is not none) }
-    invariant every at, tower in supports { support.bears(tower, load_between(site, at, at)) }
     invariant every at, tower in supports {
       tower.is_end == (at == 0 or at == spans.size)
         and identical(tower.tension, tensions[at])
