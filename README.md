@@ -103,61 +103,68 @@ every span is hung again with the C library's, and checked. Positions are added 
 the greatest tension and each tower's least and greatest forces (src/tied_travel.stet).
 
 ## How far it can be trusted
-**Checked on every run,** with a proof that the check can't be skipped or loosened. The claims spell
-out each condition and its tolerance apart from the code that checks it.
-- Each cosh, sinh and asinh that's used is finite, and consistent with the others.
-- In each shape that's solved, the forces at the load balance to one part in a million, and the
-  cable reaches both towers with the tension that was carried there.
-- In each loading of a tower, the cable has the same tension on both sides, so that no force along
-  the saddle is left over.
-- In each position that's solved on a tied-off line, one span has the load, all the tensions have
-  risen alike, and the unstretched length matches the empty cable's to 0.01 mm. That the formula for
-  that length is right is only tested.
+The load is solved at a limited number of positions, and the proofs are about those. **That they
+include the worst ones is only tested.** So are the printed report, the drawing and the exit code:
+the proofs cover what's worked out, and not how it's shown.
 
-**Proved of every site file that's accepted:** no tower's name begins with a digit from 0 to 9, `+`,
-`-` or `.`. That such a line is refused with its number, that other names are accepted, and that a
-number can't hide behind a no-break space, are only tested. Any travel is from a tower that exists
-to a later one. That they're the towers that the line names is only tested.
-
-**Proved of every plan,** for the site as it was read:
-- Each span is solved between its own two towers, with the site's cable, and again empty. It has
-  the site's load if it's traveled, and no load otherwise. The tension at each tower is the site's,
-  changed only by the difference in elevation, and on a tied-off line by the load's rise. A traveled
-  span is solved as tied off exactly when the site says so, and any other at the empty tension.
-- The load's weight stands on each tower of its travel in one loading, and never on another tower.
-- A span's floor reaches from tower to tower with no hole. Its gap to the ground is measured at each
-  of its corners, and at every survey point under it.
-- The worst clearance is the least of those gaps, and each one that's too small is inside a flagged
-  stretch. If two neighbors are both too small, all that's between them is flagged. That the floor
-  is under the cable, and where a stretch ends between two gaps, are only tested.
-- A plan passes exactly when each span's worst clearance is enough and, in every loading that was
-  worked out, the cable presses down on each tower between the ends, and no tower's tension is over
-  the allowed one. A tied-off line needs 2 N to spare in both.
-- Those loadings include the empty cable. On a tied-off line, every tower's also include each
-  position that was solved, in every span that's traveled. That the worst positions are among those,
-  and gathering a held line's loadings, are only tested.
-- The list of warnings has a line for each flagged stretch, for each of those towers that isn't
-  pressed down, and for an overload. The words and numbers in a line, and printing the list, are
+**Checked on every run,** with a proof that the check can't be skipped or loosened:
+- Each cosh, sinh and asinh from the C library is finite, and consistent with the others.
+- The forces at the load balance to one part in a million, and the cable reaches both of its towers
+  with the right tension.
+- The cable has the same tension on both sides of each tower, so the forces along its saddle balance.
+- On a tied-off line, the load is in just one span, every tower's tension rises by the same amount,
+  and the unstretched length matches the empty cable's to 0.01 mm. The formula for that length is
   only tested.
 
+**Proved of every site file that's accepted:**
+- No tower's name begins with a digit from 0 to 9, `+`, `-` or `.`.
+- Any travel is from a tower that exists to a later one.
+
+The rest of reading the file is only tested, including its numbers, its units and which towers the
+`travel` line names. The rules below are about the site as it was read.
+
+**Proved of every plan:**
+- Each span is solved between its own two towers, with your cable. It's solved empty, and with your
+  load just if it's traveled.
+- The tension at each tower is the one that you gave, changed only by the difference in elevation
+  and, on a tied-off line, by what the load adds.
+- A traveled span is solved as tied off exactly when you say so. Any other is solved at the empty
+  cable's tension.
+- The load's weight is put on every tower of its travel, and on no other.
+- Clearance is measured from the floor, a line of straight pieces that stands for the lowest that
+  the cable gets. The floor runs unbroken from tower to tower, and its height above the ground is
+  measured at each end of a piece and at every survey point. **That the cable stays above the floor
+  is only tested.**
+- A span's worst clearance is the least of those heights. Every measured place that's too low is
+  flagged, and so is all that's between two such places in a row. Just where a flagged stretch ends
+  is only tested.
+- A plan passes exactly when every span has enough clearance, traveled or not, the cable presses
+  down on every tower between the ends, and no tower's tension is over the allowed one. A tied-off
+  line needs 2 N to spare in the last two.
+- Every tower is judged with the cable empty. On a tied-off line, it's also judged for each position
+  that was solved, however far away. On a held line, that it's judged for the positions in the spans
+  beside it is only tested.
+- A warning is made for each flagged stretch, for each tower that the cable lifts off, and for an
+  overload.
+
 **Proved of a line that won't solve:**
-- Every span is tried, and each one that fails is in the list of problems. A tied-off line's spans
-  are all tried held first, and then the traveled ones tied off if none has failed. Printing the
-  list is only tested, and so is naming a span that isn't traveled when its tension reaches the
-  stiffness.
-- There's no plan, so no report is printed and no drawing is saved.
+- Every span is tried, and each one that fails is listed. On a tied-off line, they're all tried held
+  first, and the traveled ones are tried tied off only if none has failed.
+- No report is printed, and no drawing is saved.
 
 **Only tested:**
-- That the floor is under the cable for every position of the load, and within 5 mm of it where
-  that matters. Random spans, including ones near collapse, are compared with other positions of
-  the load, and with a slow model that uses no hyperbolic functions.
+- That the cable stays above the floor for every position of the load, and that the floor is within
+  5 mm of it where that matters. Random spans, including ones near collapse, are compared with other
+  positions of the load, and with a slow model that uses no hyperbolic functions.
 - That a tied-off line's search finds the greatest tension, and the least force on a tower that's far
   from the load. The slow model checks a line at the very edge of overload, and of lift-off.
-- That a span that isn't traveled is lowest when the line is empty, that the printed forces come
-  only from the load's travel, and that travel over the whole line changes only the first line.
+- That a span that isn't traveled is lowest when the line is empty, and is named if its tension
+  reaches the stiffness.
+- That the printed forces come only from the load's travel, and that travel over the whole line
+  changes only the report's first line.
 - Where a worst clearance is said to be, and which tower is named for the greatest tension.
 - That the curves are catenaries, and that the search finds a shape when there is one. A program
-  that solved nothing would meet the claims above.
+  that solved nothing would meet the rules above.
 - That a wrong answer from the C library names its span, whichever call it comes from.
 - The report. On random lines, held and tied off, its clearances, warnings and forces are compared
   with the slow model. Several reports are compared word for word, including the assumptions.
@@ -166,7 +173,6 @@ to a later one. That they're the towers that the line names is only tested.
 - The drawing, which is read back in meters against its own axes.
 - That its labels don't overlap or leave the page, and that each can be traced to its tower or span.
   Random lines have towers as close as a millimeter, and names of up to 200 characters.
-- Reading the site file, and the exit codes.
 - That a light load, or none, doesn't make a span slow to solve.
 
 A 10 km line with 51 towers and 200,000 survey points takes 4 to 7 seconds and 45 MB. Tied off, it
