@@ -181,6 +181,23 @@ test "a tower's height in feet isn't taken for meters" with scenarios {
   })
 }
 
+test "a unit after a tower's height is refused, whatever stands around it" with scenarios {
+  (towers, line) = each(
+    ("tower 0 20 ft, Landing\ntower 100 20 ft, Knoll", 5),
+    ("tower 0 6.1 Landing\ntower 100 20 (Foot)\u{a0}Knoll", 6),
+    ("tower 0 20 meters 10\ntower 200 20 meters 10", 5),
+  )
+  with_site(on_plateau(towers), () => {
+    expect run_site() == CommandResult {
+      exit_code: 2,
+      stderr: "cableway: line {line}: the height must be in meters, "
+        + "with m or no unit, and a name can't begin with a unit\n",
+    }
+
+    expect read_file("view.svg") is none
+  })
+}
+
 // A site on level ground at elevation 20, whose towers are on lines 5 and 6.
 fn on_plateau(towers: Str) -> Text {
   "cable 1.9 kg/m\ntension 50 kN at first\nload 1200 kg\nclearance 4 m\n"
