@@ -72,7 +72,7 @@ table Keyword | example: Str {
 
 // A tower whose elevation isn't known yet, since the survey may come after it.
 type TowerLine { line: Int, x: F64, height: F64, name: Text }
-  claim is_plain_name(@name)
+  claim is_plain_name(@name) and not is_unit(first_word(@name))
 
 // A stiffness that isn't checked yet, since the tension may come after it.
 data TiedLine { line: Int, stiffness: F64 }
@@ -97,9 +97,16 @@ spec fn is_plain_name(name: Str) -> Bool {
   name.is_empty() or name[0] is not '0'..='9' | '+' | '-' | '.'
 }
 
+spec fn is_unit(word: Str) -> Bool {
+  word is "ft" | "foot" | "feet" | "in" | "inch" | "inches" | "yd" | "yds" | "yards"
+    or word is "cm" | "mm" | "meter" | "meters" | "metre" | "metres"
+}
+
 pub fn parse(text: Str) -> Site {
   claim if succeeds {
-    every tower in result.towers { is_plain_name(tower.name) }
+    every tower in result.towers {
+      is_plain_name(tower.name) and not is_unit(first_word(tower.name))
+    }
   }
 
   claim if succeeds and result.route is some(route) {
@@ -202,6 +209,14 @@ fn begins_like_number(name: Str) -> Bool {
   }
 
   false
+}
+
+// Returns the first run of letters or digits, with A to Z in lowercase. An accent that was typed
+// apart from its letter is joined to it first, so that Iñigo doesn't end after In.
+fn first_word(name: Str) -> Text {
+  runs =
+    unicode.split_where(unicode.nfc(name), c => not (unicode.is_letter(c) or unicode.is_digit(c)))
+  (runs.first_where(run => not run.is_empty()) else "").lower_ascii()
 }
 
 fn Draft.add_point(edit self, distance: Str, elevation: Str) {

@@ -155,6 +155,48 @@ test "a number that's followed by another unit of length is refused, on whicheve
   }
 }
 
+const unit_complaint =
+  "the height must be in meters, with m or no unit, and a name can't begin with a unit"
+
+const listed_units = "ft foot feet in inch inches yd yds yards cm mm meter meters metre metres"
+
+// Neither letters nor digits, and none is a comment, a line break or the start of a number.
+const signs = " \t\u{a0}\u{202f}\u{3000}\u{200b}\u{feff},;:()[]/_*=\"«»–−、。°"
+
+fn some_signs(edit rng: random.Rng, least: Int) -> Text {
+  choices = signs.char_list()
+  List.filled_by(least + rng.below(3), _ => "{choices[rng.below(choices.size)]}").join("")
+}
+
+// Returns what might follow a height, with this as its first word in any mix of cases.
+fn name_beginning(word: Str, edit rng: random.Rng) -> Text {
+  var name = ["", "m "][rng.below(2)] + some_signs(edit rng, 0)
+  for c in word.chars {
+    name.push_char(if rng.below(2) == 0 { c } else { unicode.upper_char(c) })
+  }
+
+  if rng.below(4) == 0 { return name }
+  name + some_signs(edit rng, 1) + ["", "Landing", "10", "ft", "Étang"][rng.below(5)]
+}
+
+test "a name is refused if its first word is a unit, however it's set off" (seed: u32) {
+  var rng = random.new(seed)
+  for unit in listed_units.words() {
+    expect complaint("50 12", "50 12 {name_beginning(unit, edit rng)}") == "7: {unit_complaint}"
+  }
+}
+
+test "a name is accepted if a unit is only part of its first word, or comes later" (seed: u32) {
+  var rng = random.new(seed)
+  for unit in listed_units.words() {
+    for other in ["b", "é", "n\u{303}", "ж", "山", "٣", "T7"] {
+      for word in ["{unit}{other}", "{unit}7", "{other}{unit}", "{other} {unit}"] {
+        expect complaint("50 12", "50 12 {name_beginning(word, edit rng)}") == "accepted"
+      }
+    }
+  }
+}
+
 test "one number too many is refused, on whichever line and however it's written" (seed: u32) {
   var rng = random.new(seed), extra = ""
   digits = "{rng.below(1000)}"
