@@ -30,6 +30,7 @@
 13. No figure comes from a position of the load outside its travel.
 14. Travel from the first tower to the last gives the same plan as no `travel` line, apart from the
     sentence that says so.
+15. No name that's accepted has one of the units that README.md lists as its first word.
 
 ## Other rules
 - Clearances are rounded down to the centimeter, so a 9 m tower shows as 8.99. The ends of a low
@@ -68,8 +69,8 @@
   weight and the tension must be at least 0.001, and the load, the clearance and a tower's height at
   least 0.
 - A line of the site file ends at any of Unicode's line breaks, including a lone carriage return.
-- A tower's height may be followed by `m`. A name that starts with another unit, such as `ft`,
-  `feet` or `cm`, is refused.
+- In a name's first word, an accented letter is one letter even if its accent was typed apart, so
+  `Iñigo` is always a name.
 - A name that begins like a number is refused even if a character that doesn't show, such as a
   no-break space, comes first. Other ways of writing a number, such as `１０`, count as names.
 - A tower's number in the `travel` line is written in digits alone, so `2.0` and `+2` are refused.

@@ -40,6 +40,15 @@ order of distance. The survey has to reach both end towers.
 A tower's name can't begin with a digit from 0 to 9, or with `+`, `-` or `.`, so that a stray number
 isn't taken for one. Name a numbered tower `T10` or `No. 11`. Don't write `#10`, which is a comment.
 
+Nor can its first word be one of these units, in capitals or not, with or without an `m` before it:
+
+    ft foot feet in inch inches yd yds yards cm mm meter meters metre metres
+
+The first word is the first run of letters or digits, in any script, whatever signs or spaces stand
+around it. So `20 (ft)`, `meters 10` and `Foot of the hill` are refused, as is a lone `'` right after
+the height, while `Footbridge`, `Hill foot` and `Yard` are fine. **Anything else is a name, even
+`M 10` or a unit that isn't listed, and the height is then read in meters.**
+
 Three more lines are optional, and each can be used without the others:
 
     tied with stiffness 21000 kN     # at least 20 times the tension
@@ -118,6 +127,7 @@ the proofs cover what's worked out, and not how it's shown.
 
 **Proved of every site file that's accepted:**
 - No tower's name begins with a digit from 0 to 9, `+`, `-` or `.`.
+- No tower's name has a listed unit as its first word. Picking out that word is only tested.
 - Any travel is from a tower that exists to a later one.
 
 The rest of reading the file is only tested, including its numbers, its units and which towers the

@@ -174,10 +174,12 @@ test "an empty cable that's too low is flagged, though its span isn't traveled" 
   })
 }
 
+const wrong_unit =
+  "the height must be in meters, with m or no unit, and a name can't begin with a unit"
+
 test "a tower's height in feet isn't taken for meters" with scenarios {
   with_site(level.replace("10 West", "20 ft").replace("10 East", "20 ft"), () => {
-    expect run_site()
-      == CommandResult { exit_code: 2, stderr: "cableway: line 5: the height must be in meters\n" }
+    expect run_site() == CommandResult { exit_code: 2, stderr: "cableway: line 5: {wrong_unit}\n" }
   })
 }
 
@@ -188,11 +190,8 @@ test "a unit after a tower's height is refused, whatever stands around it" with 
     ("tower 0 20 meters 10\ntower 200 20 meters 10", 5),
   )
   with_site(on_plateau(towers), () => {
-    expect run_site() == CommandResult {
-      exit_code: 2,
-      stderr: "cableway: line {line}: the height must be in meters, "
-        + "with m or no unit, and a name can't begin with a unit\n",
-    }
+    expect run_site()
+      == CommandResult { exit_code: 2, stderr: "cableway: line {line}: {wrong_unit}\n" }
 
     expect read_file("view.svg") is none
   })

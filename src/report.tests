@@ -4,6 +4,7 @@ import ./libm { Libm }
 import ./sample_sites
 import ./site
 import ./svg_reader
+import ./whole_report { expect_whole_report }
 
 with Libm = BuiltinLibm {}
 
@@ -241,4 +242,68 @@ test "in a span that isn't traveled, At is the very place where the empty cable 
     ground 500 4
     """)
   expect printed.contains("\n2-3   100.0  500.0       7.81  350.9        -  not traveled\n")
+}
+
+test "names that only look like units are kept" {
+  text = """
+    cable 1.9 kg/m
+    tension 82 kN at first
+    load 1200 kg
+    clearance 4 m
+    tower 0 8 Yard
+    tower 40 12 Footbridge
+    tower 80 13 M
+    tower 120 12 Inés
+    tower 160 8 Hill foot
+    ground 0 0
+    ground 15 0
+    ground 20 3
+    ground 25 0
+    ground 55 0
+    ground 60 6
+    ground 65 0
+    ground 80 0
+    ground 95 0
+    ground 100 6
+    ground 105 0
+    ground 135 0
+    ground 140 3
+    ground 145 0
+    ground 160 0
+    """
+  expected = """
+    Cable 1.9 kg/m, held at 82 kN at tower 1 (Yard). Load 1200 kg. Clearance 4 m.
+
+    PASSES: the cable keeps its clearance everywhere, and stays on every tower.
+    Note: the cable pulls end tower 1 (Yard) upward, by up to 7.79 kN.
+    Note: the cable pulls end tower 5 (Hill foot) upward, by up to 7.79 kN.
+
+    Worst clearance as the load travels, in meters
+    Span   From     To  Clearance     At  Load at  Verdict
+    1-2     0.0   40.0       5.50   20.0     20.0  ok
+    2-3    40.0   80.0       5.01   60.0     60.0  ok
+    3-4    80.0  120.0       5.01  100.0    100.0  ok
+    4-5   120.0  160.0       5.50  140.0    140.0  ok
+
+    Force on each tower, in kN (along is toward the last tower)
+                      Cable   Empty  Empty         Traveling      Traveling  Greatest
+    Tower           tension   along   down             along           down     force  Verdict
+    1 (Yard)          82.00   81.63  -7.79    81.63 to 82.00  -7.79 to 3.98     82.00  pulled up
+    2 (Footbridge)    82.07    0.43   6.86     -0.17 to 2.44  6.86 to 18.63     18.63  ok
+    3 (M)             82.09    0.00   4.85     -1.18 to 1.18  4.85 to 16.62     16.62  ok
+    4 (Inés)          82.07   -0.43   6.86     -2.44 to 0.17  6.86 to 18.63     18.63  ok
+    5 (Hill foot)     82.00  -81.63  -7.79  -82.00 to -81.63  -7.79 to 3.98     82.00  pulled up
+
+    Assumptions
+    Stretch: none. The tension is held at one end, as by a counterweight that takes up any slack.
+    A cable that's tied off at both ends gets tighter under load, and pulls harder than shown.
+    It can then lift off a tower that passes here.
+    Friction: none. The cable slides freely over each tower, and is fastened at the end towers.
+    One load rolls on the cable, held by a haul rope whose weight and pull on towers are left out.
+    A load that grips the cable can hang lower than shown.
+    Nothing swings or bounces, the towers don't bend, and there's no wind, ice or safety factor.
+    Clearance is straight down from the cable, so it has to include the depth of the load.
+    The ground runs straight from each survey point to the next.
+    """
+  expect_whole_report(text, expected)
 }

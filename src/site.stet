@@ -12,9 +12,14 @@ const smallest_positive = 0.001
 // The stiffness has to be at least this many times the tension.
 const least_stiffness_ratio = 20.0
 
-// After a tower's height, these would be taken for its name. Words that could well start a name,
-// such as Foot and Yard, aren't here.
-const other_units: List<Text> = ["ft", "ft.", "feet", "'", "yd", "yds", "yards", "cm", "mm"]
+// After a tower's height, these would be taken for its name. Yard is left free to be one.
+const units: List<Text> = [
+  "ft", "foot", "feet", "in", "inch", "inches", "yd", "yds", "yards",
+  "cm", "mm", "meter", "meters", "metre", "metres",
+]
+
+const wrong_unit =
+  "the height must be in meters, with m or no unit, and a name can't begin with a unit"
 
 pub type End = first | last
 
@@ -164,8 +169,7 @@ fn Draft.read_line(edit self, words: [Str]) {
       line: @line,
       route: Route { from: @tower_index(from), to: @tower_index(to) },
     }
-    (:tower, [_, _, unit, ..]) if other_units.has(unit.lower_ascii()) =>
-      fail @mistake("the height must be in meters")
+    (:tower, [_, _, "'", ..]) => fail @mistake(wrong_unit)  // the sign for feet
     (:tower, [distance, height, "m", ..]) => @add_tower(distance, height, words[4..].join(" "))
     (:tower, [distance, height, ..]) => @add_tower(distance, height, words[3..].join(" "))
     (:ground, [distance, elevation]) => @add_point(distance, elevation)
@@ -188,6 +192,7 @@ fn Draft.has_setting(self, keyword: Keyword) -> Bool {
 
 // Lines that are out of order are refused and not sorted, since the usual cause is a typing slip.
 fn Draft.add_tower(edit self, distance: Str, height: Str, name: Str) {
+  if units.has(first_word(name)) { fail @mistake(wrong_unit) }
   x = @number(distance, "the distance")
   if @towers.last() is some(previous) and x <= previous.x {
     fail @mistake("each tower must be further along than the one before")

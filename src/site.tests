@@ -186,6 +186,11 @@ test "a name is refused if its first word is a unit, however it's set off" (seed
   }
 }
 
+test "a unit is named as the mistake, though it starts like a number or is only a sign" {
+  name = each("Foot of the hill", "-ft", "m .cm", "'", "' Landing")
+  expect complaint("50 12", "50 12 {name}") == "7: {unit_complaint}"
+}
+
 test "a name is accepted if a unit is only part of its first word, or comes later" (seed: u32) {
   var rng = random.new(seed)
   for unit in listed_units.words() {
@@ -225,7 +230,7 @@ test "a tower's height may be followed by m, which isn't part of its name" {
   expect parse(sample.replace("0 10 Lower", "0 10 m Lower").replace("50 12", "50 12 m"))
     == parse(sample)
 
-  name = each("Foot of the hill", "Yard", "Mill", "M", "T10", "No. 11", "Étang 2")
+  name = each("Footbridge", "Hill foot", "Yard", "Mill", "M", "M 10", "T10", "No. 11", "Étang 2")
   expect parse(sample.replace("50 12", "50 12 {name}")).towers[1].name == name
 }
 
