@@ -1,5 +1,5 @@
 // These tests run the real main, with the real C library, on a simulated machine.
-import server/scenarios { CommandResult, read_file, run_command }
+import server/scenarios { CommandResult, read_file, run_command, write_file }
 
 const level = """
   cable 1 kg/m
@@ -144,6 +144,23 @@ test "a mistake is reported with its line, and a missing file by its name" with 
 
     expect run_command("x -d view.svg")
       == CommandResult { exit_code: 2, stderr: "cableway: \"x\": no such file or folder\n" }
+  })
+}
+
+const out_of_date =
+  "cableway: there's no plan, so the drawing wasn't saved, and any earlier one is out of date\n"
+
+test "after a mistyped load, the earlier drawing is said to be out of date" with scenarios {
+  with_site(level, () => {
+    expect run_site().exit_code == 0
+    earlier = read_file("view.svg")
+    write_file("site", level.replace("500 kg", "2400kg"))
+    expect run_site() == CommandResult {
+      exit_code: 2,
+      stderr: "cableway: line 3: expected a line like: load 1200 kg\n{out_of_date}",
+    }
+
+    expect read_file("view.svg") == earlier
   })
 }
 
