@@ -22,6 +22,8 @@ table Outcome | exit_code: u8 {
   unsolved    | 3
 }
 
+const no_plan = "there's no plan, so the drawing wasn't saved, and any earlier one is out of date"
+
 fn run(options: Options) -> Outcome {
   claim if succeeds and result is :passes { plan.Plan.passes returned true }
   claim if succeeds and result is :passes | :fails_check { io.write_stdout returned _ }
@@ -38,7 +40,7 @@ fn run(options: Options) -> Outcome {
   layout = site.parse(io.read_text(options.site.path()))
   solved = plan.solve(layout) catch unsolved {
     for problem in unsolved.problems { complain(wording.problem(layout, problem)) }
-    complain("there's no plan, so the drawing wasn't saved, and any earlier one is out of date")
+    complain(no_plan)
     return :unsolved
   }
 
@@ -50,6 +52,10 @@ fn run(options: Options) -> Outcome {
 fn complain(message: Str) { io.print_error("cableway: {message}") }
 
 fn main() -> u8 {
+  // Whatever keeps the site from being read or solved, she's told not to trust an earlier drawing.
+  claim run never called or site.parse returned _ or complain(no_plan) called
+  claim after plan.solve(_) failed _ { complain(no_plan) called }
+
   options = cli.read<Options>("cableway") catch e { return cli.report(e) }
   outcome = run(options) catch failure {
     match failure {

@@ -164,6 +164,27 @@ test "after a mistyped load, the earlier drawing is said to be out of date" with
   })
 }
 
+test "whatever is wrong with the site file, one warning follows the message" with scenarios {
+  (path, text): (Str, List<u8>) = each(
+    ("site", concat([level, "\ntower"])),
+    ("site", concat([level.replace("clearance 4 m", "")])),
+    ("site", concat([level.replace("ground 100", "ground 90")])),
+    ("site", []),
+    ("site", [0xff]),
+    ("missing", []),
+    ("site/below", []),
+    (".", []),
+  )
+  with_site(level, () => {
+    write_file("site", text)
+    write_file("view.svg", "PASSES")
+    result = run_command("{path} -d {each("view.svg", "site")}")
+    expect result.exit_code == 2 and result.stdout == ""
+    expect result.stderr.cut('\n').1 == out_of_date
+    expect read_file("view.svg") == "PASSES"
+  })
+}
+
 test "a mistake in the load's travel is reported with its line" with scenarios {
   order = "line 9: travel must be from one tower to a later one, and they're 1 to 2"
   (lines, message) = each(
