@@ -31,6 +31,8 @@
 14. Travel from the first tower to the last gives the same plan as no `travel` line, apart from the
     sentence that says so.
 15. No name that's accepted has one of the units that README.md lists as its first word.
+16. Whenever my site file has a mistake or can't be read, I'm told that any earlier drawing is out of
+    date.
 
 ## Other rules
 - Clearances are rounded down to the centimeter, so a 9 m tower shows as 8.99. The ends of a low
@@ -76,3 +78,4 @@
 - A tower's number in the `travel` line is written in digits alone, so `2.0` and `+2` are refused.
 - Two ground points can't be at the same distance, so a cliff needs a small step forward.
 - A setting that's given twice is refused, and so is a drawing that would replace the site file.
+- A mistake in the site file is reported ahead of any trouble with the drawing's path.

@@ -19,6 +19,9 @@ side view as an SVG file. That example has two faults:
 | 2 | There's a mistake in the command or the site file, or a file can't be read or written. |
 | 3 | There's no answer. Each span that won't solve is named, with the reason. |
 
+If the site file has a mistake or can't be read, or a span won't solve, any earlier drawing is left
+untouched, and the last line says that it's out of date.
+
 Building needs a C compiler. Keep the folder main.foreign beside the program, since it holds the
 part that calls the C library's cosh, sinh and asinh.
 
@@ -156,6 +159,9 @@ The rest of reading the file is only tested, including its numbers, its units an
   beside it is only tested.
 - A warning is made for each flagged stretch, for each tower that the cable lifts off, and for an
   overload.
+
+**Proved of a site file that has a mistake or can't be read, and of a line that won't solve:** you're
+told that any earlier drawing is out of date. That this comes last, and just once, is only tested.
 
 **Proved of a line that won't solve:**
 - Every span is tried, and each one that fails is listed. On a tied-off line, they're all tried held

@@ -32,12 +32,28 @@ fn run(options: Options) -> Outcome {
   claim before io.write_stdout(_) { plan.solve returned _ }
   claim before io.save(_, _) { plan.solve returned _ }
 
+  // Whatever keeps the site from being read or solved, she's told not to trust an earlier drawing.
+  claim site.parse returned _ or io.print_error("cableway: {no_plan}") called
+  claim after plan.solve(_) failed _ { io.print_error("cableway: {no_plan}") called }
+
+  layout = site.parse(io.read_text(options.site.path())) catch failure {
+    match failure {
+      io.Error(error) => complain("{error}")
+      site.Mistake(mistake) => {
+        place = if mistake.line is some(line) { "line {line}: " } else { "" }
+        complain("{place}{mistake.message}")
+      }
+    }
+
+    complain(no_plan)
+    return :bad_file
+  }
+
   if io.is_same_file(options.site.path(), options.drawing.path()) {
     complain("the drawing would overwrite the site file")
     return :bad_file
   }
 
-  layout = site.parse(io.read_text(options.site.path()))
   solved = plan.solve(layout) catch unsolved {
     for problem in unsolved.problems { complain(wording.problem(layout, problem)) }
     complain(no_plan)
@@ -52,20 +68,9 @@ fn run(options: Options) -> Outcome {
 fn complain(message: Str) { io.print_error("cableway: {message}") }
 
 fn main() -> u8 {
-  // Whatever keeps the site from being read or solved, she's told not to trust an earlier drawing.
-  claim run never called or site.parse returned _ or complain(no_plan) called
-  claim after plan.solve(_) failed _ { complain(no_plan) called }
-
   options = cli.read<Options>("cableway") catch e { return cli.report(e) }
-  outcome = run(options) catch failure {
-    match failure {
-      io.Error(error) => complain("{error}")
-      site.Mistake(mistake) => {
-        place = if mistake.line is some(line) { "line {line}: " } else { "" }
-        complain("{place}{mistake.message}")
-      }
-    }
-
+  outcome = run(options) catch error {
+    complain("{error}")
     :bad_file
   }
 

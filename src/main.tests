@@ -12,6 +12,9 @@ const level = """
   ground 100 0
   """
 
+const out_of_date =
+  "cableway: there's no plan, so the drawing wasn't saved, and any earlier one is out of date\n"
+
 fn with_site(text: Str, scene: fn()) {
   scenarios.run(main, autostart: false, files: [("site", text)], scene)
 }
@@ -93,8 +96,7 @@ test "a span that won't solve is named, and no answer is shown" with scenarios {
       exit_code: 3,
       stderr: "cableway: span 1-2, from tower 1 (W\u{fffd}[2J) to 2 (East), won't solve: "
         + "the tension is too low to hold up even the empty cable\n"
-        + "cableway: there's no plan, so the drawing wasn't saved, "
-        + "and any earlier one is out of date\n",
+        + out_of_date,
     }
 
     expect read_file("view.svg") is none
@@ -129,8 +131,7 @@ test "every span that won't solve is named, and those that solve aren't" with sc
       exit_code: 3,
       stderr: "cableway: span 1-2, from tower 1 to 2, {reason}\n"
         + "cableway: span 3-4, from tower 3 to 4, {reason}\n"
-        + "cableway: there's no plan, so the drawing wasn't saved, "
-        + "and any earlier one is out of date\n",
+        + out_of_date,
     }
   })
 }
@@ -139,16 +140,15 @@ test "a mistake is reported with its line, and a missing file by its name" with 
   with_site(level.replace("500 kg", "500"), () => {
     expect run_site() == CommandResult {
       exit_code: 2,
-      stderr: "cableway: line 3: expected a line like: load 1200 kg\n",
+      stderr: "cableway: line 3: expected a line like: load 1200 kg\n{out_of_date}",
     }
 
-    expect run_command("x -d view.svg")
-      == CommandResult { exit_code: 2, stderr: "cableway: \"x\": no such file or folder\n" }
+    expect run_command("x -d view.svg") == CommandResult {
+      exit_code: 2,
+      stderr: "cableway: \"x\": no such file or folder\n{out_of_date}",
+    }
   })
 }
-
-const out_of_date =
-  "cableway: there's no plan, so the drawing wasn't saved, and any earlier one is out of date\n"
 
 test "after a mistyped load, the earlier drawing is said to be out of date" with scenarios {
   with_site(level, () => {
@@ -196,7 +196,8 @@ test "a mistake in the load's travel is reported with its line" with scenarios {
     ),
   )
   with_site("{level}\n{lines}", () => {
-    expect run_site() == CommandResult { exit_code: 2, stderr: "cableway: {message}\n" }
+    expect run_site()
+      == CommandResult { exit_code: 2, stderr: "cableway: {message}\n{out_of_date}" }
   })
 }
 
@@ -217,7 +218,8 @@ const wrong_unit =
 
 test "a tower's height in feet isn't taken for meters" with scenarios {
   with_site(level.replace("10 West", "20 ft").replace("10 East", "20 ft"), () => {
-    expect run_site() == CommandResult { exit_code: 2, stderr: "cableway: line 5: {wrong_unit}\n" }
+    expect run_site()
+      == CommandResult { exit_code: 2, stderr: "cableway: line 5: {wrong_unit}\n{out_of_date}" }
   })
 }
 
@@ -228,8 +230,10 @@ test "a unit after a tower's height is refused, whatever stands around it" with 
     ("tower 0 20 meters 10\ntower 200 20 meters 10", 5),
   )
   with_site(on_plateau(towers), () => {
-    expect run_site()
-      == CommandResult { exit_code: 2, stderr: "cableway: line {line}: {wrong_unit}\n" }
+    expect run_site() == CommandResult {
+      exit_code: 2,
+      stderr: "cableway: line {line}: {wrong_unit}\n{out_of_date}",
+    }
 
     expect read_file("view.svg") is none
   })
@@ -251,10 +255,19 @@ test "a stray number after a tower's height isn't taken for its name" with scena
     expect run_site() == CommandResult {
       exit_code: 2,
       stderr: "cableway: line {line}: "
-        + "a tower takes a distance and a height, and its name can't begin like a number\n",
+        + "a tower takes a distance and a height, and its name can't begin like a number\n{out_of_date}",
     }
 
     expect read_file("view.svg") is none
+  })
+}
+
+test "a drawing that can't be saved isn't blamed on the plan" with scenarios {
+  with_site(level, () => {
+    expect run_command("site -d missing/view.svg") == CommandResult {
+      exit_code: 2,
+      stderr: "cableway: \"missing/view.svg\": no such file or folder\n",
+    }
   })
 }
 
