@@ -111,6 +111,30 @@ test "a tied-off span that wouldn't solve if it were held is named" with scenari
   })
 }
 
+const held_limit =
+  "cableway: a tied-off line is only planned if it would also solve when held at that tension\n"
+
+test "a slack, tied-off line is told that it has to solve when held" with scenarios {
+  slack = """
+    cable 0.3 kg/m
+    tension 0.7 kN at first
+    load 120 kg
+    clearance 2 m
+    tied with stiffness 3000 kN
+    tower 0 4
+    tower 30 4
+    ground 0 0
+    ground 30 0
+    """
+  with_site(slack, () => {
+    expect run_site() == CommandResult {
+      exit_code: 3,
+      stderr: "cableway: span 1-2, from tower 1 to 2, won't solve: "
+        + "the tension is too low to hold up the load at 3.3 m\n{held_limit}{out_of_date}",
+    }
+  })
+}
+
 test "every span that won't solve is named, and those that solve aren't" with scenarios {
   // The two long spans weigh more than the tension can hold up.
   long_spans = """
