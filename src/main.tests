@@ -135,6 +135,33 @@ test "a slack, tied-off line is told that it has to solve when held" with scenar
   })
 }
 
+test "a tied-off line is told of that limit just if it won't solve when held" with scenarios {
+  // Held, the first two solve. Tied off, the second is stretched too far.
+  (load, towers, exit_codes) = each(
+    (10, "tower 10 10", (0, 0)),
+    (10, "tower 100 4100", (0, 3)),
+    (500, "tower 10 10\ntower 20 10", (3, 3)),
+    (500, "tower 10 10\ntower 20 10\ntravel from tower 2 to tower 3", (3, 3)),
+    (10, "tower 10 10\ntower 500 10", (3, 3)),
+    (10, "tower 10 10\ntower 500 10\ntravel from tower 1 to tower 2", (3, 3)),
+    (10, "tower 1e-200 100", (3, 3)),
+  )
+  text = "cable 1 kg/m\ntension 2 kN at first\nload {load} kg\nclearance 4 m\n"
+    + "ground 0 0\nground 500 0\ntower 0 10\n{towers}"
+  with_site(text, () => {
+    held = run_site()
+    write_file("site", "{text}\ntied with stiffness 41 kN")
+    tied = run_site()
+    expect (Int(held.exit_code), Int(tied.exit_code)) == exit_codes
+    expect not held.stderr.contains(held_limit)
+    if held.exit_code == 3 {
+      expect tied.stderr == held.stderr.replace(out_of_date, held_limit + out_of_date)
+    } else {
+      expect not tied.stderr.contains(held_limit)
+    }
+  })
+}
+
 test "every span that won't solve is named, and those that solve aren't" with scenarios {
   // The two long spans weigh more than the tension can hold up.
   long_spans = """
