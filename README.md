@@ -64,7 +64,8 @@ traveling figures cover loads in every span that's traveled.
 
 There's a limit: **each span must also solve when it's held at the `tension` line's figure.** One
 that doesn't is named, and there's no plan, even if tying off would tighten it enough to carry the
-load.
+load. The reason beside the span is then the held cable's, and a line after the spans tells you of
+this limit.
 
 **Strength.** The allowed tension is the strength divided by the factor. If the tension anywhere ever
 exceeds it, the plan fails as OVERLOADED.
@@ -181,6 +182,7 @@ told that any earlier drawing is out of date. That this comes last, and just onc
 - Where a worst clearance is said to be, and which tower is named for the greatest tension.
 - That the curves are catenaries, and that the search finds a shape when there is one. A program
   that solved nothing would meet the rules above.
+- That you're told of the limit on a tied-off line just when it wouldn't solve if held.
 - That a wrong answer from the C library names its span, whichever call it comes from.
 - The report. On random lines, held and tied off, its clearances, warnings and forces are compared
   with the slow model. Several reports are compared word for word, including the assumptions.

@@ -56,7 +56,7 @@ test "one wrong answer, whenever it comes, names its span and gives no plan" (
   for bad_call in [rng.below(all_calls), first_span_calls - 1 - rng.below(3000)] {
     var library = FaultyLibm { bad_call, damage }
     with Libm = edit library {
-      _ = plan.solve(site.parse(two_spans)) catch Unsolved { problems } {
+      _ = plan.solve(site.parse(two_spans)) catch Unsolved { problems, .. } {
         [:arithmetic(index, fault)] = problems else panic("expected one fault")
         expect index == if bad_call < first_span_calls { 0 } else { 1 }
         expect fault is not :out_of_range(_)
@@ -81,7 +81,10 @@ test "on a tied-off line too, one wrong answer names a span and gives no plan" (
   for bad_call in [rng.below(all_calls), all_calls - 1 - rng.below(20_000)] {
     var library = FaultyLibm { bad_call, damage }
     with Libm = edit library {
-      expect plan.solve(site.parse(tied)) fails Unsolved { problems: [:arithmetic(0, _)] }
+      expect plan.solve(site.parse(tied)) fails Unsolved {
+        problems: [:arithmetic(0, _)],
+        is_held_limit: false,
+      }
     }
   }
 }

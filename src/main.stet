@@ -56,6 +56,10 @@ fn run(options: Options) -> Outcome {
 
   solved = plan.solve(layout) catch unsolved {
     for problem in unsolved.problems { complain(wording.problem(layout, problem)) }
+    if unsolved.is_held_limit {
+      complain("a tied-off line is only planned if it would also solve when held at that tension")
+    }
+
     complain(no_plan)
     return :unsolved
   }

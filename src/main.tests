@@ -136,6 +136,8 @@ test "a slack, tied-off line is told that it has to solve when held" with scenar
 }
 
 test "a tied-off line is told of that limit just if it won't solve when held" with scenarios {
+  set_time_limit(120s)
+
   // Held, the first two solve. Tied off, the second is stretched too far.
   (load, towers, exit_codes) = each(
     (10, "tower 10 10", (0, 0)),

@@ -128,7 +128,15 @@ pub type Problem =
   | arithmetic(span_index: Int, hyperbolic.Fault)
   | unbalanced_tower(index: Int)
 
-pub data Unsolved { problems: List<Problem> }
+// Whether the C library is to blame, and not the line.
+fn Problem.is_wrong_answer(self) -> Bool {
+  self is :arithmetic(_, :wrong_cosh_or_sinh(_) | :wrong_asinh(_))
+}
+
+pub data Unsolved {
+  problems: List<Problem>,
+  is_held_limit: Bool = false,  // the line is tied off, and is refused for not solving when held
+}
 
 pub spec fn is_named(line: Span, problems: [Problem], site: Site) -> Bool {
   any problem in problems { names(problem, line, site) }
@@ -150,7 +158,7 @@ pub fn solve(site: Site) -> Plan {
   // Every span is tried, and each one that won't solve is named.
   claim site.stiffness is none or try_held.calls.size == site.towers.size - 1
   claim if try_held never failed { solve_span.calls.size == site.towers.size - 1 }
-  claim if fails Unsolved { problems } {
+  claim if fails Unsolved { problems, .. } {
     (every solve_span(line, _, _, _) failed _ { is_named(line, problems, site) })
       and every try_held(line) failed _ { is_named(line, problems, site) }
   }
@@ -207,7 +215,7 @@ fn tie_off(site: Site, tensions: [F64], stiffness: F64) -> Tie {
   claim if succeeds { is_tie_of(result, site) }
   claim succeeds == (try_held never failed)
   claim try_held.calls.size == site.towers.size - 1
-  claim if fails Unsolved { problems } {
+  claim if fails Unsolved { problems, .. } {
     every try_held(line) failed _ { is_named(line, problems, site) }
   }
 
@@ -233,7 +241,11 @@ fn tie_off(site: Site, tensions: [F64], stiffness: F64) -> Tie {
     empty.push(arc)
   }
 
-  if not problems.is_empty() { fail Unsolved { problems } }
+  if not problems.is_empty() {
+    is_held_limit = problems.any(problem => not problem.is_wrong_answer())
+    fail Unsolved { problems, is_held_limit }
+  }
+
   Tie { spans, empty, stiffness }
 }
 
@@ -255,7 +267,7 @@ fn solve_spans(site: Site, tensions: [F64], tie: Tie?) -> List<SolvedSpan> {
   }
 
   claim solve_span.calls.size == site.towers.size - 1
-  claim if fails Unsolved { problems } {
+  claim if fails Unsolved { problems, .. } {
     every solve_span(line, _, _, _) failed _ { is_named(line, problems, site) }
   }
 

@@ -42,7 +42,10 @@ test "every span that won't solve is named" {
   // The tension is 2 kN at the top, 0.53 kN lower down, and runs out before the bottom.
   expect solve(
     level_site([300.0, 300.0, 150.0, 150.0, 10.0], "2 kN at first", 1.0)
-  ) fails Unsolved { problems: [:span(2, :cable_too_heavy), :span(3, :no_tension)] }
+  ) fails Unsolved {
+    problems: [:span(2, :cable_too_heavy), :span(3, :no_tension)],
+    is_held_limit: false,
+  }
 }
 
 // The same, with a load that travels between the towers with these indexes, held or tied off.
@@ -65,10 +68,12 @@ test "a span that the load never enters has to hold up only the empty cable" {
   expect solve(with_route(whole, 0, 1, stiffness)).spans.size == 3
   expect solve(with_route(whole, 2, 3, stiffness)) fails Unsolved {
     problems: [:span(2, :load_too_heavy(_))],
+    is_held_limit: _,
   }
 
   expect solve(with_route(Site { ..whole, tension: 3500.0 }, 0, 1, stiffness)) fails Unsolved {
     problems: [:span(2, :cable_too_heavy)],
+    is_held_limit: _,
   }
 }
 
@@ -92,11 +97,13 @@ test "a span where the tension reaches the stiffness is named, though it isn't t
       :span(2, :overstretched(_)),
       :span(3, :overstretched(_)),
     ],
+    is_held_limit: false,
   }
 
   // The empty cable's greatest tension is 42,109 N, so here it takes the load to reach it.
   expect solve(with_route(whole, 0, 1, 42_110.0)) fails Unsolved {
     problems: [:span(0, :overstretched(_)), :span(3, :overstretched(_))],
+    is_held_limit: false,
   }
 
   expect solve(with_route(whole, 0, 1, 50_000.0)).spans.size == 4
@@ -106,6 +113,7 @@ test "a fault in the library names its span, and gives no plan" {
   Libm.asinh.answer_next(F64.nan())
   expect solve(level_site([10.0, 10.0, 10.0])) fails Unsolved {
     problems: [:arithmetic(0, :wrong_asinh(_))],
+    is_held_limit: false,
   }
 }
 
