@@ -1,6 +1,7 @@
 // Reads the drawing's labels back in pixels, apart from the code that measures and places them.
 import random
 import ./builtin_libm { BuiltinLibm }
+import ./dejavu
 import ./drawing
 import ./libm { Libm }
 import ./plan { Plan }
@@ -14,28 +15,42 @@ with Libm = BuiltinLibm {}
 
 data Ink { left: F64, right: F64, top: F64, bottom: F64 }
 
+fn Mark.has_class(self, class: Str) -> Bool { @style.words().has(class) }
+
+fn Mark.font_size(self) -> F64 {
+  if @has_class("verdict") { 18.0 } else if @has_class("tick") { 11.0 } else { 13.0 }
+}
+
+// `rise` and `fall` are how far it reaches from its baseline, as shares of the font size.
+fn Mark.ink_of(self, width: F64, rise: F64, fall: F64) -> Ink {
+  share = if @has_class("middle") { 0.5 } else if @has_class("end") { 1.0 } else { 0.0 }
+  Point { x, y } = @points[0]
+  left = x - share * width
+  Ink { left, right: left + width, top: y - rise * @font_size(), bottom: y + fall * @font_size() }
+}
+
 // A character is taken as 0.6 of the font size wide, and one font size high.
 fn ink(text: Mark) -> Ink {
-  classes = text.style.words().list()
-  size = if classes.has("verdict") { 18.0 } else if classes.has("tick") { 11.0 } else { 13.0 }
-  width = 0.6 * size * F64(text.words.char_count())
-  share = if classes.has("middle") { 0.5 } else if classes.has("end") { 1.0 } else { 0.0 }
-  left = text.points[0].x - share * width
-  Ink { left, right: left + width, top: text.points[0].y - size, bottom: text.points[0].y }
+  text.ink_of(0.6 * text.font_size() * F64(text.words.char_count()), 1.0, 0.0)
+}
+
+fn dejavu_ink(text: Mark) -> Ink {
+  is_bold = ["verdict", "heading", "bad"].any(class => text.has_class(class))
+  text.ink_of(dejavu.width(text.words, text.font_size(), is_bold), 0.77, 0.24)
 }
 
 fn is_apart(a: Ink, b: Ink) -> Bool {
   a.right <= b.left or b.right <= a.left or a.bottom <= b.top or b.bottom <= a.top
 }
 
-// Lists the words that run off the page, or over others. One axis number may touch another.
-fn unreadable(svg: Str) -> List<Text> {
+// Lists the judged words that run off the page, or over any others.
+fn unreadable(svg: Str, measure: fn(Mark) -> Ink, is_judged: fn(Mark) -> Bool) -> List<Text> {
   page = svg_reader.page_size(svg)
   texts = svg_reader.marks(svg).filter(mark => mark.tag == "text")
-  inks = texts.map(text => ink(text))
+  inks = texts.map(text => measure(text))
   var faults = List<Text>()
   for i, text in texts {
-    if text.style.starts_with("tick") { continue }
+    if not is_judged(text) { continue }
     own = inks[i]
     if not (0.0 <= own.left and own.right <= page.x and 0.0 <= own.top and own.bottom <= page.y) {
       faults.push("{text.words} is off the page")
@@ -134,7 +149,9 @@ fn expect_spans_told_apart(solved: Plan, marks: [Mark]) {
 fn expect_legible(solved: Plan) {
   svg = drawing.draw(solved)
   marks = svg_reader.marks(svg)
-  expect unreadable(svg) == []
+
+  // One axis number may touch another.
+  expect unreadable(svg, ink, text => not text.has_class("tick")) == []
   expect_towers_told_apart(solved, marks)
   expect_spans_told_apart(solved, marks)
 }
@@ -195,4 +212,14 @@ test "a clearance at the foot of the graph isn't written over the axis's numbers
 test "the page grows to hold the labels of thirty towers in one place" {
   towers = List.filled_by(30, i => "tower {F64(i) / 1000.0} 14 Post {i}\n").join("")
   expect_legible(on_level_ground(towers + "tower 800 14"))
+}
+
+// Also expects all that holds a tower's name to be clear as it's really shown.
+fn expect_names_legible(solved: Plan) {
+  expect unreadable(drawing.draw(solved), dejavu_ink, text => text.words.contains(" (")) == []
+  expect_legible(solved)
+}
+
+test "names in capitals aren't written over one another" {
+  expect_names_legible(plan.solve(site.parse(sample_sites.capitals)))
 }

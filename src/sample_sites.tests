@@ -56,3 +56,20 @@ pub const landing = """
   ground 0 100
   ground 800 100
   """
+
+// Two towers with long names in capitals, which stand 10 m apart.
+pub const capitals = """
+  cable 1.9 kg/m
+  tension 62 kN at first
+  load 1200 kg
+  clearance 4 m
+  tower 0 12 LOWER MEADOW WORKSHOP
+  tower 10 14 LOWER MEADOW ROAD HEAD
+  tower 200 14
+  ground 0 0
+  ground 10 0
+  ground 90 -6
+  ground 100 -1.5
+  ground 110 -6
+  ground 200 0
+  """
