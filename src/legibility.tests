@@ -223,3 +223,30 @@ fn expect_names_legible(solved: Plan) {
 test "names in capitals aren't written over one another" {
   expect_names_legible(plan.solve(site.parse(sample_sites.capitals)))
 }
+
+// Returns a name that's all Ws, all of another character, all capitals, or a mix of any.
+fn random_name(size: Int, edit rng: random.Rng) -> Text {
+  all = dejavu.name_characters
+  one = rng.below(all.size)
+  choices = ["W", all[one..=one], all.upper_ascii(), all][rng.below(4)].char_list()
+  List.filled_by(size, _ => "{choices[rng.below(choices.size)]}").join("")
+}
+
+test "each name can be read as it's really shown, whatever its letters" (seed: u32) {
+  var rng = random.new(seed), named = random_plan(seed).site
+  for edit tower in named.towers { tower.name = random_name(tower.name.char_count(), edit rng) }
+
+  // These put more names in the drawing's sentences.
+  named.strength = site.Strength { breaking: 420e3, safety_factor: 3.0 }
+  if rng.below(2) == 0 {
+    named.route = site.Route { from: 0, to: named.towers.size - 1 }
+  }
+
+  expect_names_legible(plan.solve(named))
+}
+
+test "a long name of any one character stays on the page, in bold too" {
+  name = "{each(dejavu.name_characters.char_list())}".repeat(300)
+  expect_names_legible(on_level_ground("tower 0 30 T{name}\ntower 20 5\ntower 40 30"))
+  expect_names_legible(on_level_ground("tower 0 30\ntower 20 5 T{name}\ntower 40 30"))
+}
