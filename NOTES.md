@@ -22,7 +22,7 @@
    shown. For a held cable, it also cautions that a tied-off one can lift off a tower that passes.
    For a tied-off one, it cautions against cold, friction, heat and an anchor that gives.
 10. I can read each tower's name and force, and each span's clearance, and tell whose it is, however
-    close the towers stand.
+    close the towers stand. Names in capitals are as readable as any others.
 11. I'm never shown a tied-off answer unless the forces balance and the unstretched length matches
     the empty cable's, to 0.01 mm, in every position that's solved.
 12. A line never passes if any position of the load overloads the cable, or lifts it off a tower,
@@ -66,8 +66,9 @@
   backstay and the counterweight itself.
 - With a load of 0, the load's worst position means nothing.
 - To judge whether labels overlap, a character is taken as 0.6 of the font size wide and one font
-  size high. A label is also moved if it's within 2 pixels of another, or of an axis's number, or if
-  another tower's thin line would run through it. A curve may still cross a label.
+  size high. Text that holds a tower's name is taken at its width in DejaVu Sans, if that's more. A
+  label is also moved if it's within 2 pixels of another, or of an axis's number, or if another
+  tower's thin line would run through it. A curve may still cross a label.
 - If any span won't solve, no figures are shown for the others, and no drawing is saved.
 - No number in a site file may be beyond a million either way, not even the stiffness. The cable's
   weight and the tension must be at least 0.001, and the load, the clearance and a tower's height at

@@ -92,6 +92,10 @@ side view, and a thin line joins them to their tower. A span's worst clearance i
 dot, with its middle inside the span. If it's crowded, or wider than the span, the span is named
 beside it, and it moves down until it has room. The page grows to hold every label.
 
+A name of spaces, digits and the letters A to Z, in either case, gets the room that it takes in the
+DejaVu fonts. Other characters, and other fonts, may be wider, and can then overlap other text or run
+off the page.
+
 ## How it's worked out
 The cable slides over the towers without friction, and the load rolls on it. **A load that grips the
 cable can hang lower than shown.**
@@ -190,7 +194,8 @@ told that any earlier drawing is out of date. That this comes last, and just onc
   out".
 - The drawing, which is read back in meters against its own axes.
 - That its labels don't overlap or leave the page, and that each can be traced to its tower or span.
-  Random lines have towers as close as a millimeter, and names of up to 200 characters.
+  Random lines have towers as close as a millimeter, and names of up to 200 characters. All that
+  holds a name is also measured by DejaVu Sans's own widths, regular and bold.
 - That a light load, or none, doesn't make a span slow to solve.
 
 A 10 km line with 51 towers and 200,000 survey points takes 4 to 7 seconds and 45 MB. Tied off, it

@@ -18,8 +18,17 @@ const regular = Face {
     1212, 1675, 1212, 1212, 1075,
   ],
   spread_pairs: [
-    ("-G", 75), ("-J", 114), ("-O", 57), ("-Q", 75), ("-o", 38), ("AA", 57), ("LA", 47), ("O-", 57),
-    ("Q-", 57), ("SA", 38), ("o-", 38),
+    ("-G", 75),
+    ("-J", 114),
+    ("-O", 57),
+    ("-Q", 75),
+    ("-o", 38),
+    ("AA", 57),
+    ("LA", 47),
+    ("O-", 57),
+    ("Q-", 57),
+    ("SA", 38),
+    ("o-", 38),
   ],
 }
 
@@ -32,8 +41,18 @@ const bold = Face {
     1335, 1892, 1321, 1335, 1192,
   ],
   spread_pairs: [
-    ("A,", 38), ("A.", 38), ("A:", 38), ("C-", 47), ("CS", 38), ("D-", 38), ("O-", 38), ("Py", 38),
-    ("Q-", 38), ("R,", 38), ("R.", 38), ("TT", 47),
+    ("A,", 38),
+    ("A.", 38),
+    ("A:", 38),
+    ("C-", 47),
+    ("CS", 38),
+    ("D-", 38),
+    ("O-", 38),
+    ("Py", 38),
+    ("Q-", 38),
+    ("R,", 38),
+    ("R.", 38),
+    ("TT", 47),
   ],
 }
 

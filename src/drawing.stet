@@ -57,7 +57,7 @@ pub fn draw(plan: Plan) -> Text {
   var page_width = width + 2.0 * margin
   for words in labels {
     parts.push(words.html())
-    page_width = max(page_width, words.area().right.ceil() + 10.0)
+    page_width = max(page_width, words.named_area().right.ceil() + 10.0)
   }
 
   page_height = y + 30.0

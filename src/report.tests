@@ -307,3 +307,36 @@ test "names that only look like units are kept" {
     """
   expect_whole_report(text, expected)
 }
+
+test "names in capitals are kept as they're typed" {
+  expected = """
+    Cable 1.9 kg/m, held at 62 kN at tower 1 (LOWER MEADOW WORKSHOP). Load 1200 kg. Clearance 4 m.
+
+    PASSES: the cable keeps its clearance everywhere, and stays on every tower.
+    Note: the cable pulls end tower 1 (LOWER MEADOW WORKSHOP) upward, by up to 12.07 kN.
+
+    Worst clearance as the load travels, in meters
+    Span  From     To  Clearance     At  Load at  Verdict
+    1-2    0.0   10.0      11.99    0.0      0.0  ok
+    2-3   10.0  200.0       5.07  100.0    100.0  ok
+
+    Force on each tower, in kN (along is toward the last tower)
+                                  Cable   Empty   Empty         Traveling        Traveling  Greatest
+    Tower                       tension   along    down             along             down     force  Verdict
+    1 (LOWER MEADOW WORKSHOP)     62.00   60.81  -12.07    60.81 to 62.00  -12.07 to -0.30     62.00  pulled up
+    2 (LOWER MEADOW ROAD HEAD)    62.04    1.20   14.03     -0.23 to 4.42   14.03 to 25.80     25.82  ok
+    3                             62.04  -62.01    1.77  -62.01 to -60.58    1.77 to 13.54     63.47  ok
+
+    Assumptions
+    Stretch: none. The tension is held at one end, as by a counterweight that takes up any slack.
+    A cable that's tied off at both ends gets tighter under load, and pulls harder than shown.
+    It can then lift off a tower that passes here.
+    Friction: none. The cable slides freely over each tower, and is fastened at the end towers.
+    One load rolls on the cable, held by a haul rope whose weight and pull on towers are left out.
+    A load that grips the cable can hang lower than shown.
+    Nothing swings or bounces, the towers don't bend, and there's no wind, ice or safety factor.
+    Clearance is straight down from the cable, so it has to include the depth of the load.
+    The ground runs straight from each survey point to the next.
+    """
+  expect_whole_report(sample_sites.capitals, expected)
+}

@@ -100,5 +100,5 @@ fn Caption.over_tower(self, side: Chart) -> List<Label> {
 
 fn Caption.usual_area(self, side: Chart) -> Area {
   lines = @over_tower(side)
-  lines[0].area().joined(lines[1].area())
+  lines[0].named_area().joined(lines[1].area())
 }
