@@ -18,6 +18,7 @@ side view as an SVG file. That example has two faults:
 | 1 | A stretch is too low, the cable lifts off a tower, or it's overloaded. |
 | 2 | There's a mistake in the command or the site file, or a file can't be read or written. |
 | 3 | There's no answer. Each span that won't solve is named, with the reason. |
+| 101 | The program stopped unexpectedly, as it does if the part that calculates the curves is killed. There's no plan, so don't rely on an earlier drawing. |
 
 If the site file has a mistake or can't be read, or a span won't solve, any earlier drawing is left
 untouched, and the last line says that it's out of date.
@@ -201,7 +202,8 @@ told that any earlier drawing is out of date. That this comes last, and just onc
 A 10 km line with 51 towers and 200,000 survey points takes 4 to 7 seconds and 45 MB. Tied off, it
 takes about a minute and 110 MB.
 
-Ten towers, tied off, take about 7 seconds, and up to 20 with very long spans or a load that
-outweighs the tension. The exception is ground that's shaped to the load's own path, so that every
-place is within millimeters of the worst clearance. The load then has to be solved every few
-centimeters, which takes minutes.
+Ten towers, tied off, take about 7 seconds. Very long spans, or a load that outweighs the tension,
+take longer: with 1,000 m spans, allow about half a minute (26 to 36 seconds on the slowest line that
+was timed). The exception is ground that's shaped to the load's own path, so that every place is
+within millimeters of the worst clearance. The load then has to be solved every few centimeters,
+which takes minutes.
