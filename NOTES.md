@@ -1,15 +1,12 @@
 # Notes
 
 ## Open questions about the spec
-- **Should a span that isn't traveled fail the line if even its empty cable is too low?** I asked
-  for a verdict only on the spans that I use, but rule 1 and SPEC.md have every low stretch flagged.
-  The rule is kept: the span's row says `not traveled`, its stretch is flagged as TOO LOW, and the
-  line fails. So a tail anchor that's no taller than the clearance still fails a line.
+None.
 
 ## Rules that must always hold
 1. Every stretch where the cable can come closer to the ground than my clearance is flagged,
    wherever the load is, and even between survey points, whether the cable is held or tied off.
-   That includes the empty cable in a span that isn't traveled.
+   That includes the empty cable in a span that isn't traveled, which then fails the line.
 2. The worst clearance that I'm shown for a span is never more than the real one, held or tied off.
 3. I'm never shown an answer unless the forces balance at every tower and at the load.
 4. A span that won't solve is named. On a tied-off line, so is one that wouldn't solve if held, and

@@ -285,3 +285,52 @@ test "a tail span needn't be able to hold up the load" {
     """
   expect_whole_report(text, expected)
 }
+
+test "a tail anchor that's too low fails the line, though its span isn't traveled" {
+  text = """
+    cable 1.9 kg/m
+    tension 68 kN at first
+    load 1200 kg
+    clearance 4 m
+    travel from tower 1 to tower 2
+    tower 0 12
+    tower 100 12
+    tower 130 2 Stump
+    ground 0 0
+    ground 45 0
+    ground 50 1
+    ground 55 0
+    ground 130 0
+    """
+  expected = """
+    Cable 1.9 kg/m, held at 68 kN at tower 1. Load 1200 kg. Clearance 4 m. The load travels from tower 1 to tower 2.
+
+    FAILS: this line can't be rigged as planned.
+    TOO LOW: span 2-3, from 123.9 m to 130.0 m.
+    Note: the cable pulls end tower 3 (Stump) upward, by up to 21.18 kN.
+
+    Worst clearance as the load travels, in meters
+    Span   From     To  Clearance     At  Load at  Verdict
+    1-2     0.0  100.0       6.30   50.0     50.0  ok
+    2-3   100.0  130.0       1.99  130.0        -  not traveled
+
+    Force on each tower, in kN (along is toward the last tower)
+                 Cable   Empty   Empty         Traveling         Traveling  Greatest
+    Tower      tension   along    down             along              down     force  Verdict
+    1            68.00   67.99    0.93    66.83 to 67.99     0.93 to 12.70     69.17  ok
+    2            68.00   -3.57   22.70    -3.57 to -2.40    22.70 to 34.47     34.65  ok
+    3 (Stump)    67.81  -64.42  -21.18  -64.42 to -64.42  -21.18 to -21.18     67.81  pulled up
+
+    Assumptions
+    Stretch: none. The tension is held at one end, as by a counterweight that takes up any slack.
+    A cable that's tied off at both ends gets tighter under load, and pulls harder than shown.
+    It can then lift off a tower that passes here.
+    Friction: none. The cable slides freely over each tower, and is fastened at the end towers.
+    One load rolls on the cable, held by a haul rope whose weight and pull on towers are left out.
+    A load that grips the cable can hang lower than shown.
+    Nothing swings or bounces, the towers don't bend, and there's no wind, ice or safety factor.
+    Clearance is straight down from the cable, so it has to include the depth of the load.
+    The ground runs straight from each survey point to the next.
+    """
+  expect_whole_report(text, expected)
+}
