@@ -28,8 +28,8 @@ None.
 14. Travel from the first tower to the last gives the same plan as no `travel` line, apart from the
     sentence that says so.
 15. No name that's accepted has one of the units that README.md lists as its first word.
-16. Whenever my site file has a mistake or can't be read, I'm told that any earlier drawing is out of
-    date.
+16. Whenever my site file has a mistake or can't be read, I'm told that any earlier drawing is out
+    of date.
 
 ## Other rules
 - Clearances are rounded down to the centimeter, so a 9 m tower shows as 8.99. The ends of a low
@@ -51,8 +51,8 @@ None.
   right there, At and Load at both give that distance.
 - If it takes the load to bring a tied-off cable's tension up to its stiffness, the span that has
   the load is named. So is a span that isn't traveled, if it ends at the highest tower.
-- I'm told of the limit on a tied-off line whatever keeps it from solving when held, even if it can't
-  hold up the empty cable. A wrong answer from the C library doesn't count.
+- I'm told of the limit on a tied-off line whatever keeps it from solving when held, even if it
+  can't hold up the empty cable. A wrong answer from the C library doesn't count.
 - In a span that isn't traveled, At is the first place where the empty cable is closest to the
   ground. Its dot on the drawing's graph is gray, so that it isn't taken for a load.
 - A load that's on a tower puts all of its weight straight down on it.

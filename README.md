@@ -94,8 +94,8 @@ dot, with its middle inside the span. If it's crowded, or wider than the span, t
 beside it, and it moves down until it has room. The page grows to hold every label.
 
 A name of spaces, digits and the letters A to Z, in either case, gets the room that it takes in the
-DejaVu fonts. Other characters, and other fonts, may be wider, and can then overlap other text or run
-off the page.
+DejaVu fonts. Other characters, and other fonts, may be wider, and can then overlap other text or
+run off the page.
 
 ## How it's worked out
 The cable slides over the towers without friction, and the load rolls on it. **A load that grips the
