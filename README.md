@@ -44,7 +44,8 @@ order of distance. The survey has to reach both end towers.
 A tower's name can't begin with a digit from 0 to 9, or with `+`, `-` or `.`, so that a stray number
 isn't taken for one. Name a numbered tower `T10` or `No. 11`. Don't write `#10`, which is a comment.
 
-Nor can its first word be one of these units, in capitals or not, with or without an `m` before it:
+A tower's height may be followed by `m`. With or without it, a name's first word can't be one of
+these units, in capitals or not:
 
     ft foot feet in inch inches yd yds yards cm mm meter meters metre metres
 
