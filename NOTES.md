@@ -1,34 +1,30 @@
 # Notes
-
-## Open questions about the spec
-None.
+These rules are in the owner's voice, so "I" is the rigger.
 
 ## Rules that must always hold
 1. Every stretch where the cable can come closer to the ground than my clearance is flagged,
    wherever the load is, and even between survey points, whether the cable is held or tied off.
    That includes the empty cable in a span that isn't traveled, which then fails the line.
 2. The worst clearance that I'm shown for a span is never more than the real one, held or tied off.
-3. I'm never shown an answer unless the forces balance at every tower and at the load.
+3. I'm never shown an answer unless, in every position that's solved, the forces balance at every
+   tower and at the load. On a tied-off line, the unstretched length must also match the empty
+   cable's, to 0.01 mm.
 4. A span that won't solve is named. On a tied-off line, so is one that wouldn't solve if held, and
    one where the tension reaches the stiffness. A span that isn't traveled needn't hold up the load.
-5. If the cable would lift off a tower, I'm told.
+5. If any position of the load would lift the cable off a tower or overload it, however far from the
+   load, I'm told, and the line fails.
 6. No answer rests on a result from the C library that isn't finite and consistent.
-7. Every plan states what it assumes about stretch and friction.
-8. A stray number after a tower's height is never taken for its name.
-9. Every report and every drawing cautions that a load that grips the cable can hang lower than
-   shown. For a held cable, it also cautions that a tied-off one can lift off a tower that passes.
-   For a tied-off one, it cautions against cold, friction, heat and an anchor that gives.
-10. I can read each tower's name and force, and each span's clearance, and tell whose it is, however
-    close the towers stand. Names in capitals are as readable as any others.
-11. I'm never shown a tied-off answer unless the forces balance and the unstretched length matches
-    the empty cable's, to 0.01 mm, in every position that's solved.
-12. A line never passes if any position of the load overloads the cable, or lifts it off a tower,
-    however far from the load.
-13. No figure comes from a position of the load outside its travel.
-14. Travel from the first tower to the last gives the same plan as no `travel` line, apart from the
-    sentence that says so.
-15. No name that's accepted has one of the units that README.md lists as its first word.
-16. Whenever my site file has a mistake or can't be read, I'm told that any earlier drawing is out
+7. Every report and every drawing states what it assumes about stretch and friction, and cautions
+   that a load that grips the cable can hang lower than shown. For a held cable, it also cautions
+   that a tied-off one can lift off a tower that passes. For a tied-off one, it cautions against
+   cold, friction, heat and an anchor that gives.
+8. What follows a tower's height is never taken for its name if it's a stray number, or if its first
+   word is one of the units that README.md lists.
+9. I can read each tower's name and force, and each span's clearance, and tell whose it is, however
+   close the towers stand. Names in capitals are as readable as any others.
+10. No figure comes from a position of the load outside its travel. Travel from the first tower to
+    the last gives the same plan as no `travel` line, apart from the sentence that says so.
+11. Whenever my site file has a mistake or can't be read, I'm told that any earlier drawing is out
     of date.
 
 ## Other rules
@@ -50,7 +46,8 @@ None.
 - On a tied-off line, if a span's worst clearance is at a tower, or on a survey point with the load
   right there, At and Load at both give that distance.
 - If it takes the load to bring a tied-off cable's tension up to its stiffness, the span that has
-  the load is named. So is a span that isn't traveled, if it ends at the highest tower.
+  the load is named. So is a span that isn't traveled, if it ends at the highest tower. Those that
+  aren't traveled are named last.
 - I'm told of the limit on a tied-off line whatever keeps it from solving when held, even if it
   can't hold up the empty cable. A wrong answer from the C library doesn't count.
 - In a span that isn't traveled, At is the first place where the empty cable is closest to the
@@ -66,7 +63,6 @@ None.
   size high. Text that holds a tower's name is taken at its width in DejaVu Sans, if that's more. A
   label is also moved if it's within 2 pixels of another, or of an axis's number, or if another
   tower's thin line would run through it. A curve may still cross a label.
-- If any span won't solve, no figures are shown for the others, and no drawing is saved.
 - No number in a site file may be beyond a million either way, not even the stiffness. The cable's
   weight and the tension must be at least 0.001, and the load, the clearance and a tower's height at
   least 0.
@@ -78,4 +74,6 @@ None.
 - A tower's number in the `travel` line is written in digits alone, so `2.0` and `+2` are refused.
 - Two ground points can't be at the same distance, so a cliff needs a small step forward.
 - A setting that's given twice is refused, and so is a drawing that would replace the site file.
+- If a `tower` line has several mistakes, I'm told of the first of these: a unit after the height, a
+  mistake in the distance, one in the height, and a name that begins like a number.
 - A mistake in the site file is reported ahead of any trouble with the drawing's path.
