@@ -1,5 +1,6 @@
 // These tests run the real main, with the real C library, on a simulated machine.
 import server/scenarios { CommandResult, read_file, run_command, write_file }
+import ./assumptions
 
 const level = """
   cable 1 kg/m
@@ -42,8 +43,7 @@ test "a line that passes gets its clearance, its forces and the assumptions" wit
     """
   with_site(level, () => {
     result = run_site()
-    assumptions = wording.assumptions(site.parse(level)).join("\n")
-    expect result == CommandResult { stdout: "{expected}\n{assumptions}\n" }
+    expect result == CommandResult { stdout: "{expected}\n{assumptions.held}\n" }
     expect result.stdout.contains("Stretch: none") and result.stdout.contains("Friction: none")
     expect (read_file("view.svg") else "").contains("PASSES")
   })

@@ -1,10 +1,9 @@
+import ./assumptions
 import ./builtin_libm { BuiltinLibm }
-import ./drawing
 import ./libm { Libm }
 import ./sample_sites
 import ./site
-import ./svg_reader
-import ./whole_report { expect_whole_report }
+import ./whole_report { expect_report }
 
 with Libm = BuiltinLibm {}
 
@@ -13,7 +12,7 @@ fn report_of(text: Str) -> Text { write(plan.solve(site.parse(text))) }
 test "the report has every finding, and a verdict on each span and tower" {
   // By the handbook's parabola, the load sinks by about 2.07 m over the first rock, which leaves
   // 1.93 m, and by 2.75 m over the third.
-  expected = """
+  findings = """
     Cable 1 kg/m, held at 50 kN at tower 7 (East). Load 500 kg. Clearance 4 m.
 
     FAILS: this line can't be rigged as planned.
@@ -44,20 +43,8 @@ test "the report has every finding, and a verdict on each span and tower" {
     5 (Second dip)    49.92    0.00  -16.72     -0.58 to 0.58  -16.72 to -11.82     16.72  LIFT-OFF
     6                 50.10    0.58   14.83     -0.18 to 1.69    14.83 to 19.73     19.74  ok
     7 (East)          50.00  -49.80   -4.49  -50.00 to -49.80     -4.49 to 0.42     50.00  pulled up
-
-    Assumptions
-    Stretch: none. The tension is held at one end, as by a counterweight that takes up any slack.
-    A cable that's tied off at both ends gets tighter under load, and pulls harder than shown.
-    It can then lift off a tower that passes here.
-    Friction: none. The cable slides freely over each tower, and is fastened at the end towers.
-    One load rolls on the cable, held by a haul rope whose weight and pull on towers are left out.
-    A load that grips the cable can hang lower than shown.
-    Nothing swings or bounces, the towers don't bend, and there's no wind, ice or safety factor.
-    Clearance is straight down from the cable, so it has to include the depth of the load.
-    The ground runs straight from each survey point to the next.
-
     """
-  expect report_of(sample_sites.troubled) == expected
+  expect_report(sample_sites.troubled, findings, assumptions.held)
 }
 
 // Returns the words of the first span's row, for a level span over a rock.
@@ -90,40 +77,7 @@ test "in a slack span, the load's worst position isn't taken for the worst place
   expect row[4] == "5.0" and row[5].to_float() is some(load_x) and 10.0 < load_x < 50.0
 }
 
-const assumptions = """
-  Assumptions
-  Stretch: none. The tension is held at one end, as by a counterweight that takes up any slack.
-  A cable that's tied off at both ends gets tighter under load, and pulls harder than shown.
-  It can then lift off a tower that passes here.
-  Friction: none. The cable slides freely over each tower, and is fastened at the end towers.
-  One load rolls on the cable, held by a haul rope whose weight and pull on towers are left out.
-  A load that grips the cable can hang lower than shown.
-  Nothing swings or bounces, the towers don't bend, and there's no wind, ice or safety factor.
-  Clearance is straight down from the cable, so it has to include the depth of the load.
-  The ground runs straight from each survey point to the next.
-  """
-
-// Expects a report of these findings and then the assumptions, which the drawing gives too.
-fn expect_report(text: Str, findings: Str) {
-  solved = plan.solve(site.parse(text))
-  expect write(solved) == "{findings}\n\n{assumptions}\n"
-  drawn = svg_reader.marks(drawing.draw(solved)).map(mark => mark.words)
-  expect drawn.join("\n").contains(assumptions)
-}
-
 test "a line that would lift off if it were tied off passes with both cautions" {
-  dip = """
-    cable 1.9 kg/m
-    tension 50 kN at first
-    load 1200 kg
-    clearance 4 m
-    tower 0 22
-    tower 200 22
-    tower 400 22
-    ground 0 106
-    ground 200 100
-    ground 400 106
-    """
   findings = """
     Cable 1.9 kg/m, held at 50 kN at tower 1. Load 1200 kg. Clearance 4 m.
 
@@ -141,7 +95,7 @@ test "a line that would lift off if it were tied off passes with both cautions" 
     2        49.89    0.00   0.73     -1.45 to 1.45  0.73 to 12.50     12.50  ok
     3        50.00  -49.89   3.36  -49.89 to -47.78  3.36 to 15.13     52.13  ok
     """
-  expect_report(dip, findings)
+  expect_report(sample_sites.dip, findings, assumptions.held)
 }
 
 test "a line of numbered towers that's on the ground fails with both cautions" {
@@ -171,7 +125,7 @@ test "a line of numbered towers that's on the ground fails with both cautions" {
     1 (T10)       50.00   49.97   1.86    48.18 to 49.97  1.86 to 13.63     51.79  ok
     2 (No. 11)    50.00  -49.97   1.86  -49.97 to -48.18  1.86 to 13.63     51.79  ok
     """
-  expect_report(plateau, findings)
+  expect_report(plateau, findings, assumptions.held)
 }
 
 test "a line with an anchor close behind each end has all of its figures" {
@@ -198,7 +152,7 @@ test "a line with an anchor close behind each end has all of its figures" {
     4 (Ridge)      153.04    -0.85   55.73       -1.86 to 0.03    55.73 to 60.63     60.64  ok
     5 (Tailhold)   152.98  -150.04  -29.87  -150.90 to -150.04  -29.87 to -24.96    152.98  pulled up
     """
-  expect_report(sample_sites.anchored, findings)
+  expect_report(sample_sites.anchored, findings, assumptions.held)
 }
 
 test "a line with close towers at its landing has all of its figures" {
@@ -223,7 +177,7 @@ test "a line with close towers at its landing has all of its figures" {
     4       150.00     0.00   7.27       -0.20 to 0.20  7.27 to 12.17     12.17  ok
     5       150.00  -149.96   3.63  -149.96 to -149.76   3.63 to 8.54    150.20  ok
     """
-  expect_report(sample_sites.landing, findings)
+  expect_report(sample_sites.landing, findings, assumptions.held)
 }
 
 test "in a span that isn't traveled, At is the very place where the empty cable is closest" {
@@ -271,7 +225,7 @@ test "names that only look like units are kept" {
     ground 145 0
     ground 160 0
     """
-  expected = """
+  findings = """
     Cable 1.9 kg/m, held at 82 kN at tower 1 (Yard). Load 1200 kg. Clearance 4 m.
 
     PASSES: the cable keeps its clearance everywhere, and stays on every tower.
@@ -293,23 +247,12 @@ test "names that only look like units are kept" {
     3 (M)             82.09    0.00   4.85     -1.18 to 1.18  4.85 to 16.62     16.62  ok
     4 (Inés)          82.07   -0.43   6.86     -2.44 to 0.17  6.86 to 18.63     18.63  ok
     5 (Hill foot)     82.00  -81.63  -7.79  -82.00 to -81.63  -7.79 to 3.98     82.00  pulled up
-
-    Assumptions
-    Stretch: none. The tension is held at one end, as by a counterweight that takes up any slack.
-    A cable that's tied off at both ends gets tighter under load, and pulls harder than shown.
-    It can then lift off a tower that passes here.
-    Friction: none. The cable slides freely over each tower, and is fastened at the end towers.
-    One load rolls on the cable, held by a haul rope whose weight and pull on towers are left out.
-    A load that grips the cable can hang lower than shown.
-    Nothing swings or bounces, the towers don't bend, and there's no wind, ice or safety factor.
-    Clearance is straight down from the cable, so it has to include the depth of the load.
-    The ground runs straight from each survey point to the next.
     """
-  expect_whole_report(text, expected)
+  expect_report(text, findings, assumptions.held)
 }
 
 test "names in capitals are kept as they're typed" {
-  expected = """
+  findings = """
     Cable 1.9 kg/m, held at 62 kN at tower 1 (LOWER MEADOW WORKSHOP). Load 1200 kg. Clearance 4 m.
 
     PASSES: the cable keeps its clearance everywhere, and stays on every tower.
@@ -326,17 +269,6 @@ test "names in capitals are kept as they're typed" {
     1 (LOWER MEADOW WORKSHOP)     62.00   60.81  -12.07    60.81 to 62.00  -12.07 to -0.30     62.00  pulled up
     2 (LOWER MEADOW ROAD HEAD)    62.04    1.20   14.03     -0.23 to 4.42   14.03 to 25.80     25.82  ok
     3                             62.04  -62.01    1.77  -62.01 to -60.58    1.77 to 13.54     63.47  ok
-
-    Assumptions
-    Stretch: none. The tension is held at one end, as by a counterweight that takes up any slack.
-    A cable that's tied off at both ends gets tighter under load, and pulls harder than shown.
-    It can then lift off a tower that passes here.
-    Friction: none. The cable slides freely over each tower, and is fastened at the end towers.
-    One load rolls on the cable, held by a haul rope whose weight and pull on towers are left out.
-    A load that grips the cable can hang lower than shown.
-    Nothing swings or bounces, the towers don't bend, and there's no wind, ice or safety factor.
-    Clearance is straight down from the cable, so it has to include the depth of the load.
-    The ground runs straight from each survey point to the next.
     """
-  expect_whole_report(sample_sites.capitals, expected)
+  expect_report(sample_sites.capitals, findings, assumptions.held)
 }

@@ -1,7 +1,8 @@
 // The owner's reports for lines where the load travels only part of the way.
+import ./assumptions
 import ./builtin_libm { BuiltinLibm }
 import ./libm { Libm }
-import ./whole_report { expect_whole_report }
+import ./whole_report { expect_report }
 
 with Libm = BuiltinLibm {}
 
@@ -25,7 +26,7 @@ test "the load stops short of a tail span" {
     ground 260 120
     ground 360 140
     """
-  expected = """
+  findings = """
     Cable 1.9 kg/m, held at 62 kN at tower 1 (Landing). Load 1200 kg. Clearance 6 m. The load travels from tower 1 (Landing) to tower 2 (Knoll).
 
     PASSES: the cable keeps its clearance everywhere, and stays on every tower.
@@ -42,19 +43,8 @@ test "the load stops short of a tail span" {
     1 (Landing)    62.00   61.33  -9.09    61.33 to 62.00  -9.09 to 2.68     62.00  pulled up
     2 (Knoll)      62.37    0.95   7.89      0.95 to 4.01  7.89 to 19.66     19.68  ok
     3 (Tail)       62.78  -62.28   7.96  -62.28 to -62.28   7.96 to 7.96     62.78  ok
-
-    Assumptions
-    Stretch: none. The tension is held at one end, as by a counterweight that takes up any slack.
-    A cable that's tied off at both ends gets tighter under load, and pulls harder than shown.
-    It can then lift off a tower that passes here.
-    Friction: none. The cable slides freely over each tower, and is fastened at the end towers.
-    One load rolls on the cable, held by a haul rope whose weight and pull on towers are left out.
-    A load that grips the cable can hang lower than shown.
-    Nothing swings or bounces, the towers don't bend, and there's no wind, ice or safety factor.
-    Clearance is straight down from the cable, so it has to include the depth of the load.
-    The ground runs straight from each survey point to the next.
     """
-  expect_whole_report(text, expected)
+  expect_report(text, findings, assumptions.held)
 }
 
 test "a low stretch is flagged between two spans that aren't traveled" {
@@ -82,7 +72,7 @@ test "a low stretch is flagged between two spans that aren't traveled" {
     ground 265 199
     ground 300 200
     """
-  expected = """
+  findings = """
     Cable 1.9 kg/m, held at 71 kN at tower 4. Load 1500 kg. Clearance 5 m. The load travels from tower 2 to tower 3.
 
     FAILS: this line can't be rigged as planned.
@@ -103,19 +93,8 @@ test "a low stretch is flagged between two spans that aren't traveled" {
     2        71.09    0.29   7.51     -1.43 to 0.29   7.51 to 22.22     22.22  ok
     3        71.11   -0.23   8.00     -0.23 to 1.66   8.00 to 22.71     22.71  ok
     4        71.00  -70.85  -4.57  -70.85 to -70.85  -4.57 to -4.57     71.00  pulled up
-
-    Assumptions
-    Stretch: none. The tension is held at one end, as by a counterweight that takes up any slack.
-    A cable that's tied off at both ends gets tighter under load, and pulls harder than shown.
-    It can then lift off a tower that passes here.
-    Friction: none. The cable slides freely over each tower, and is fastened at the end towers.
-    One load rolls on the cable, held by a haul rope whose weight and pull on towers are left out.
-    A load that grips the cable can hang lower than shown.
-    Nothing swings or bounces, the towers don't bend, and there's no wind, ice or safety factor.
-    Clearance is straight down from the cable, so it has to include the depth of the load.
-    The ground runs straight from each survey point to the next.
     """
-  expect_whole_report(text, expected)
+  expect_report(text, findings, assumptions.held)
 }
 
 test "a tied-off line is strong enough for a load in its short span" {
@@ -140,7 +119,7 @@ test "a tied-off line is strong enough for a load in its short span" {
     ground 240 -5
     ground 380 0
     """
-  expected = """
+  findings = """
     Cable 1.9 kg/m, tied off at 51 kN at tower 1. Load 1200 kg. Clearance 4 m. Stiffness 21000 kN. Strength 240 kN, safety factor 3. The load travels from tower 1 to tower 2.
 
     PASSES: the cable keeps its clearance everywhere, and stays on every tower.
@@ -158,19 +137,8 @@ test "a tied-off line is strong enough for a load in its short span" {
     1      51.00 to 66.81   50.94  -2.44    50.15 to 66.76  -2.44 to 9.33     66.81  pulled up
     2      51.09 to 66.90    0.02   7.58      0.02 to 2.21  7.58 to 19.35     19.35  ok
     3      51.00 to 66.81  -50.96   1.95  -66.79 to -50.96   1.68 to 1.95     66.81  ok
-
-    Assumptions
-    Stretch: in proportion to tension. The cable is tied off empty, and keeps its weight per meter.
-    Cold, or friction at the towers, can make it pull harder than shown.
-    Heat, or an anchor that gives, can make it hang lower than shown.
-    Friction: none. The cable slides freely over each tower, and is fastened at the end towers.
-    One load rolls on the cable, held by a haul rope whose weight and pull on towers are left out.
-    A load that grips the cable can hang lower than shown.
-    Nothing swings or bounces, the towers don't bend, and there's no wind or ice.
-    Clearance is straight down from the cable, so it has to include the depth of the load.
-    The ground runs straight from each survey point to the next.
     """
-  expect_whole_report(text, expected)
+  expect_report(text, findings, assumptions.tied_with_strength)
 }
 
 test "a tied-off line is overloaded by a load in its long span" {
@@ -197,7 +165,7 @@ test "a tied-off line is overloaded by a load in its long span" {
     ground 310 -12
     ground 380 0
     """
-  expected = """
+  findings = """
     Cable 1.9 kg/m, tied off at 55 kN at tower 1. Load 1200 kg. Clearance 4 m. Stiffness 21000 kN. Strength 240 kN, safety factor 3. The load travels from tower 2 to tower 3.
 
     FAILS: this line can't be rigged as planned.
@@ -216,19 +184,8 @@ test "a tied-off line is overloaded by a load in its long span" {
     1      55.00 to 96.09   54.93  -2.69    54.93 to 95.95  -5.25 to -2.69     96.09  pulled up
     2      55.09 to 96.19    0.03   7.89     -1.96 to 0.04   7.89 to 20.10     20.14  ok
     3      55.00 to 96.09  -54.97   1.88  -95.83 to -53.34   1.88 to 13.65     96.09  ok
-
-    Assumptions
-    Stretch: in proportion to tension. The cable is tied off empty, and keeps its weight per meter.
-    Cold, or friction at the towers, can make it pull harder than shown.
-    Heat, or an anchor that gives, can make it hang lower than shown.
-    Friction: none. The cable slides freely over each tower, and is fastened at the end towers.
-    One load rolls on the cable, held by a haul rope whose weight and pull on towers are left out.
-    A load that grips the cable can hang lower than shown.
-    Nothing swings or bounces, the towers don't bend, and there's no wind or ice.
-    Clearance is straight down from the cable, so it has to include the depth of the load.
-    The ground runs straight from each survey point to the next.
     """
-  expect_whole_report(text, expected)
+  expect_report(text, findings, assumptions.tied_with_strength)
 }
 
 test "a tail span needn't be able to hold up the load" {
@@ -255,7 +212,7 @@ test "a tail span needn't be able to hold up the load" {
     ground 820 -60
     ground 840 0
     """
-  expected = """
+  findings = """
     Cable 3 kg/m, held at 21.4 kN at tower 1. Load 1800 kg. Clearance 3 m. The load travels from tower 1 to tower 2.
 
     PASSES: the cable keeps its clearance everywhere, and stays on every tower.
@@ -271,19 +228,8 @@ test "a tail span needn't be able to hold up the load" {
     1        21.40   21.39   0.59    14.88 to 21.39   0.59 to 18.24     28.11  ok
     2        21.40   -4.17  13.29     -4.17 to 2.34  13.29 to 30.95     31.23  ok
     3        21.40  -17.22  12.71  -17.22 to -17.22  12.71 to 12.71     21.40  ok
-
-    Assumptions
-    Stretch: none. The tension is held at one end, as by a counterweight that takes up any slack.
-    A cable that's tied off at both ends gets tighter under load, and pulls harder than shown.
-    It can then lift off a tower that passes here.
-    Friction: none. The cable slides freely over each tower, and is fastened at the end towers.
-    One load rolls on the cable, held by a haul rope whose weight and pull on towers are left out.
-    A load that grips the cable can hang lower than shown.
-    Nothing swings or bounces, the towers don't bend, and there's no wind, ice or safety factor.
-    Clearance is straight down from the cable, so it has to include the depth of the load.
-    The ground runs straight from each survey point to the next.
     """
-  expect_whole_report(text, expected)
+  expect_report(text, findings, assumptions.held)
 }
 
 test "a tail anchor that's too low fails the line, though its span isn't traveled" {
@@ -302,7 +248,7 @@ test "a tail anchor that's too low fails the line, though its span isn't travele
     ground 55 0
     ground 130 0
     """
-  expected = """
+  findings = """
     Cable 1.9 kg/m, held at 68 kN at tower 1. Load 1200 kg. Clearance 4 m. The load travels from tower 1 to tower 2.
 
     FAILS: this line can't be rigged as planned.
@@ -320,17 +266,6 @@ test "a tail anchor that's too low fails the line, though its span isn't travele
     1            68.00   67.99    0.93    66.83 to 67.99     0.93 to 12.70     69.17  ok
     2            68.00   -3.57   22.70    -3.57 to -2.40    22.70 to 34.47     34.65  ok
     3 (Stump)    67.81  -64.42  -21.18  -64.42 to -64.42  -21.18 to -21.18     67.81  pulled up
-
-    Assumptions
-    Stretch: none. The tension is held at one end, as by a counterweight that takes up any slack.
-    A cable that's tied off at both ends gets tighter under load, and pulls harder than shown.
-    It can then lift off a tower that passes here.
-    Friction: none. The cable slides freely over each tower, and is fastened at the end towers.
-    One load rolls on the cable, held by a haul rope whose weight and pull on towers are left out.
-    A load that grips the cable can hang lower than shown.
-    Nothing swings or bounces, the towers don't bend, and there's no wind, ice or safety factor.
-    Clearance is straight down from the cable, so it has to include the depth of the load.
-    The ground runs straight from each survey point to the next.
     """
-  expect_whole_report(text, expected)
+  expect_report(text, findings, assumptions.held)
 }

@@ -27,6 +27,20 @@ pub const troubled = """
   ground 600 0
   """
 
+// The middle tower is in a dip. The cable stays on it when held, and would lift off if tied off.
+pub const dip = """
+  cable 1.9 kg/m
+  tension 50 kN at first
+  load 1200 kg
+  clearance 4 m
+  tower 0 22
+  tower 200 22
+  tower 400 22
+  ground 0 106
+  ground 200 100
+  ground 400 106
+  """
+
 // A hillside with an anchor 15 m behind the tower at each end.
 pub const anchored = """
   cable 1.9 kg/m

@@ -1,29 +1,18 @@
 // How a cable's strength is judged, and what the report and the drawing say of it.
+import ./assumptions
 import ./builtin_libm { BuiltinLibm }
 import ./libm { Libm }
 import ./plan
 import ./sample_sites
 import ./site
-import ./whole_report { expect_whole_report }
+import ./whole_report { expect_report }
 import ./wording
 
 with Libm = BuiltinLibm {}
 
 test "a tension that equals the allowed one passes" {
-  text = """
-    cable 1.9 kg/m
-    tension 50 kN at first
-    load 1200 kg
-    clearance 4 m
-    tower 0 22
-    tower 200 22
-    tower 400 22
-    ground 0 106
-    ground 200 100
-    ground 400 106
-    strength 150 kN factor 3
-    """
-  expected = """
+  text = sample_sites.dip + "\nstrength 150 kN factor 3"
+  findings = """
     Cable 1.9 kg/m, held at 50 kN at tower 1. Load 1200 kg. Clearance 4 m. Strength 150 kN, safety factor 3.
 
     PASSES: the cable keeps its clearance everywhere, and stays on every tower.
@@ -40,37 +29,13 @@ test "a tension that equals the allowed one passes" {
     1        50.00   49.89   3.36    47.78 to 49.89  3.36 to 15.13     52.13  ok
     2        49.89    0.00   0.73     -1.45 to 1.45  0.73 to 12.50     12.50  ok
     3        50.00  -49.89   3.36  -49.89 to -47.78  3.36 to 15.13     52.13  ok
-
-    Assumptions
-    Stretch: none. The tension is held at one end, as by a counterweight that takes up any slack.
-    A cable that's tied off at both ends gets tighter under load, and pulls harder than shown.
-    It can then lift off a tower that passes here.
-    Friction: none. The cable slides freely over each tower, and is fastened at the end towers.
-    One load rolls on the cable, held by a haul rope whose weight and pull on towers are left out.
-    A load that grips the cable can hang lower than shown.
-    Nothing swings or bounces, the towers don't bend, and there's no wind or ice.
-    Clearance is straight down from the cable, so it has to include the depth of the load.
-    The ground runs straight from each survey point to the next.
     """
-  expect_whole_report(text, expected)
+  expect_report(text, findings, assumptions.held_with_strength)
 }
 
 test "a cable is overloaded at its highest tower, though not where it's held" {
-  text = """
-    cable 1.9 kg/m
-    tension 150 kN at first
-    load 500 kg
-    clearance 4 m
-    tower 0 8 Anchor
-    tower 15 14 Landing
-    tower 400 35 Knoll
-    tower 785 14 Ridge
-    tower 800 8 Tailhold
-    ground 0 400
-    ground 800 560
-    strength 456 kN factor 3
-    """
-  expected = """
+  text = sample_sites.anchored + "\nstrength 456 kN factor 3"
+  findings = """
     Cable 1.9 kg/m, held at 150 kN at tower 1 (Anchor). Load 500 kg. Clearance 4 m. Strength 456 kN, safety factor 3.
 
     FAILS: this line can't be rigged as planned.
@@ -94,19 +59,8 @@ test "a cable is overloaded at its highest tower, though not where it's held" {
     3 (Knoll)      151.99     4.52   22.64        4.52 to 5.85    22.64 to 27.54     27.95  ok
     4 (Ridge)      153.04    -0.85   55.73       -1.86 to 0.03    55.73 to 60.63     60.64  ok
     5 (Tailhold)   152.98  -150.04  -29.87  -150.90 to -150.04  -29.87 to -24.96    152.98  pulled up
-
-    Assumptions
-    Stretch: none. The tension is held at one end, as by a counterweight that takes up any slack.
-    A cable that's tied off at both ends gets tighter under load, and pulls harder than shown.
-    It can then lift off a tower that passes here.
-    Friction: none. The cable slides freely over each tower, and is fastened at the end towers.
-    One load rolls on the cable, held by a haul rope whose weight and pull on towers are left out.
-    A load that grips the cable can hang lower than shown.
-    Nothing swings or bounces, the towers don't bend, and there's no wind or ice.
-    Clearance is straight down from the cable, so it has to include the depth of the load.
-    The ground runs straight from each survey point to the next.
     """
-  expect_whole_report(text, expected)
+  expect_report(text, findings, assumptions.held_with_strength)
 }
 
 // A span whose tops are level, though as floats the second is a little higher.

@@ -1,10 +1,11 @@
 // The owner's reports for lines that are tied off.
+import ./assumptions
 import ./builtin_libm { BuiltinLibm }
 import ./libm { Libm }
 import ./plan
 import ./report
 import ./site
-import ./whole_report { expect_whole_report }
+import ./whole_report { expect_report }
 
 with Libm = BuiltinLibm {}
 
@@ -24,7 +25,7 @@ test "a tied-off span passes over a rock, within its strength" {
     ground 140 75
     ground 200 100
     """
-  expected = """
+  findings = """
     Cable 1.9 kg/m, tied off at 58 kN at tower 1. Load 1000 kg. Clearance 4 m. Stiffness 21000 kN. Strength 420 kN, safety factor 3.
 
     PASSES: the cable keeps its clearance everywhere, and stays on every tower.
@@ -39,19 +40,8 @@ test "a tied-off span passes over a rock, within its strength" {
     Tower         tension   along   down             along           down     force  Verdict
     1      58.00 to 94.67   57.97   1.86    56.84 to 94.43  1.86 to 11.67     94.67  ok
     2      58.00 to 94.67  -57.97   1.86  -94.43 to -56.84  1.86 to 11.67     94.67  ok
-
-    Assumptions
-    Stretch: in proportion to tension. The cable is tied off empty, and keeps its weight per meter.
-    Cold, or friction at the towers, can make it pull harder than shown.
-    Heat, or an anchor that gives, can make it hang lower than shown.
-    Friction: none. The cable slides freely over each tower, and is fastened at the end towers.
-    One load rolls on the cable, held by a haul rope whose weight and pull on towers are left out.
-    A load that grips the cable can hang lower than shown.
-    Nothing swings or bounces, the towers don't bend, and there's no wind or ice.
-    Clearance is straight down from the cable, so it has to include the depth of the load.
-    The ground runs straight from each survey point to the next.
     """
-  expect_whole_report(text, expected)
+  expect_report(text, findings, assumptions.tied_with_strength)
 }
 
 test "a load two spans away lifts a tied-off cable off a tower" {
@@ -73,7 +63,7 @@ test "a load two spans away lifts a tied-off cable off a tower" {
     ground 270 20
     ground 420 98
     """
-  expected = """
+  findings = """
     Cable 1.9 kg/m, tied off at 49 kN at tower 1. Load 1230 kg. Clearance 4 m. Stiffness 21000 kN.
 
     FAILS: this line can't be rigged as planned.
@@ -93,19 +83,8 @@ test "a load two spans away lifts a tied-off cable off a tower" {
     2      48.99 to 91.28    0.00   0.30     -1.50 to 1.50  -0.40 to 12.36     12.36  LIFT-OFF
     3      49.00 to 91.29   -0.07   3.76     -2.18 to 1.62   3.76 to 15.83     15.83  ok
     4      49.00 to 91.29  -48.92   2.80  -90.86 to -46.81   2.80 to 14.86     91.29  ok
-
-    Assumptions
-    Stretch: in proportion to tension. The cable is tied off empty, and keeps its weight per meter.
-    Cold, or friction at the towers, can make it pull harder than shown.
-    Heat, or an anchor that gives, can make it hang lower than shown.
-    Friction: none. The cable slides freely over each tower, and is fastened at the end towers.
-    One load rolls on the cable, held by a haul rope whose weight and pull on towers are left out.
-    A load that grips the cable can hang lower than shown.
-    Nothing swings or bounces, the towers don't bend, and there's no wind, ice or safety factor.
-    Clearance is straight down from the cable, so it has to include the depth of the load.
-    The ground runs straight from each survey point to the next.
     """
-  expect_whole_report(text, expected)
+  expect_report(text, findings, assumptions.tied)
 }
 
 test "a tied-off hillside is too low and overloaded" {
@@ -127,7 +106,7 @@ test "a tied-off hillside is too low and overloaded" {
     ground 300 140
     ground 400 200
     """
-  expected = """
+  findings = """
     Cable 1.9 kg/m, tied off at 70 kN at tower 3. Load 2520 kg. Clearance 5 m. Stiffness 21000 kN. Strength 360 kN, safety factor 3.
 
     FAILS: this line can't be rigged as planned.
@@ -147,19 +126,8 @@ test "a tied-off hillside is too low and overloaded" {
     1      68.10 to 129.47   64.98  -20.36    64.98 to 123.14  -39.99 to 4.35    129.47  pulled up
     2      69.11 to 130.47    3.18   12.15      2.82 to 13.64  12.15 to 38.67     39.10  ok
     3      70.00 to 131.37  -68.17   15.92  -125.40 to -59.42  15.92 to 43.46    131.37  ok
-
-    Assumptions
-    Stretch: in proportion to tension. The cable is tied off empty, and keeps its weight per meter.
-    Cold, or friction at the towers, can make it pull harder than shown.
-    Heat, or an anchor that gives, can make it hang lower than shown.
-    Friction: none. The cable slides freely over each tower, and is fastened at the end towers.
-    One load rolls on the cable, held by a haul rope whose weight and pull on towers are left out.
-    A load that grips the cable can hang lower than shown.
-    Nothing swings or bounces, the towers don't bend, and there's no wind or ice.
-    Clearance is straight down from the cable, so it has to include the depth of the load.
-    The ground runs straight from each survey point to the next.
     """
-  expect_whole_report(text, expected)
+  expect_report(text, findings, assumptions.tied_with_strength)
 }
 
 test "At and Load at both give the tower, though the ground hardly falls away from it" {
