@@ -189,6 +189,62 @@ test "every span that won't solve is named, and those that solve aren't" with sc
   })
 }
 
+test "spans that aren't traveled are named too, if the tension reaches the stiffness"
+    with scenarios {
+  steep = """
+    cable 1 kg/m
+    tension 2 kN at first
+    load 10 kg
+    clearance 4 m
+    tied with stiffness 40 kN
+    travel from tower 1 to tower 2
+    tower 0 10
+    tower 100 10
+    tower 200 20
+    tower 300 4000
+    tower 400 4100
+    ground 0 0
+    ground 400 0
+    """
+  reason = "won't solve: "
+    + "the line's greatest tension reaches the cable's stiffness with the load at 0.0 m"
+  with_site(steep, () => {
+    expect run_site() == CommandResult {
+      exit_code: 3,
+      stderr: "cableway: span 1-2, from tower 1 to 2, {reason}\n"
+        + "cableway: span 3-4, from tower 3 to 4, {reason}\n"
+        + "cableway: span 4-5, from tower 4 to 5, {reason}\n"
+        + out_of_date,
+    }
+
+    expect read_file("view.svg") is none
+  })
+}
+
+test "a span that isn't traveled is named if it can't hold up the empty cable" with scenarios {
+  long_tail = """
+    cable 2 kg/m
+    tension 5 kN at first
+    load 50 kg
+    clearance 4 m
+    travel from tower 1 to tower 2
+    tower 0 12
+    tower 40 12
+    tower 440 12
+    ground 0 0
+    ground 440 0
+    """
+  with_site(long_tail, () => {
+    expect run_site() == CommandResult {
+      exit_code: 3,
+      stderr: "cableway: span 2-3, from tower 2 to 3, won't solve: "
+        + "the tension is too low to hold up even the empty cable\n{out_of_date}",
+    }
+
+    expect read_file("view.svg") is none
+  })
+}
+
 test "a mistake is reported with its line, and a missing file by its name" with scenarios {
   with_site(level.replace("500 kg", "500"), () => {
     expect run_site() == CommandResult {
@@ -200,6 +256,8 @@ test "a mistake is reported with its line, and a missing file by its name" with 
       exit_code: 2,
       stderr: "cableway: \"x\": no such file or folder\n{out_of_date}",
     }
+
+    expect read_file("view.svg") is none
   })
 }
 
@@ -281,6 +339,7 @@ test "a unit after a tower's height is refused, whatever stands around it" with 
     ("tower 0 20 ft, Landing\ntower 100 20 ft, Knoll", 5),
     ("tower 0 6.1 Landing\ntower 100 20 (Foot)\u{a0}Knoll", 6),
     ("tower 0 20 meters 10\ntower 200 20 meters 10", 5),
+    ("tower 0 20 -ft\ntower 100 20", 5),
   )
   with_site(on_plateau(towers), () => {
     expect run_site() == CommandResult {
@@ -326,7 +385,7 @@ test "a drawing that can't be saved isn't blamed on the plan" with scenarios {
 
 test "the drawing can't replace the site file" with scenarios {
   with_site(level, () => {
-    expect run_command("site -d ./site") == CommandResult {
+    expect run_command("site -d {each("site", "./site")}") == CommandResult {
       exit_code: 2,
       stderr: "cableway: the drawing would overwrite the site file\n",
     }

@@ -109,6 +109,14 @@ test "a span where the tension reaches the stiffness is named, though it isn't t
   expect solve(with_route(whole, 0, 1, 50_000.0)).spans.size == 4
 }
 
+test "an overstretched span that isn't traveled is named after one that is, though it's before" {
+  whole = level_site([4100.0, 20.0, 10.0, 10.0], "2 kN at last", 10.0)
+  expect solve(with_route(whole, 2, 3, 40_000.0)) fails Unsolved {
+    problems: [:span(2, :overstretched(_)), :span(0, :overstretched(_))],
+    is_held_limit: false,
+  }
+}
+
 test "a fault in the library names its span, and gives no plan" {
   Libm.asinh.answer_next(F64.nan())
   expect solve(level_site([10.0, 10.0, 10.0])) fails Unsolved {

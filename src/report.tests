@@ -272,3 +272,57 @@ test "names in capitals are kept as they're typed" {
     """
   expect_report(sample_sites.capitals, findings, assumptions.held)
 }
+
+test "a line that's held at its last tower has each kind of verdict on its spans and towers" {
+  text = """
+    cable 1.6 kg/m
+    tension 61 kN at last
+    load 900 kg
+    clearance 4 m
+    tower 0 12 Road
+    tower 120 16
+    tower 200 9 Gully
+    tower 300 18
+    ground 0 50
+    ground 36 50
+    ground 40 57.3
+    ground 44 50
+    ground 76 50
+    ground 80 59.2
+    ground 84 50
+    ground 120 50
+    ground 156 49
+    ground 160.0 52.996
+    ground 164 49
+    ground 200 48
+    ground 246 50
+    ground 250.0 61.097
+    ground 254 50
+    ground 300 50
+    """
+  findings = """
+    Cable 1.6 kg/m, held at 61 kN at tower 4. Load 900 kg. Clearance 4 m.
+
+    FAILS: this line can't be rigged as planned.
+    TOO LOW: span 1-2, from 38.7 m to 41.3 m.
+    TOO LOW: span 1-2, from 78.7 m to 81.2 m.
+    TOO LOW: span 3-4, from 247.5 m to 252.3 m.
+    LIFT-OFF: the cable lifts off tower 3 (Gully). The figures assume that it's held down there, against 12.05 kN.
+    Note: the cable pulls end tower 1 (Road) upward, by up to 1.09 kN.
+
+    Worst clearance as the load travels, in meters
+    Span   From     To  Clearance     At  Load at  Verdict
+    1-2     0.0  120.0       1.16   80.0     80.0  TOO LOW
+    2-3   120.0  200.0       5.36  160.0    160.0  ok
+    3-4   200.0  300.0      -2.59  250.0    250.0  ON THE GROUND
+
+    Force on each tower, in kN (along is toward the last tower)
+                 Cable   Empty   Empty         Traveling        Traveling  Greatest
+    Tower      tension   along    down             along             down     force  Verdict
+    1 (Road)     60.91   60.90   -1.09    60.42 to 60.91    -1.09 to 7.74     61.39  pulled up
+    2            60.97   -0.38   10.41     -2.05 to 0.67   10.41 to 19.24     19.24  ok
+    3 (Gully)    60.83    0.03  -12.05     -0.28 to 0.31  -12.05 to -3.22     12.05  LIFT-OFF
+    4            61.00  -60.54    7.45  -60.54 to -58.88    7.45 to 16.28     62.69  ok
+    """
+  expect_report(text, findings, assumptions.held)
+}

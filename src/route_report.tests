@@ -269,3 +269,89 @@ test "a tail anchor that's too low fails the line, though its span isn't travele
     """
   expect_report(text, findings, assumptions.held)
 }
+
+test "a tied-off line fails for a rock under a span that isn't traveled" {
+  text = """
+    cable 1.9 kg/m
+    tension 52.1 kN at last
+    load 800 kg
+    clearance 4 m
+    tied with stiffness 21000 kN
+    travel from tower 2 to tower 3
+    tower 0 10 Tail
+    tower 150 16
+    tower 240 12
+    ground 0 0
+    ground 71 0
+    ground 75.0 8.595
+    ground 79 0
+    ground 150 0
+    ground 191 0
+    ground 195.0 3.997
+    ground 199 0
+    ground 240 0
+    """
+  findings = """
+    Cable 1.9 kg/m, tied off at 52.1 kN at tower 3. Load 800 kg. Clearance 4 m. Stiffness 21000 kN. The load travels from tower 2 to tower 3.
+
+    FAILS: this line can't be rigged as planned.
+    TOO LOW: span 1-2, from 74.7 m to 75.3 m.
+    Note: the cable pulls end tower 1 (Tail) upward, by up to 1.30 kN.
+    Note: the cable pulls end tower 3 upward, by up to 1.48 kN.
+    Greatest tension: 67.54 kN at tower 2.
+
+    Worst clearance as the load travels, in meters
+    Span   From     To  Clearance     At  Load at  Verdict
+    1-2     0.0  150.0       3.39   75.0        -  not traveled
+    2-3   150.0  240.0       7.09  195.0    195.0  ok
+
+    Force on each tower, in kN (along is toward the last tower)
+                       Cable   Empty  Empty         Traveling       Traveling  Greatest
+    Tower            tension   along   down             along            down     force  Verdict
+    1 (Tail)  52.06 to 67.43   52.06  -0.68    52.06 to 67.42  -1.30 to -0.68     67.43  pulled up
+    2         52.17 to 67.54    0.02   6.64     -1.03 to 0.02   6.64 to 14.48     14.48  ok
+    3         52.10 to 67.47  -52.08  -1.48  -67.44 to -51.71   -1.48 to 6.37     67.47  pulled up
+    """
+  expect_report(text, findings, assumptions.tied)
+}
+
+test "the load travels the whole line, in a file with comments and carriage returns" {
+  text = """
+    cable 2.2 kg/m
+    tension 50 kN at first
+    load 600 kg
+    clearance 3.5 m
+    travel from tower 1 to tower 3
+    tower -40 11
+    tower 60 15 m Spar  # the big fir
+    tower 180 11
+    ground -40 20
+    ground 5 20  # the road\rground 10.0 23.998
+    ground 15 20
+    ground 60 20
+    ground 115 20
+    ground 120.0 24.499
+    ground 125 20
+    ground 180 20
+    """
+  findings = """
+    Cable 2.2 kg/m, held at 50 kN at tower 1. Load 600 kg. Clearance 3.5 m. The load travels from tower 1 to tower 3.
+
+    PASSES: the cable keeps its clearance everywhere, and stays on every tower.
+    Note: the cable pulls end tower 1 upward, by up to 0.92 kN.
+    Note: the cable pulls end tower 3 upward, by up to 0.37 kN.
+
+    Worst clearance as the load travels, in meters
+    Span   From     To  Clearance     At  Load at  Verdict
+    1-2   -40.0   60.0       5.50   10.0     10.0  ok
+    2-3    60.0  180.0       4.17  120.0    120.0  ok
+
+    Force on each tower, in kN (along is toward the last tower)
+                Cable   Empty  Empty         Traveling      Traveling  Greatest
+    Tower     tension   along   down             along           down     force  Verdict
+    1           50.00   49.99  -0.92    49.75 to 50.00  -0.92 to 4.96     50.24  pulled up
+    2 (Spar)    50.09    0.01   6.04     -0.68 to 0.71  6.04 to 11.93     11.93  ok
+    3           50.00  -50.00  -0.37  -50.00 to -49.70  -0.37 to 5.51     50.30  pulled up
+    """
+  expect_report(text.replace("\n", "\r\n"), findings, assumptions.held)
+}
