@@ -1,10 +1,10 @@
 import random
-import ./builtin_libm { BuiltinLibm }
+import ./hyperbolic { Estimates }
 import ./libm { Libm }
 import ./model { make_span, random_span }
 import ./span { Span }
 
-with Libm = BuiltinLibm {}
+with Libm = Estimates {}
 
 fn survey(points: [(F64, F64)]) -> Ground {
   Ground { points: points.map(((x, y)) => Point { x, y }) }

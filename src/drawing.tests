@@ -1,5 +1,5 @@
 import random
-import ./builtin_libm { BuiltinLibm }
+import ./hyperbolic { Estimates }
 import ./libm { Libm }
 import ./model
 import ./report
@@ -7,7 +7,7 @@ import ./sample_sites
 import ./site
 import ./svg_reader { Mark }
 
-with Libm = BuiltinLibm {}
+with Libm = Estimates {}
 
 const sample = """
   cable 1 kg/m

@@ -1,30 +1,10 @@
 // Measures the work of solving by the calls to the C library, which take nearly all of the time.
 import random
+import ./fake_libm { FakeLibm, calls_to_solve }
 import ./libm { Libm }
 import ./model
-import ./plan
-import ./site
 import ./span { Span }
 import ./travel { Travel }
-
-type CountingLibm { calls: Int = 0 }
-
-fn CountingLibm.answer(edit self, value: F64) -> F64 {
-  @calls += 1
-  value
-}
-
-CountingLibm is Libm {
-  fn cosh(edit self, x: F64) -> F64 { @answer(x.cosh()) }
-  fn sinh(edit self, x: F64) -> F64 { @answer(x.sinh()) }
-  fn asinh(edit self, x: F64) -> F64 { @answer(x.asinh()) }
-}
-
-fn calls_to_solve(text: Str) -> Int {
-  var library = CountingLibm {}
-  with Libm = edit library { _ = plan.solve(site.parse(text)) }
-  library.calls
-}
 
 test "a line with no load takes no more work than with one" {
   unloaded = """
@@ -37,7 +17,7 @@ test "a line with no load takes no more work than with one" {
     ground 0 0
     ground 200 1
     """
-  expect calls_to_solve(unloaded) <= calls_to_solve(unloaded.replace("load 0", "load 1000"))
+  expect calls_to_solve(unloaded).all <= calls_to_solve(unloaded.replace("load 0", "load 1000")).all
 }
 
 test "a tied-off span takes no more work than a held one, though its search is far longer" {
@@ -51,7 +31,7 @@ test "a tied-off span takes no more work than a held one, though its search is f
     ground 0 0
     ground 200 10
     """
-  expect calls_to_solve("{held}\ntied with stiffness 21000 kN") <= calls_to_solve(held)
+  expect calls_to_solve("{held}\ntied with stiffness 21000 kN").all <= calls_to_solve(held).all
 }
 
 test "however light the load is, a span's travel costs no more than 300 shapes" (seed: u32) {
@@ -60,11 +40,11 @@ test "however light the load is, a span's travel costs no more than 300 shapes" 
   share = if rng.below(4) == 0 { 0.0 } else { 10.0.pow(-16.0 * rng.float()) }
   line = Span { ..heavy, load: heavy.load * share }
 
-  var for_travel = CountingLibm {}, for_shapes = CountingLibm {}
+  var for_travel = FakeLibm {}, for_shapes = FakeLibm {}
   with Libm = edit for_travel { _ = Travel.along(line) }
   with Libm = edit for_shapes {
     for i in 0..300 { _ = line.hang(line.to.x * F64(i) / 300.0) }
   }
 
-  expect for_travel.calls <= for_shapes.calls
+  expect for_travel.calls.all <= for_shapes.calls.all
 }

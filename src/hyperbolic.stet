@@ -14,6 +14,7 @@ pub type Fault =
 
 // Stet's own functions, for a search that would be too slow with a call into the sandbox for each.
 // They may only choose what to try. The curves of an answer have to come from the C library.
+// Tests that solve thousands of shapes also use them in its place.
 pub data Estimates {}
 
 pub Estimates is Libm {

@@ -1,8 +1,8 @@
 // Reads the drawing's labels back in pixels, apart from the code that measures and places them.
 import random
-import ./builtin_libm { BuiltinLibm }
 import ./dejavu
 import ./drawing
+import ./hyperbolic { Estimates }
 import ./libm { Libm }
 import ./plan { Plan }
 import ./sample_sites
@@ -11,7 +11,7 @@ import ./svg_reader { Mark }
 import ./terrain { Point }
 import ./wording
 
-with Libm = BuiltinLibm {}
+with Libm = Estimates {}
 
 data Ink { left: F64, right: F64, top: F64, bottom: F64 }
 

@@ -1,8 +1,8 @@
 import random
-import ./builtin_libm { BuiltinLibm }
+import ./hyperbolic { Estimates }
 import ./libm { Libm }
 
-with Libm = BuiltinLibm {}
+with Libm = Estimates {}
 
 // Towers of these heights, 100 m apart on level ground, with a cable of 1 kg/m.
 fn level_site(heights: [F64], tension: Str = "50 kN at first", load_kg: F64 = 500.0) -> Site {

@@ -1,11 +1,11 @@
 import ./assumptions
-import ./builtin_libm { BuiltinLibm }
+import ./hyperbolic { Estimates }
 import ./libm { Libm }
 import ./sample_sites
 import ./site
 import ./whole_report { expect_report }
 
-with Libm = BuiltinLibm {}
+with Libm = Estimates {}
 
 fn report_of(text: Str) -> Text { write(plan.solve(site.parse(text))) }
 

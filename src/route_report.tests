@@ -1,10 +1,10 @@
 // The owner's reports for lines where the load travels only part of the way.
 import ./assumptions
-import ./builtin_libm { BuiltinLibm }
+import ./hyperbolic { Estimates }
 import ./libm { Libm }
 import ./whole_report { expect_report }
 
-with Libm = BuiltinLibm {}
+with Libm = Estimates {}
 
 test "the load stops short of a tail span" {
   text = """

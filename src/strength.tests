@@ -1,6 +1,6 @@
 // How a cable's strength is judged, and what the report and the drawing say of it.
 import ./assumptions
-import ./builtin_libm { BuiltinLibm }
+import ./hyperbolic { Estimates }
 import ./libm { Libm }
 import ./plan
 import ./sample_sites
@@ -8,7 +8,7 @@ import ./site
 import ./whole_report { expect_report }
 import ./wording
 
-with Libm = BuiltinLibm {}
+with Libm = Estimates {}
 
 test "a tension that equals the allowed one passes" {
   text = sample_sites.dip + "\nstrength 150 kN factor 3"

@@ -1,8 +1,8 @@
 // A tied-off span's floors and clearance, against positions of the load that they weren't found
 // from.
 import random
-import ./builtin_libm { BuiltinLibm }
 import ./clearance
+import ./hyperbolic { Estimates }
 import ./libm { Libm }
 import ./model
 import ./sample_ties { random_tie, slack_tie, tie_off }
@@ -10,7 +10,7 @@ import ./span { Shape }
 import ./terrain { Ground, Point }
 import ./travel { TiedSpan, Travel }
 
-with Libm = BuiltinLibm {}
+with Libm = Estimates {}
 
 fn random_place(edit rng: random.Rng) -> TiedSpan {
   tie = if rng.below(4) == 0 {

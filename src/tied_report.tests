@@ -1,13 +1,13 @@
 // The owner's reports for lines that are tied off.
 import ./assumptions
-import ./builtin_libm { BuiltinLibm }
+import ./hyperbolic { Estimates }
 import ./libm { Libm }
 import ./plan
 import ./report
 import ./site
 import ./whole_report { expect_report }
 
-with Libm = BuiltinLibm {}
+with Libm = Estimates {}
 
 test "a tied-off span passes over a rock, within its strength" {
   text = """

@@ -1,9 +1,9 @@
 import random
-import ./builtin_libm { BuiltinLibm }
+import ./hyperbolic { Estimates }
 import ./libm { Libm }
 import ./model { make_span, random_span }
 
-with Libm = BuiltinLibm {}
+with Libm = Estimates {}
 
 // Expects the cable to be above the ends and the middle of every floor.
 fn expect_above(cells: [Cell], shape: Shape) {

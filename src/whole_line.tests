@@ -1,7 +1,7 @@
 // Compares what the rigger reads with the slow model, from the site file's text to the report's.
 import random
-import ./builtin_libm { BuiltinLibm }
 import ./drawing
+import ./hyperbolic { Estimates }
 import ./libm { Libm }
 import ./model
 import ./plan
@@ -11,7 +11,7 @@ import ./span { Span }
 import ./svg_reader
 import ./terrain { Point }
 
-with Libm = BuiltinLibm {}
+with Libm = Estimates {}
 
 // A site as the test knows it, apart from the program's own reading of `text`.
 data Hillside { text: Text, survey: List<Point>, spans: List<Span>, clearance: F64 }
