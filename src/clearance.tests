@@ -89,9 +89,7 @@ test "the clearance is never overstated, and at most 5 mm understated" (seed: u3
   }
 
   // The slow model comes that near the ground, with the load where it's said to be.
-  load_x = found.shape.load_x()
-  aim = model.find_aim(span, load_x) else panic("the model found no shape")
-  height = model.state_at(span, load_x, aim, found.worst.x).y
+  height = model.hang(span, found.shape.load_x()).at(found.worst.x).y
   expect 0.0 <= height - ground.height_at(found.worst.x) - found.worst.y <= 0.005 + 1e-5
 }
 
@@ -162,10 +160,10 @@ test "by the slow model, an empty cable is nowhere closer than where it's said t
   ground = random_ground(edit rng, span)
   at = closest_place(span.hang_empty(), ground)
 
-  aim = model.find_aim(span, 0.0) else panic("the model found no shape")
-  closest = model.state_at(span, 0.0, aim, at).y - ground.height_at(at)
+  cable = model.hang(span, 0.0)
+  closest = cable.at(at).y - ground.height_at(at)
   beside = [at - 0.5, at + 0.5].filter(x => ground.covers(x))
   for x in beside + ground.points.map(point => point.x) + [span.to.x * rng.float()] {
-    expect model.state_at(span, 0.0, aim, x).y - ground.height_at(x) >= closest - 1e-6
+    expect cable.at(x).y - ground.height_at(x) >= closest - 1e-6
   }
 }

@@ -206,8 +206,7 @@ test "a tied-off cable is drawn where the slow model hangs it" {
 fn tied_height(x: F64, load_x: F64) -> F64 {
   empty = model.make_span(100.0, 0.0, 20e3, 9.80665, 500.0 * 9.80665)
   tight = model.tied_spans([empty], 0, load_x, 21e6)[0]
-  aim = model.find_aim(tight, load_x) else panic("the model found no shape")
-  10.0 + model.state_at(tight, load_x, aim, x).y
+  10.0 + model.hang(tight, load_x).at(x).y
 }
 
 test "no load is drawn in a span that isn't traveled, and its clearance is the empty cable's" {

@@ -52,7 +52,7 @@ fn State.follow(self, weight: F64, distance: F64) -> State {
 }
 
 // Returns the cable's state at x, if it leaves the first tower at the angle `aim`.
-pub fn state_at(span: Span, load_x: F64, aim: F64, x: F64) -> State {
+fn state_at(span: Span, load_x: F64, aim: F64, x: F64) -> State {
   start = State { y: span.from.y, angle: aim, tension: span.from_tension }
   before = start.follow(span.cable_weight, min(x, load_x) - span.from.x)
   if x < load_x { return before }
@@ -84,6 +84,16 @@ fn lands_short(span: Span, load_x: F64, aim: F64) -> Bool {
   state_at(span, load_x, aim, span.to.x).y <= span.to.y
 }
 
+// How a span hangs with the load at one place.
+pub type Cable { span: Span, load_x: F64, aim: F64 }
+
+// This is for a span that's expected to solve.
+pub fn hang(span: Span, load_x: F64) -> Cable {
+  Cable { span, load_x, aim: find_aim(span, load_x) else panic("the model found no shape") }
+}
+
+pub fn Cable.at(self, x: F64) -> State { state_at(@span, @load_x, @aim, x) }
+
 // A span of a tied-off line whose tensions have risen by `rise`.
 pub fn tightened(span: Span, rise: F64, is_loaded: Bool) -> Span {
   Span {
@@ -95,8 +105,7 @@ pub fn tightened(span: Span, rise: F64, is_loaded: Bool) -> Span {
 }
 
 pub fn unstretched_length(span: Span, load_x: F64, stiffness: F64) -> F64 {
-  aim = find_aim(span, load_x) else panic("the model found no shape")
-  end = state_at(span, load_x, aim, span.to.x)
+  end = hang(span, load_x).at(span.to.x)
   end.length - end.strain / stiffness
 }
 

@@ -21,9 +21,9 @@ test "a shape matches the slow model" (seed: u32) {
   span = random_span(edit rng)
   load_x = span.to.x * F64(rng.below(11)) / 10.0
   shape = span.hang(min(load_x, span.to.x))
-  aim = model.find_aim(span, load_x) else panic("the model found no shape")
+  cable = model.hang(span, load_x)
   for x in [load_x, span.to.x * rng.float()] {
-    expect shape.height_at(x).is_near(model.state_at(span, load_x, aim, x).y, 1e-5)
+    expect shape.height_at(x).is_near(cable.at(x).y, 1e-5)
   }
 }
 

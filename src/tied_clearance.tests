@@ -87,9 +87,7 @@ test "tied off, the clearance is never overstated, and at most 5 mm understated"
   }
 
   // The slow model comes that near the ground, with the load where it's said to be.
-  (tight, load_x) = (found.shape.span, found.shape.load_x())
-  aim = model.find_aim(tight, load_x) else panic("the model found no shape")
-  height = model.state_at(tight, load_x, aim, found.at).y
+  height = model.hang(found.shape.span, found.shape.load_x()).at(found.at).y
   expect 0.0 <= height - ground.height_at(found.at) - found.worst.y <= 0.005 + 1e-5
 }
 

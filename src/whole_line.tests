@@ -70,9 +70,32 @@ fn numbers_after(start: Str, printed: Str) -> List<List<F64>> {
   rests.map(rest => rest.words().filter_map(word => word.to_float()))
 }
 
-fn state_at(span: Span, load_x: F64, x: F64) -> model.State {
-  aim = model.find_aim(span, load_x) else panic("the model found no shape")
-  model.state_at(span, load_x, aim, x)
+// What the report says of one span. Each stretch is given by its two ends.
+data SpanFindings { worst: F64, stretches: List<List<F64>> }
+
+fn SpanFindings.read(printed: Str, i: Int) -> SpanFindings {
+  name = "{i + 1}-{i + 2}"
+  SpanFindings {
+    worst: numbers_after("{name} ", printed)[0][2],
+    stretches: numbers_after("TOO LOW: span {name},", printed),
+  }
+}
+
+fn SpanFindings.flags(self, x: F64) -> Bool { @stretches.any(ends => ends[0] <= x <= ends[1]) }
+
+// Expects a real gap at x to be no less than the worst, and to be flagged if it's too small.
+fn SpanFindings.expect_covers(self, x: F64, gap: F64, clearance: F64) {
+  expect @worst <= gap
+  expect gap >= clearance or @flags(x)
+}
+
+// The two ends of each straight piece of the ground under span i.
+fn Hillside.pieces_under(self, i: Int) -> List<(Point, Point)> {
+  List.filled_by(4, at => (@survey[4 * i + at], @survey[4 * i + at + 1]))
+}
+
+fn height_between(from: Point, to: Point, x: F64) -> F64 {
+  from.y + (to.y - from.y) * (x - from.x) / (to.x - from.x)
 }
 
 test "no place is lower than the report says, or too low without a warning" (seed: u32) {
@@ -80,45 +103,47 @@ test "no place is lower than the report says, or too low without a warning" (see
   hill = random_hillside(edit rng)
   printed = hill.report()
   for i, span in hill.spans {
-    name = "{i + 1}-{i + 2}"
-    worst = numbers_after("{name} ", printed)[0][2]
-    stretches = numbers_after("TOO LOW: span {name},", printed)
-    expect stretches.is_empty() == (worst >= hill.clearance) or worst.is_near(hill.clearance, 0.01)
+    found = SpanFindings.read(printed, i)
+    expect found.stretches.is_empty() == (found.worst >= hill.clearance)
+      or found.worst.is_near(hill.clearance, 0.01)
 
-    for at in 4 * i..4 * i + 4 {
-      (from, to) = (hill.survey[at], hill.survey[at + 1])
-      for share in [0.0, rng.float()] {
-        x = from.x + share * (to.x - from.x)
-        gap = state_at(span, x, x).y - (from.y + share * (to.y - from.y))
-        is_flagged = stretches.any(ends => ends[0] <= x <= ends[1])
-        expect worst <= gap
-        expect is_flagged or gap >= hill.clearance
+    for (from, to) in hill.pieces_under(i) {
+      for x in [from.x, from.x + rng.float() * (to.x - from.x)] {
+        gap = model.hang(span, x).at(x).y - height_between(from, to, x)
+        found.expect_covers(x, gap, hill.clearance)
 
         // Rounding adds up to 0.1 m to a stretch, in which this ground can't fall by 0.3 m.
-        expect not is_flagged or gap < hill.clearance + 0.3
+        expect not found.flags(x) or gap < hill.clearance + 0.3
       }
     }
   }
 }
 
-// The pull of a span on its first or its second tower, in kN: along the line, and downward.
-fn pull(span: Span, load_x: F64, is_first: Bool) -> Point {
-  state = state_at(span, load_x, if is_first { span.from.x } else { span.to.x })
-  size = state.tension / if is_first { 1000.0 } else { -1000.0 }
-  Point { x: size * state.angle.cos(), y: -size * state.angle.sin() }
+// How a span hangs with the load at `load_x`. A span that the load isn't in has to have none.
+fn hang(span: Span, load_x: F64) -> model.Cable {
+  model.hang(span, load_x.clamp(span.from.x, span.to.x))
 }
 
-// The force on a tower, with the load inside the span whose index is `loaded`, if there is one.
-fn Hillside.force_on(self, tower: Int, loaded: Int?, share: F64) -> Point {
+// The force on a tower, in kN: along the line, and downward.
+fn force_on(tower: Int, spans: [Span], load_x: F64) -> Point {
   var total = Point { x: 0.0, y: 0.0 }
-  for i in max(tower - 1, 0)..min(tower + 1, @spans.size) {
-    span = if loaded == i { @spans[i] } else { Span { ..@spans[i], load: 0.0 } }
-    part = pull(span, span.from.x + share * (span.to.x - span.from.x), i == tower)
-    total = Point { x: total.x + part.x, y: total.y + part.y }
+  for i in max(tower - 1, 0)..min(tower + 1, spans.size) {
+    span = spans[i]
+    state = hang(span, load_x).at(if i == tower { span.from.x } else { span.to.x })
+    pull = state.tension / if i == tower { 1000.0 } else { -1000.0 }
+    total = Point { x: total.x + pull * state.angle.cos(), y: total.y - pull * state.angle.sin() }
   }
 
   total
 }
+
+// A held line's spans, with the load only in the one whose index is `loaded`, if there is one.
+fn Hillside.held_spans(self, loaded: Int?) -> List<Span> {
+  List.filled_by(@spans.size, i => model.tightened(@spans[i], 0.0, loaded == i))
+}
+
+// The place that's this share of the way along a span.
+fn place_in(span: Span, share: F64) -> F64 { span.from.x + share * (span.to.x - span.from.x) }
 
 test "each tower's forces are the slow model's, and each lift-off is told" (seed: u32) {
   var rng = random.new(seed)
@@ -128,7 +153,7 @@ test "each tower's forces are the slow model's, and each lift-off is told" (seed
   for tower in 0..=hill.spans.size {
     [_, along, down, least_along, most_along, least_down, most_down, greatest] =
       numbers_after("{tower + 1} ", printed)[0] else panic("a tower's row has eight numbers")
-    empty = hill.force_on(tower, none, 0.5)
+    empty = force_on(tower, hill.held_spans(none), 0.0)
     expect along.is_near(empty.x, rounding) and down.is_near(empty.y, rounding)
 
     // A load only ever presses the cable down, so it lifts off if it does when it's empty.
@@ -136,7 +161,8 @@ test "each tower's forces are the slow model's, and each lift-off is told" (seed
     expect is_told == (0 < tower < hill.spans.size and empty.y < 0.0) or empty.y.abs() < 0.001
 
     for loaded in max(tower - 1, 0)..min(tower + 1, hill.spans.size) {
-      force = hill.force_on(tower, loaded, 0.001 + 0.998 * rng.float())
+      load_x = place_in(hill.spans[loaded], 0.001 + 0.998 * rng.float())
+      force = force_on(tower, hill.held_spans(loaded), load_x)
       expect least_along - rounding <= force.x <= most_along + rounding
       expect empty.y - rounding <= force.y
       expect least_down - rounding <= force.y <= most_down + rounding
@@ -157,7 +183,7 @@ test "tied off, no load in any span does worse than the report says" (seed: u32)
     Hillside { ..hill, text: "{hill.text}tied with stiffness {stiffness / 1000.0} kN" }.report()
 
   for loaded, span in hill.spans {
-    load_x = span.from.x + rng.float() * (span.to.x - span.from.x)
+    load_x = place_in(span, rng.float())
     tight = model.tied_spans(hill.spans, loaded, load_x, stiffness)
     expect_gaps_covered(printed, hill, tight, load_x)
     expect_forces_covered(printed, tight, load_x)
@@ -167,16 +193,10 @@ test "tied off, no load in any span does worse than the report says" (seed: u32)
 // `tight` is how each span hangs with the load at `load_x`.
 fn expect_gaps_covered(printed: Str, hill: Hillside, tight: [Span], load_x: F64) {
   for i, span in tight {
-    name = "{i + 1}-{i + 2}"
-    worst = numbers_after("{name} ", printed)[0][2]
-    stretches = numbers_after("TOO LOW: span {name},", printed)
-    for at in 4 * i..4 * i + 4 {
-      (from, to) = (hill.survey[at], hill.survey[at + 1])
+    (found, cable) = (SpanFindings.read(printed, i), hang(span, load_x))
+    for (from, to) in hill.pieces_under(i) {
       x = load_x.clamp(from.x, to.x)
-      level = from.y + (to.y - from.y) * (x - from.x) / (to.x - from.x)
-      gap = state_at(span, load_x.clamp(span.from.x, span.to.x), x).y - level
-      expect worst <= gap
-      expect gap >= hill.clearance or stretches.any(ends => ends[0] <= x <= ends[1])
+      found.expect_covers(x, cable.at(x).y - height_between(from, to, x), hill.clearance)
     }
   }
 }
@@ -189,7 +209,7 @@ fn expect_forces_covered(printed: Str, tight: [Span], load_x: F64) {
     tension = if tower == 0 { tight[0].from_tension } else { tight[tower - 1].to_tension }
     expect tension / 1000.0 <= most_tension + rounding
 
-    force = tied_force_on(tower, tight, load_x)
+    force = force_on(tower, tight, load_x)
     expect least_along - rounding <= force.x <= most_along + rounding
     expect least_down - rounding <= force.y <= most_down + rounding
     expect force.x.hypot(force.y) <= greatest + rounding
@@ -197,16 +217,6 @@ fn expect_forces_covered(printed: Str, tight: [Span], load_x: F64) {
       expect printed.contains("LIFT-OFF: the cable lifts off tower {tower + 1}.")
     }
   }
-}
-
-fn tied_force_on(tower: Int, tight: [Span], load_x: F64) -> Point {
-  var total = Point { x: 0.0, y: 0.0 }
-  for i in max(tower - 1, 0)..min(tower + 1, tight.size) {
-    part = pull(tight[i], load_x.clamp(tight[i].from.x, tight[i].to.x), i == tower)
-    total = Point { x: total.x + part.x, y: total.y + part.y }
-  }
-
-  total
 }
 
 // Tower 2 is in a dip. The long, sloping span doesn't touch it, and pulls hardest with the load off
@@ -266,7 +276,7 @@ test "the heaviest load that passes keeps the cable on a far tower, by under 0.0
 
   expect dip_and_slope(failing).report().contains("LIFT-OFF: the cable lifts off tower 2.")
   (tight, load_x) = dip_and_slope(passing).tightest()
-  expect 0.0 < tied_force_on(1, tight, load_x).y < 0.01
+  expect 0.0 < force_on(1, tight, load_x).y < 0.01
 }
 
 fn random_route(edit rng: random.Rng, hill: Hillside) -> (Int, Int) {
@@ -280,10 +290,11 @@ test "a held tower's forces are those of the load's travel, and no others" (seed
   (from, to) = random_route(edit rng, hill)
   printed = hill.with_route(from, to).report()
   for tower in 0..=hill.spans.size {
-    var forces: List<Point> = [hill.force_on(tower, none, 0.5)]
+    var forces: List<Point> = [force_on(tower, hill.held_spans(none), 0.0)]
     for loaded in max(tower - 1, from)..min(tower + 1, to) {
       for step in 0..=8 {
-        forces.push(hill.force_on(tower, loaded, 1e-9 + (1.0 - 2e-9) * F64(step) / 8.0))
+        load_x = place_in(hill.spans[loaded], 1e-9 + (1.0 - 2e-9) * F64(step) / 8.0)
+        forces.push(force_on(tower, hill.held_spans(loaded), load_x))
       }
     }
 
@@ -310,28 +321,22 @@ test "a span that isn't traveled has the empty cable's clearance, and the others
   (from, to) = random_route(edit rng, hill)
   (printed, whole) = (hill.with_route(from, to).report(), hill.report())
   for i, span in hill.spans {
-    (row, warning) = ("{i + 1}-{i + 2} ", "TOO LOW: span {i + 1}-{i + 2},")
-    stretches = numbers_after(warning, printed)
+    (row, found) = ("{i + 1}-{i + 2} ", SpanFindings.read(printed, i))
     if from <= i < to {
       expect numbers_after(row, printed) == numbers_after(row, whole)
-      expect stretches == numbers_after(warning, whole)
+      expect found == SpanFindings.read(whole, i)
       continue
     }
 
-    [_, _, worst, at] = numbers_after(row, printed)[0] else panic("the row has no Load at")
-    empty = Span { ..span, load: 0.0 }
+    [_, _, _, at] = numbers_after(row, printed)[0] else panic("the row has no Load at")
+    empty = model.hang(Span { ..span, load: 0.0 }, span.from.x)
     ground = terrain.Ground { points: hill.survey }
     survey = hill.survey[4 * i..=4 * i + 4].map(point => point.x)
-    places = survey + [at, span.from.x + rng.float() * (span.to.x - span.from.x)].map(
-      x => x.clamp(span.from.x, span.to.x)
-    )
-    gaps = places.map(x => state_at(empty, span.from.x, x).y - ground.height_at(x))
-    expect gaps.all(gap => worst <= gap) and gaps.any(gap => gap <= worst + 0.016)
-    for j, x in places {
-      expect gaps[j] >= hill.clearance or stretches.any(ends => ends[0] <= x <= ends[1])
-    }
-
-    expect stretches.is_empty() or worst < hill.clearance
+    places = survey + [at, place_in(span, rng.float())].map(x => x.clamp(span.from.x, span.to.x))
+    gaps = places.map(x => empty.at(x).y - ground.height_at(x))
+    for j, x in places { found.expect_covers(x, gaps[j], hill.clearance) }
+    expect gaps.any(gap => gap <= found.worst + 0.016)
+    expect found.stretches.is_empty() or found.worst < hill.clearance
   }
 }
 
@@ -346,7 +351,7 @@ test "tied off, no load in its travel does worse than the report says, in any sp
 
   for loaded in from..to {
     span = hill.spans[loaded]
-    load_x = span.from.x + rng.float() * (span.to.x - span.from.x)
+    load_x = place_in(span, rng.float())
     tight = model.tied_spans(hill.spans, loaded, load_x, stiffness)
     expect_gaps_covered(printed, hill, tight, load_x)
     expect_forces_covered(printed, tight, load_x)
