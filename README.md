@@ -113,13 +113,13 @@ that gives, can make it hang lower.**
 
 A span is two catenaries that meet at the load, and a search aims them from one tower at the next
 (src/span.stet). The shapes for many positions of the load give a floor that the cable stays above,
-also between those positions (src/travel.stet). More positions are solved until the floor is within
+also between those positions (src/sweep.stet). More positions are solved until the floor is within
 5 mm of the cable wherever that matters (src/clearance.stet). Its error is on the safe side.
 
 On a tied-off line, each position takes another search, for the rise in tension that keeps the
 unstretched length (src/tie.stet). That uses Stet's own hyperbolic functions, for speed, and then
 every span is hung again with the C library's, and checked. Positions are added until they come near
-the greatest tension and each tower's least and greatest forces (src/tied_travel.stet).
+the greatest tension and each tower's least and greatest forces (src/tied_sweep.stet).
 
 ## How far it can be trusted
 The load is solved at a limited number of positions, and the proofs are about those. **That they

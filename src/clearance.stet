@@ -4,8 +4,8 @@ part coverage, pinpoint
 
 import ./flags { Gap, Stretch }
 import ./span { Shape }
+import ./sweep { Cell, Sweep }
 import ./terrain { Ground, Point, Segment }
-import ./travel { Cell, Travel }
 
 // In meters: how far the clearance that's found may be under the real one.
 pub const precision = 0.005
@@ -48,22 +48,22 @@ pub spec fn Clearance.accounts_for(self, gap: Segment, required: F64) -> Bool {
       or any stretch in @low_stretches { flags.flags(stretch, gap, required) })
 }
 
-pub fn judge(edit travel: Travel, ground: Ground, required: F64) -> Clearance {
-  claim identical(travel.span, old travel.span) and identical(travel.tied, old travel.tied)
+pub fn judge(edit sweep: Sweep, ground: Ground, required: F64) -> Clearance {
+  claim identical(sweep.span, old sweep.span) and identical(sweep.tied, old sweep.tied)
   claim if succeeds {
-    is_surveyed(result.basis, travel.span.from.x, travel.span.to.x, ground)
+    is_surveyed(result.basis, sweep.span.from.x, sweep.span.to.x, ground)
   }
 
   claim if succeeds { result.is_fair(required) }
 
-  cells = refine(edit travel, ground, required)
+  cells = refine(edit sweep, ground, required)
   gaps = cells.flat_map(measured => measured.gaps)
   worst = flags.lowest(gaps)
-  (at, shape) = if travel.tied is none {
+  (at, shape) = if sweep.tied is none {
     lowest_cell = cells.min_by(measured => measured.least) else panic("a span has a cell")
-    (worst.x, travel.positions[lowest_cell.cell.witness].shape)
+    (worst.x, sweep.positions[lowest_cell.cell.witness].shape)
   } else {
-    pinpoint(edit travel, ground, cells, worst.y)
+    pinpoint(edit sweep, ground, cells, worst.y)
   }
 
   Clearance {
@@ -75,21 +75,21 @@ pub fn judge(edit travel: Travel, ground: Ground, required: F64) -> Clearance {
   }
 }
 
-fn refine(edit travel: Travel, ground: Ground, required: F64) -> List<Measured> {
-  claim identical(travel.span, old travel.span) and identical(travel.tied, old travel.tied)
+fn refine(edit sweep: Sweep, ground: Ground, required: F64) -> List<Measured> {
+  claim identical(sweep.span, old sweep.span) and identical(sweep.tied, old sweep.tied)
   claim if succeeds {
-    is_surveyed(result, travel.span.from.x, travel.span.to.x, ground)
+    is_surveyed(result, sweep.span.from.x, sweep.span.to.x, ground)
   }
 
   loop {
-    cells = travel.cells().map(cell => measure(cell, ground))
+    cells = sweep.cells().map(cell => measure(cell, ground))
     reached = cells.map(measured => measured.least + measured.cell.doubt).min()
       else panic("a span has a cell")
     var places = cells.flat_map(measured => measured.to_solve(reached, required))
     if places.is_empty() { return cells }
     places.sort_by(x => x)
     places.dedup()
-    travel.add(places)
+    sweep.add(places)
   }
 }
 

@@ -11,8 +11,8 @@ fn survey(points: [(F64, F64)]) -> Ground {
 }
 
 fn judge_span(span: Span, ground: Ground, required: F64) -> Clearance {
-  var travel = Travel.along(span)
-  judge(edit travel, ground, required)
+  var sweep = Sweep.along(span)
+  judge(edit sweep, ground, required)
 }
 
 fn Clearance.is_flagged(self, x: F64) -> Bool {

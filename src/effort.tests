@@ -4,7 +4,7 @@ import ./fake_libm { FakeLibm, calls_to_solve }
 import ./libm { Libm }
 import ./model
 import ./span { Span }
-import ./travel { Travel }
+import ./sweep { Sweep }
 
 test "a line with no load takes no more work than with one" {
   unloaded = """
@@ -34,17 +34,17 @@ test "a tied-off span takes no more work than a held one, though its search is f
   expect calls_to_solve("{held}\ntied with stiffness 21000 kN").all <= calls_to_solve(held).all
 }
 
-test "however light the load is, a span's travel costs no more than 300 shapes" (seed: u32) {
+test "however light the load is, a span's sweep costs no more than 300 shapes" (seed: u32) {
   var rng = random.new(seed)
   heavy = model.random_span(edit rng)
   share = if rng.below(4) == 0 { 0.0 } else { 10.0.pow(-16.0 * rng.float()) }
   line = Span { ..heavy, load: heavy.load * share }
 
-  var for_travel = FakeLibm {}, for_shapes = FakeLibm {}
-  with Libm = edit for_travel { _ = Travel.along(line) }
+  var for_sweep = FakeLibm {}, for_shapes = FakeLibm {}
+  with Libm = edit for_sweep { _ = Sweep.along(line) }
   with Libm = edit for_shapes {
     for i in 0..300 { _ = line.hang(line.to.x * F64(i) / 300.0) }
   }
 
-  expect for_travel.calls.all <= for_shapes.calls.all
+  expect for_sweep.calls.all <= for_shapes.calls.all
 }

@@ -164,7 +164,7 @@ test "each label can be read and told apart, wherever the load travels" (seed: u
   whole = random_plan(seed).site
   var rng = random.new(seed)
   to = 1 + rng.below(whole.towers.size - 1)
-  expect_legible(plan.solve(site.Site { ..whole, route: site.Route { from: rng.below(to), to } }))
+  expect_legible(plan.solve(site.Site { ..whole, travel: site.Travel { from: rng.below(to), to } }))
 }
 
 // Returns the numbers of the towers that have a leader.
@@ -239,7 +239,7 @@ test "each name can be read as it's really shown, whatever its letters" (seed: u
   // These put more names in the drawing's sentences.
   named.strength = site.Strength { breaking: 420e3, safety_factor: 3.0 }
   if rng.below(2) == 0 {
-    named.route = site.Route { from: 0, to: named.towers.size - 1 }
+    named.travel = site.Travel { from: 0, to: named.towers.size - 1 }
   }
 
   expect_names_legible(plan.solve(named))

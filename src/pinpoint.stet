@@ -16,17 +16,17 @@ const points_to_solve = 16
 // The cable's gap to the ground at x, with the load at `load_x`.
 data Spot { x: F64, gap: F64, load_x: F64 }
 
-// Returns the place, and how the span hangs then. `cells` are the travel's, and `least` is their
+// Returns the place, and how the span hangs then. `cells` are the sweep's, and `least` is their
 // least gap.
-fn pinpoint(edit travel: Travel, ground: Ground, cells: [Measured], least: F64) -> (F64, Shape) {
-  claim identical(travel.span, old travel.span) and identical(travel.tied, old travel.tied)
+fn pinpoint(edit sweep: Sweep, ground: Ground, cells: [Measured], least: F64) -> (F64, Shape) {
+  claim identical(sweep.span, old sweep.span) and identical(sweep.tied, old sweep.tied)
 
   var witnessed = List<Spot>(), unsolved = List<Spot>()
   for i, measured in cells {
-    witness = travel.positions[measured.cell.witness].shape
+    witness = sweep.positions[measured.cell.witness].shape
     path = Segment {
-      from: travel.positions[i].shape.left.to,
-      to: travel.positions[i + 1].shape.left.to,
+      from: sweep.positions[i].shape.left.to,
+      to: sweep.positions[i + 1].shape.left.to,
     }
 
     for corner in [measured.gaps[0].from] + measured.gaps.map(gap => gap.to) {
@@ -41,23 +41,23 @@ fn pinpoint(edit travel: Travel, ground: Ground, cells: [Measured], least: F64) 
   }
 
   unsolved.sort_by(spot => spot.gap)
-  travel.add(unsolved.first_items(points_to_solve).map(spot => spot.x))
-  under_load = travel.positions.map(position => {
+  sweep.add(unsolved.first_items(points_to_solve).map(spot => spot.x))
+  under_load = sweep.positions.map(position => {
     Point { x, y } = position.shape.left.to
     Spot { x, gap: y - ground.height_at(x), load_x: x }
   })
 
   // Of those that are as close, a tower or a survey point with the load on it comes first.
-  spots = under_load.filter(spot => is_landmark(spot.x, travel, ground)) + under_load + witnessed
+  spots = under_load.filter(spot => is_landmark(spot.x, sweep, ground)) + under_load + witnessed
   closest = spots.map(spot => spot.gap).min() else panic("there's a position")
   chosen =
     spots.first_where(spot => spot.gap <= closest + same_gap_within) else panic("one is closest")
-  (chosen.x, travel.positions[travel.index_of(chosen.load_x)].shape)
+  (chosen.x, sweep.positions[sweep.index_of(chosen.load_x)].shape)
 }
 
-fn is_landmark(x: F64, travel: Travel, ground: Ground) -> Bool {
+fn is_landmark(x: F64, sweep: Sweep, ground: Ground) -> Bool {
   next = ground.points.partition_point(point => point.x < x)
-  x == travel.span.from.x or x == travel.span.to.x or x == ground.points[next].x
+  x == sweep.span.from.x or x == sweep.span.to.x or x == ground.points[next].x
 }
 
 // Returns the first place where an empty cable is closest to the ground.

@@ -6,11 +6,11 @@ import ./hyperbolic
 import ./site { Site }
 import ./span { Shape, Span }
 import ./support { Loading, Side, Support }
+import ./sweep { TiedSpan, Sweep }
 import ./terrain { Point }
 import ./tie { Tie }
-import ./travel { TiedSpan, Travel }
 
-pub data SolvedSpan { empty: Arc, travel: Travel, clearance: Clearance, outline: Outline }
+pub data SolvedSpan { empty: Arc, sweep: Sweep, clearance: Clearance, outline: Outline }
 
 // The curves to draw. They're traced here so that a fault in the C library names its span.
 pub data Outline { empty: List<Point>, lowest: List<Point>, at_worst: List<Point> }
@@ -39,13 +39,13 @@ pub type Plan {
   claim every i, tower in @supports { support.bears(tower, load_between(@site, i, i)) }
   claim every i, solved in @spans {
     is_in_travel(@site, i, i + 1)
-      or every position in solved.travel.positions { position.shape.span.load == 0.0 }
+      or every position in solved.sweep.positions { position.shape.span.load == 0.0 }
   }
 
 // The load goes everywhere from one of these towers to the other.
 pub spec fn is_in_travel(site: Site, first: Int, last: Int) -> Bool {
-  route = site.route else return true
-  route.from <= first and last <= route.to
+  travel = site.travel else return true
+  travel.from <= first and last <= travel.to
 }
 
 pub spec fn load_between(site: Site, first: Int, last: Int) -> F64 {
@@ -73,12 +73,12 @@ pub spec fn is_span_of(line: Span, site: Site, i: Int) -> Bool {
 }
 
 pub spec fn is_part_of(solved: SolvedSpan, tie: Tie?, site: Site, i: Int) -> Bool {
-  whole = tie else return solved.travel.tied is none
+  whole = tie else return solved.sweep.tied is none
   identical(whole.empty.get(i), solved.empty)
     and if is_in_travel(site, i, i + 1) {
-      solved.travel.tied is some(place) and identical(whole, place.tie) and place.index == i
+      solved.sweep.tied is some(place) and identical(whole, place.tie) and place.index == i
     } else {
-      solved.travel.tied is none
+      solved.sweep.tied is none
     }
 }
 
@@ -90,7 +90,7 @@ pub spec fn bears_all(tower: Support, i: Int, spans: [SolvedSpan], is_tied: Bool
 
 pub spec fn has_all(loadings: [Loading], tower: Int, spans: [SolvedSpan]) -> Bool {
   every solved in spans {
-    solved.travel.tied is none or every position in solved.travel.positions {
+    solved.sweep.tied is none or every position in solved.sweep.positions {
       0 <= tower < position.loadings.size
         and support.has_loading(loadings, position.loadings[tower])
     }
@@ -99,7 +99,7 @@ pub spec fn has_all(loadings: [Loading], tower: Int, spans: [SolvedSpan]) -> Boo
 
 // This is the site's span i, and its clearance is judged against the survey from tower to tower.
 pub spec fn is_judged(solved: SolvedSpan, site: Site, i: Int) -> Bool {
-  line = solved.travel.span
+  line = solved.sweep.span
   is_span_of(line, site, i)
     and line.is_empty_cable(solved.empty)
     and clearance.is_surveyed(solved.clearance.basis, line.from.x, line.to.x, site.ground)
@@ -109,8 +109,8 @@ pub spec fn is_judged(solved: SolvedSpan, site: Site, i: Int) -> Bool {
 // The span was solved for these towers' tensions, and they're judged by its own empty cable.
 pub spec fn rests_on(solved: SolvedSpan, first: Support, second: Support) -> Bool {
   Arc { pull, start, end, .. } = solved.empty
-  identical(solved.travel.span.from_tension, first.tension)
-    and identical(solved.travel.span.to_tension, second.tension)
+  identical(solved.sweep.span.from_tension, first.tension)
+    and identical(solved.sweep.span.to_tension, second.tension)
     and identical(first.empty.onward, Force { x: pull, y: pull * start.sinh })
     and identical(second.empty.back, Force { x: -pull, y: -pull * end.sinh })
 }
@@ -254,7 +254,7 @@ fn try_held(line: Span) -> Arc {
   claim if succeeds { line.is_empty_cable(result) }
 
   empty = line.hang_empty()
-  _ = Travel.along(line)
+  _ = Sweep.along(line)
   empty
 }
 
@@ -325,8 +325,8 @@ fn tied_loadings(spans: [SolvedSpan], tower: Int) -> List<Loading> {
   claim every loading in result { loading.weight == 0.0 }
 
   spans.flat_map(solved => {
-    if solved.travel.tied is none { return [] }
-    solved.travel.positions.map(position => position.loadings[tower])
+    if solved.sweep.tied is none { return [] }
+    solved.sweep.positions.map(position => position.loadings[tower])
   })
 }
 
@@ -349,7 +349,7 @@ fn solve_span(line: Span, tied: TiedSpan?, site: Site, is_traveled: Bool) -> Sol
   }
 
   claim if succeeds {
-    identical(result.travel.tied, if is_traveled { tied } else { none })
+    identical(result.sweep.tied, if is_traveled { tied } else { none })
   }
 
   claim if succeeds and tied is some(place) {
@@ -357,7 +357,7 @@ fn solve_span(line: Span, tied: TiedSpan?, site: Site, is_traveled: Bool) -> Sol
   }
 
   claim if succeeds {
-    identical(result.travel.span, line)
+    identical(result.sweep.span, line)
       and line.is_empty_cable(result.empty)
       and clearance.is_surveyed(result.clearance.basis, line.from.x, line.to.x, site.ground)
       and result.clearance.is_fair(site.clearance)
@@ -366,22 +366,22 @@ fn solve_span(line: Span, tied: TiedSpan?, site: Site, is_traveled: Bool) -> Sol
   empty = if tied is some(place) { place.tie.empty[place.index] } else { line.hang_empty() }
 
   // A load in another span of a tied-off line only tightens this one, so it's lowest when empty.
-  var travel = if is_traveled and tied is some(place) {
-    Travel.along_tied(place)
+  var sweep = if is_traveled and tied is some(place) {
+    Sweep.along_tied(place)
   } else {
-    Travel.along(line)
+    Sweep.along(line)
   }
 
-  var found = clearance.judge(edit travel, site.ground, site.clearance)
+  var found = clearance.judge(edit sweep, site.ground, site.clearance)
   if not is_traveled { found.at = clearance.closest_place(empty, site.ground) }
-  lowest = travel.lowest_points()
+  lowest = sweep.lowest_points()
   outline = Outline {
     empty: lowest.map(point => Point { ..point, y: empty.height_at(point.x) }),
     at_worst: lowest.map(point => Point { ..point, y: found.shape.height_at(point.x) }),
     lowest,
   }
 
-  SolvedSpan { empty, travel, clearance: found, outline }
+  SolvedSpan { empty, sweep, clearance: found, outline }
 }
 
 fn SolvedSpan.at_start(self) -> Side {
@@ -394,8 +394,8 @@ fn SolvedSpan.at_end(self) -> Side {
 
 // A tied-off span has none, since its load also changes the pull on the tower's other side.
 fn SolvedSpan.held_pulls(self, pull: fn(Shape) -> Force) -> List<Force> {
-  if @travel.tied is not none { return [] }
-  @travel.positions.map(position => pull(position.shape))
+  if @sweep.tied is not none { return [] }
+  @sweep.positions.map(position => pull(position.shape))
 }
 
 pub fn Plan.passes(self) -> Bool {

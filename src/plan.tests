@@ -49,12 +49,12 @@ test "every span that won't solve is named" {
 }
 
 // The same, with a load that travels between the towers with these indexes, held or tied off.
-fn with_route(whole: Site, from: Int, to: Int, stiffness: F64?) -> Site {
-  Site { ..whole, route: site.Route { from, to }, stiffness }
+fn with_travel(whole: Site, from: Int, to: Int, stiffness: F64?) -> Site {
+  Site { ..whole, travel: site.Travel { from, to }, stiffness }
 }
 
 test "only the towers that the load reaches bear its weight" {
-  plan = solve(with_route(level_site(List.filled(5, 10.0)), 1, 2, each(none, 21e6)))
+  plan = solve(with_travel(level_site(List.filled(5, 10.0)), 1, 2, each(none, 21e6)))
   for i, added in [0.0, 4903.3, 4903.3, 0.0, 0.0] {
     tower = plan.supports[i]
     expect (tower.empty.total().y - tower.range(force => force.y).0).is_near(added, 0.1)
@@ -65,13 +65,13 @@ test "a span that the load never enters has to hold up only the empty cable" {
   // The second span is 300 m lower than the first, and its tension is 1.06 kN.
   whole = level_site([310.0, 310.0, 10.0, 10.0], "4 kN at first", 100.0)
   stiffness = each(none, 21e6)
-  expect solve(with_route(whole, 0, 1, stiffness)).spans.size == 3
-  expect solve(with_route(whole, 2, 3, stiffness)) fails Unsolved {
+  expect solve(with_travel(whole, 0, 1, stiffness)).spans.size == 3
+  expect solve(with_travel(whole, 2, 3, stiffness)) fails Unsolved {
     problems: [:span(2, :load_too_heavy(_))],
     is_held_limit: _,
   }
 
-  expect solve(with_route(Site { ..whole, tension: 3500.0 }, 0, 1, stiffness)) fails Unsolved {
+  expect solve(with_travel(Site { ..whole, tension: 3500.0 }, 0, 1, stiffness)) fails Unsolved {
     problems: [:span(2, :cable_too_heavy)],
     is_held_limit: _,
   }
@@ -80,10 +80,10 @@ test "a span that the load never enters has to hold up only the empty cable" {
 test "a span that isn't traveled fails the plan only if its empty cable is too low" {
   // The empty cable sags by 0.25 m, and this load adds up to 0.49 m.
   stiffness = each(none, 21e6)
-  expect solve(with_route(level_site([5.4, 4.4, 4.4], load_kg: 100.0), 0, 1, stiffness)).passes()
-  expect not solve(with_route(level_site([5.4, 4.4, 4.4], load_kg: 100.0), 0, 2, stiffness))
+  expect solve(with_travel(level_site([5.4, 4.4, 4.4], load_kg: 100.0), 0, 1, stiffness)).passes()
+  expect not solve(with_travel(level_site([5.4, 4.4, 4.4], load_kg: 100.0), 0, 2, stiffness))
     .passes()
-  plan = solve(with_route(level_site([5.4, 4.4, 4.0], load_kg: 100.0), 0, 1, stiffness))
+  plan = solve(with_travel(level_site([5.4, 4.4, 4.0], load_kg: 100.0), 0, 1, stiffness))
   expect plan.spans.map(solved => solved.clearance.low_stretches.size) == [0, 1]
   expect not plan.passes()
 }
@@ -91,7 +91,7 @@ test "a span that isn't traveled fails the plan only if its empty cable is too l
 test "a span where the tension reaches the stiffness is named, though it isn't traveled" {
   // The tension is 2 kN at the foot, and grows by 1 kN in every 102 m of height.
   whole = level_site([10.0, 10.0, 20.0, 4000.0, 4100.0], "2 kN at first", 10.0)
-  expect solve(with_route(whole, 0, 1, 40_000.0)) fails Unsolved {
+  expect solve(with_travel(whole, 0, 1, 40_000.0)) fails Unsolved {
     problems: [
       :span(0, :overstretched(_)),
       :span(2, :overstretched(_)),
@@ -101,17 +101,17 @@ test "a span where the tension reaches the stiffness is named, though it isn't t
   }
 
   // The empty cable's greatest tension is 42,109 N, so here it takes the load to reach it.
-  expect solve(with_route(whole, 0, 1, 42_110.0)) fails Unsolved {
+  expect solve(with_travel(whole, 0, 1, 42_110.0)) fails Unsolved {
     problems: [:span(0, :overstretched(_)), :span(3, :overstretched(_))],
     is_held_limit: false,
   }
 
-  expect solve(with_route(whole, 0, 1, 50_000.0)).spans.size == 4
+  expect solve(with_travel(whole, 0, 1, 50_000.0)).spans.size == 4
 }
 
 test "an overstretched span that isn't traveled is named after one that is, though it's before" {
   whole = level_site([4100.0, 20.0, 10.0, 10.0], "2 kN at last", 10.0)
-  expect solve(with_route(whole, 2, 3, 40_000.0)) fails Unsolved {
+  expect solve(with_travel(whole, 2, 3, 40_000.0)) fails Unsolved {
     problems: [:span(2, :overstretched(_)), :span(0, :overstretched(_))],
     is_held_limit: false,
   }

@@ -34,7 +34,7 @@ pub fn Strength.allowed(self) -> F64 { @breaking / @safety_factor }
 pub fn exceeds(figure: F64, limit: F64) -> Bool { not (figure <= limit * (1.0 + 1e-12)) }
 
 // The indexes of the two towers that the load travels between.
-pub data Route { from: Int, to: Int }
+pub data Travel { from: Int, to: Int }
 
 pub data Site {
   ground: Ground,
@@ -46,19 +46,19 @@ pub data Site {
   clearance: F64,
   stiffness: F64? = none,  // given if the cable is tied off, empty, at that tension
   strength: Strength? = none,
-  route: Route? = none,  // without one, the load travels the whole line
+  travel: Travel? = none,  // without one, the load travels the whole line
 } where towers.size >= 2
 
 // Whether the load enters the span that starts at the tower with this index.
 pub fn Site.is_traveled(self, span: Int) -> Bool {
-  route = @route else return true
-  route.from <= span < route.to
+  travel = @travel else return true
+  travel.from <= span < travel.to
 }
 
 // Whether the load gets onto the tower with this index.
 pub fn Site.is_reached(self, tower: Int) -> Bool {
-  route = @route else return true
-  route.from <= tower <= route.to
+  travel = @travel else return true
+  travel.from <= tower <= travel.to
 }
 
 pub data Mistake { line: Int?, message: Text }
@@ -82,8 +82,8 @@ type TowerLine { line: Int, x: F64, height: F64, name: Text }
 // A stiffness that isn't checked yet, since the tension may come after it.
 data TiedLine { line: Int, stiffness: F64 }
 
-// A route that isn't checked against the towers yet, since they may come after it.
-data TravelLine { line: Int, route: Route }
+// A travel that isn't checked against the towers yet, since they may come after it.
+data TravelLine { line: Int, travel: Travel }
 
 type Draft {
   line: Int = 0,
@@ -114,8 +114,8 @@ pub fn parse(text: Str) -> Site {
     }
   }
 
-  claim if succeeds and result.route is some(route) {
-    0 <= route.from < route.to < result.towers.size
+  claim if succeeds and result.travel is some(travel) {
+    0 <= travel.from < travel.to < result.towers.size
   }
 
   var draft = Draft {}
@@ -167,7 +167,7 @@ fn Draft.read_line(edit self, words: [Str]) {
     }
     (:travel, ["from", "tower", from, "to", "tower", to]) => @travel = TravelLine {
       line: @line,
-      route: Route { from: @tower_index(from), to: @tower_index(to) },
+      travel: Travel { from: @tower_index(from), to: @tower_index(to) },
     }
     (:tower, [_, _, "'", ..]) => fail @mistake(wrong_unit)  // the sign for feet
     (:tower, [distance, height, "m", ..]) => @add_tower(distance, height, words[4..].join(" "))
@@ -265,9 +265,9 @@ fn Draft.finish(self) -> Site {
     }
   }
 
-  if @travel is some(travel) and not (0 <= travel.route.from < travel.route.to < @towers.size) {
+  if @travel is some(entry) and not (0 <= entry.travel.from < entry.travel.to < @towers.size) {
     fail Mistake {
-      line: travel.line,
+      line: entry.line,
       message: "travel must be from one tower to a later one, and they're 1 to {@towers.size}",
     }
   }
@@ -284,7 +284,7 @@ fn Draft.finish(self) -> Site {
     clearance,
     stiffness: @tied?.stiffness,
     strength: @strength,
-    route: @travel?.route,
+    travel: @travel?.travel,
   }
 }
 

@@ -116,7 +116,7 @@ test "the load's travel is read wherever its line is" {
   (from, to) = each((1, 2), (2, 4), (1, 4))
   text = (lines[..at] + ["travel from tower {from} to tower {to}"] + lines[at..]).join("\n")
   expect parse(text)
-    == Site { ..parse(lines.join("\n")), route: Route { from: from - 1, to: to - 1 } }
+    == Site { ..parse(lines.join("\n")), travel: Travel { from: from - 1, to: to - 1 } }
 }
 
 test "the load travels from a tower that exists to a later one" {

@@ -7,8 +7,8 @@ import ./libm { Libm }
 import ./model
 import ./sample_ties { random_tie, slack_tie, tie_off }
 import ./span { Shape }
+import ./sweep { TiedSpan, Sweep }
 import ./terrain { Ground, Point }
-import ./travel { TiedSpan, Travel }
 
 with Libm = Estimates {}
 
@@ -36,7 +36,7 @@ fn hang(place: TiedSpan, load_x: F64) -> Shape {
 test "a tied-off cable is never below its floors" (seed: u32) {
   var rng = random.new(seed)
   place = random_place(edit rng)
-  floors = Travel.along_tied(place).cells().map(cell => cell.floor)
+  floors = Sweep.along_tied(place).cells().map(cell => cell.floor)
   for _ in 0..10 {
     shape = hang(place, random_x(edit rng, place))
     for floor in floors {
@@ -51,10 +51,10 @@ test "on a slack tied-off line, the floors and the lowest points allow for a loa
   place = TiedSpan { tie: slack_tie(800.0, 25.0, 12), index: 0 }
   expect hang(place, 20.0).height_at(2.0) < hang(place, 2.0).height_at(2.0)
 
-  travel = Travel.along_tied(place)
+  sweep = Sweep.along_tied(place)
   shapes = List.filled_by(51, i => hang(place, 2.0 * F64(i)))
-  points = travel.lowest_points()
-  for i, cell in travel.cells() {
+  points = sweep.lowest_points()
+  for i, cell in sweep.cells() {
     lowest = shapes.map(shape => shape.height_at(points[i].x)).min() else panic("there's a shape")
     expect cell.floor.from.y <= lowest and points[i].y.is_near(lowest, 0.05)
   }
@@ -72,8 +72,8 @@ test "tied off, the clearance is never overstated, and at most 5 mm understated"
   }
 
   required = 10.0 * rng.float()
-  var travel = Travel.along_tied(place)
-  found = clearance.judge(edit travel, ground, required)
+  var sweep = Sweep.along_tied(place)
+  found = clearance.judge(edit sweep, ground, required)
 
   for load_x in List.filled_by(30, _ => random_x(edit rng, place))
       + xs[..xs.size - 2]
@@ -101,8 +101,8 @@ fn worst_places(place: TiedSpan, depths: [(F64, F64)]) -> (F64, F64) {
     points: depths.map(((x, depth)) => Point { x, y: hang(place, x).left.to.y - depth }),
   }
 
-  var travel = Travel.along_tied(place)
-  found = clearance.judge(edit travel, ground, 4.0)
+  var sweep = Sweep.along_tied(place)
+  found = clearance.judge(edit sweep, ground, 4.0)
   (found.at, found.shape.load_x())
 }
 

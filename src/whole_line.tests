@@ -58,7 +58,7 @@ fn random_hillside(edit rng: random.Rng) -> Hillside {
 fn Hillside.with_line(self, line: Str) -> Hillside { Hillside { ..self, text: "{@text}{line}\n" } }
 
 // The load travels between the towers with these indexes.
-fn Hillside.with_route(self, from: Int, to: Int) -> Hillside {
+fn Hillside.with_travel(self, from: Int, to: Int) -> Hillside {
   @with_line("travel from tower {from + 1} to tower {to + 1}")
 }
 
@@ -279,7 +279,7 @@ test "the heaviest load that passes keeps the cable on a far tower, by under 0.0
   expect 0.0 < force_on(1, tight, load_x).y < 0.01
 }
 
-fn random_route(edit rng: random.Rng, hill: Hillside) -> (Int, Int) {
+fn random_travel(edit rng: random.Rng, hill: Hillside) -> (Int, Int) {
   from = rng.below(hill.spans.size)
   (from, from + 1 + rng.below(hill.spans.size - from))
 }
@@ -287,8 +287,8 @@ fn random_route(edit rng: random.Rng, hill: Hillside) -> (Int, Int) {
 test "a held tower's forces are those of the load's travel, and no others" (seed: u32) {
   var rng = random.new(seed)
   hill = random_hillside(edit rng)
-  (from, to) = random_route(edit rng, hill)
-  printed = hill.with_route(from, to).report()
+  (from, to) = random_travel(edit rng, hill)
+  printed = hill.with_travel(from, to).report()
   for tower in 0..=hill.spans.size {
     var forces: List<Point> = [force_on(tower, hill.held_spans(none), 0.0)]
     for loaded in max(tower - 1, from)..min(tower + 1, to) {
@@ -318,8 +318,8 @@ test "a span that isn't traveled has the empty cable's clearance, and the others
   set_time_limit(120s)
   var rng = random.new(seed), hill = random_hillside(edit rng)
   if rng.below(2) == 0 { hill = hill.with_line("tied with stiffness 21000 kN") }
-  (from, to) = random_route(edit rng, hill)
-  (printed, whole) = (hill.with_route(from, to).report(), hill.report())
+  (from, to) = random_travel(edit rng, hill)
+  (printed, whole) = (hill.with_travel(from, to).report(), hill.report())
   for i, span in hill.spans {
     (row, found) = ("{i + 1}-{i + 2} ", SpanFindings.read(printed, i))
     if from <= i < to {
@@ -345,9 +345,9 @@ test "tied off, no load in its travel does worse than the report says, in any sp
   var rng = random.new(seed)
   hill = random_hillside(edit rng)
   stiffness = model.random_stiffness(edit rng, 100e3)
-  (from, to) = random_route(edit rng, hill)
+  (from, to) = random_travel(edit rng, hill)
   printed =
-    hill.with_route(from, to).with_line("tied with stiffness {stiffness / 1000.0} kN").report()
+    hill.with_travel(from, to).with_line("tied with stiffness {stiffness / 1000.0} kN").report()
 
   for loaded in from..to {
     span = hill.spans[loaded]
@@ -360,11 +360,11 @@ test "tied off, no load in its travel does worse than the report says, in any sp
 
 test "a tied-off line isn't lifted off or overloaded by a load where it never goes" {
   hill = dip_and_slope(800.0).with_line("strength 70 kN factor 1")
-  far = hill.with_route(2, 3).report()
+  far = hill.with_travel(2, 3).report()
   expect far.contains("LIFT-OFF: the cable lifts off tower 2.") and far.contains("OVERLOADED")
 
   // The first span is all but level, so it pulls hardest with the load at its middle.
-  near = hill.with_route(0, 1).report()
+  near = hill.with_travel(0, 1).report()
   tight = model.tied_spans(hill.spans, 0, 30.0, 21e6)
   expect near.contains("PASSES")
   expect numbers_after("Greatest tension:", near)[0][0]
@@ -376,15 +376,15 @@ test "travel from the first tower to the last changes only the first sentence" (
   var rng = random.new(seed), hill = random_hillside(edit rng)
   if rng.below(2) == 0 { hill = hill.with_line("tied with stiffness 21000 kN") }
   plain = plan.solve(site.parse(hill.text))
-  routed = plan.solve(site.parse(hill.with_route(0, hill.spans.size).text))
+  end_to_end = plan.solve(site.parse(hill.with_travel(0, hill.spans.size).text))
   sentence = " The load travels from tower 1 to tower {hill.spans.size + 1}."
-  expect report.write(routed)
+  expect report.write(end_to_end)
     == report.write(plain)
       .replace("\n\nPASSES", "{sentence}\n\nPASSES")
       .replace("\n\nFAILS", "{sentence}\n\nFAILS")
 
   // The page may be wider, to hold the sentence.
-  expect svg_reader.marks(drawing.draw(routed).replace(sentence, ""))
+  expect svg_reader.marks(drawing.draw(end_to_end).replace(sentence, ""))
     == svg_reader.marks(drawing.draw(plain))
 }
 

@@ -3,7 +3,7 @@ import printf
 import ./flags { Stretch }
 import ./hyperbolic { Fault }
 import ./plan { Plan, Problem }
-import ./site { Route, Site, Strength, gravity }
+import ./site { Site, Strength, Travel, gravity }
 import ./span { Trouble }
 import ./support
 
@@ -49,7 +49,7 @@ pub fn inputs(site: Site) -> Text {
     line.add(" Strength {plain(breaking / 1000.0)} kN, safety factor {plain(safety_factor)}.")
   }
 
-  if site.route is some(Route { from, to }) {
+  if site.travel is some(Travel { from, to }) {
     line.add(
       " The load travels from tower {tower_name(site, from)} to tower {tower_name(site, to)}."
     )

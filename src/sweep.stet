@@ -4,8 +4,8 @@
 // is lower all the way. So over any place, the cable is lowest either for the steepest start at the
 // first tower among the loads beyond that place, or likewise from the second tower. That's usually
 // for the load at the place itself, but in a slack span it can be for a load that's far off.
-// That's for a held cable. The part tied_travel does the same job for one that's tied off.
-part tied_travel
+// That's for a held cable. The part tied_sweep does the same job for one that's tied off.
+part tied_sweep
 
 import ./catenary { Arc }
 import ./search
@@ -32,7 +32,7 @@ pub fn Position.load_x(self) -> F64 { @shape.load_x() }
 // The load's positions in order, from one tower to the other. They include each one in which the
 // cable leaves a tower more steeply than it does with the load a little to either side, if the load
 // moves the cable at all. So between two neighbors, it's never steeper than in both.
-pub type Travel {
+pub type Sweep {
   pub readonly span: Span,
   pub readonly tied: TiedSpan?,
   pub readonly positions: List<Position>,
@@ -60,7 +60,7 @@ pub data Cell {
   to_solve: List<F64>,  // places for the load that would lessen the doubt
 }
 
-pub fn Travel.along(span: Span) -> Travel {
+pub fn Sweep.along(span: Span) -> Sweep {
   require span.from.x < span.to.x
   claim if succeeds { identical(result.span, span) and result.tied is none }
 
@@ -71,29 +71,29 @@ pub fn Travel.along(span: Span) -> Travel {
   }
 
   shapes.push(span.hang(span.to.x))
-  var travel = Travel {
+  var sweep = Sweep {
     span,
     tied: none,
     positions: in_order(shapes.map(shape => Position { shape })),
   }
 
-  if travel.moves_cable() {
-    steepest = travel.valleys(start_angle) + travel.valleys(end_angle)
-    travel.add(steepest)
+  if sweep.moves_cable() {
+    steepest = sweep.valleys(start_angle) + sweep.valleys(end_angle)
+    sweep.add(steepest)
   }
 
-  travel
+  sweep
 }
 
 // If the load is too light to move the cable, the shapes differ only by rounding, and any of them
 // can look like the steepest. The margin then covers the positions between them.
-fn Travel.moves_cable(self) -> Bool {
+fn Sweep.moves_cable(self) -> Bool {
   middle = (@span.from.x + @span.to.x) / 2.0
   heights = @positions.map(position => position.shape.height_at(middle))
   not heights.all(height => height.is_near(heights[0], margin / 10.0))
 }
 
-pub fn Travel.add(edit self, places: [F64]) {
+pub fn Sweep.add(edit self, places: [F64]) {
   claim identical(@span, old @span) and identical(@tied, old @tied)
 
   added = solve_each(@span, @tied, places)
@@ -146,7 +146,7 @@ fn end_angle(shape: Shape) -> F64 { -shape.right.end.value }
 // Returns the load's position at each local minimum of `angle`. As the tension nears the least that
 // will do, the minimum sharpens at the position that fails first, so this also runs into a failure
 // that's between two steps.
-fn Travel.valleys(self, angle: fn(Shape) -> F64) -> List<F64> {
+fn Sweep.valleys(self, angle: fn(Shape) -> F64) -> List<F64> {
   var places = List<F64>()
   for i, position in @positions {
     before = @positions[max(i - 1, 0)].shape
@@ -161,7 +161,7 @@ fn Travel.valleys(self, angle: fn(Shape) -> F64) -> List<F64> {
 
 // For each shape, the indexes of the steepest start from that shape on, and of the steepest end up
 // to that shape.
-fn Travel.steepest(self) -> (List<Size>, List<Size>) {
+fn Sweep.steepest(self) -> (List<Size>, List<Size>) {
   var starts = List.filled_by(@positions.size, i => Size(i)), ends = copy starts
   for i in reverse 0..@positions.size - 1 {
     if start_angle(@positions[starts[i + 1]].shape) < start_angle(@positions[i].shape) {
@@ -180,7 +180,7 @@ fn Travel.steepest(self) -> (List<Size>, List<Size>) {
 
 // Returns the lowest that the cable gets over each position of the load. This is for drawing, since
 // the cable can dip a little below a line through these points.
-pub fn Travel.lowest_points(self) -> List<Point> {
+pub fn Sweep.lowest_points(self) -> List<Point> {
   if @tied is not none { return @tied_lowest_points() }
   (starts, ends) = @steepest()
   List.filled_by(@positions.size, i => {
@@ -192,7 +192,7 @@ pub fn Travel.lowest_points(self) -> List<Point> {
   })
 }
 
-pub fn Travel.cells(self) -> List<Cell> {
+pub fn Sweep.cells(self) -> List<Cell> {
   claim if succeeds {
     terrain.reaches(result.map(cell => cell.floor), @span.from.x, @span.to.x)
   }
@@ -213,7 +213,7 @@ pub fn Travel.cells(self) -> List<Cell> {
   cells
 }
 
-fn Travel.cell(self, from_x: F64, to_x: F64, steepest_start: Size, steepest_end: Size) -> Cell {
+fn Sweep.cell(self, from_x: F64, to_x: F64, steepest_start: Size, steepest_end: Size) -> Cell {
   claim if succeeds {
     identical(result.floor.from.x, from_x) and identical(result.floor.to.x, to_x)
   }
@@ -234,7 +234,7 @@ fn floor_under(a: Segment, b: Segment) -> Segment {
 }
 
 // A hanging cable is convex, so it's furthest above a straight line at one of the line's ends.
-fn Travel.doubt(self, witness: Size, floor: Segment) -> F64 {
+fn Sweep.doubt(self, witness: Size, floor: Segment) -> F64 {
   shape = @positions[witness].shape
   max(shape.height_at(floor.from.x) - floor.from.y, shape.height_at(floor.to.x) - floor.to.y)
 }

@@ -3,7 +3,7 @@
 // The cable's angle at a tower no longer fixes it. But a catenary from a tower is lower all the way
 // both for a steeper start and for a greater scale. So between two positions of the load, the cable
 // is above the catenary that has the steeper of their starts and the greater of their scales.
-part of travel
+part of sweep
 
 import ./extremes
 import ./hyperbolic { Estimates }
@@ -18,7 +18,7 @@ pub data TiedSpan { tie: Tie, index: Size }
 
 // The positions also include those of the greatest scales, the greatest tension, and the least and
 // the greatest forces on every tower of the line.
-pub fn Travel.along_tied(place: TiedSpan) -> Travel {
+pub fn Sweep.along_tied(place: TiedSpan) -> Sweep {
   require place.index < place.tie.spans.size
   require place.tie.spans[place.index].from.x < place.tie.spans[place.index].to.x
   claim if succeeds {
@@ -27,17 +27,17 @@ pub fn Travel.along_tied(place: TiedSpan) -> Travel {
 
   span = place.tie.spans[place.index]
   ends: List<Position> = [solve(span, place, span.from.x), solve(span, place, span.to.x)]
-  var travel = Travel { span, tied: place, positions: ends }
+  var sweep = Sweep { span, tied: place, positions: ends }
   extremes.explore(span.from.x, span.to.x, first_steps, x => {
-    travel.add([x])
-    figures(travel.positions[travel.index_of(x)])
+    sweep.add([x])
+    figures(sweep.positions[sweep.index_of(x)])
   })
 
-  travel
+  sweep
 }
 
 // Returns the index of the first position that isn't before x.
-pub fn Travel.index_of(self, x: F64) -> Size {
+pub fn Sweep.index_of(self, x: F64) -> Size {
   @positions.partition_point(position => position.load_x() < x)
 }
 
@@ -140,7 +140,7 @@ fn Bounds.halves(self, whole: Lead, own: Int) -> List<Lead> {
   halves
 }
 
-fn Travel.tied_cells(self) -> List<Cell> {
+fn Sweep.tied_cells(self) -> List<Cell> {
   claim if succeeds {
     terrain.reaches(result.map(cell => cell.floor), @span.from.x, @span.to.x)
   }
@@ -160,7 +160,7 @@ fn Travel.tied_cells(self) -> List<Cell> {
   cells
 }
 
-fn Travel.tied_cell(self, bounds: Bounds, own: Int, from_x: F64, to_x: F64) -> Cell {
+fn Sweep.tied_cell(self, bounds: Bounds, own: Int, from_x: F64, to_x: F64) -> Cell {
   claim if succeeds {
     identical(result.floor.from.x, from_x) and identical(result.floor.to.x, to_x)
   }
@@ -190,7 +190,7 @@ fn Travel.tied_cell(self, bounds: Bounds, own: Int, from_x: F64, to_x: F64) -> C
   }
 }
 
-fn Travel.tied_lowest_points(self) -> List<Point> {
+fn Sweep.tied_lowest_points(self) -> List<Point> {
   var points = @positions.map(position => position.shape.left.to)
   for i, cell in @tied_cells() {
     for edit point in points[i..i + 2] {
