@@ -22,7 +22,7 @@ pub fn Chart.exaggeration(self) -> F64 {
   (@height / (@high.y - @low.y)) / (@width / (@high.x - @low.x))
 }
 
-pub fn Chart.line(self, style: Str, points: [Point]) -> Html {
+pub fn Chart.polyline(self, style: Str, points: [Point]) -> Html {
   pixels = points.map(point => "{@x(point.x)},{@y(point.y)}").join(" ")
   "<polyline class='{style}' points='{pixels}'/>\n"
 }
@@ -38,8 +38,8 @@ pub fn Chart.band(self, style: Str, from: F64, to: F64) -> Html {
 }
 
 pub fn Chart.grid(self) -> List<Html> {
-  @x_ticks().map(x => @line("grid", [Point { x, y: @low.y }, Point { x, y: @high.y }]))
-    + @y_ticks().map(y => @line("grid", [Point { x: @low.x, y }, Point { x: @high.x, y }]))
+  @x_ticks().map(x => @polyline("grid", [Point { x, y: @low.y }, Point { x, y: @high.y }]))
+    + @y_ticks().map(y => @polyline("grid", [Point { x: @low.x, y }, Point { x: @high.x, y }]))
     + @axis_numbers().map(number => number.html())
 }
 

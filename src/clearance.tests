@@ -2,7 +2,7 @@ import random
 import ./hyperbolic { Estimates }
 import ./libm { Libm }
 import ./model { make_span, random_span }
-import ./span { Span }
+import ./span { Span, Trouble }
 
 with Libm = Estimates {}
 
@@ -122,18 +122,18 @@ test "near collapse, a span is judged safely, or else the slow model can't hang 
   seed: u32,
 ) {
   var rng = random.new(seed)
-  line = doubtful_span(edit rng)
-  ground = survey([(0.0, -50.0), (100.0, line.to.y - 50.0 - 100.0 * rng.float())])
+  span = doubtful_span(edit rng)
+  ground = survey([(0.0, -50.0), (100.0, span.to.y - 50.0 - 100.0 * rng.float())])
   required = 60.0 * rng.float()
-  found = judge_span(line, ground, required) catch span.Trouble(trouble) {
+  found = judge_span(span, ground, required) catch Trouble(trouble) {
     :load_too_heavy(x) = trouble else panic("unexpected trouble: {trouble}")
-    expect model.find_aim(line, x) is none
+    expect model.find_aim(span, x) is none
     return
   }
 
   for _ in 0..60 {
     load_x = 100.0 * rng.float()
-    shape = line.hang(load_x)
+    shape = span.hang(load_x)
     for x in [load_x, found.worst.x, 100.0 * rng.float(), 100.0 * rng.float()] {
       gap = shape.height_at(x) - ground.height_at(x)
       expect gap >= found.worst.y

@@ -2,11 +2,11 @@
 // is built, and the proofs use only what Plan claims of each of its spans.
 part of clearance
 
-// The floor is over a place on the ground. The worst clearance is no more than the gap there, and
-// the place is flagged if that gap is too small.
-pub spec fn Clearance.allows_for(self, floor: Segment, place: Point, required: F64) -> Bool {
-  gap = terrain.height_between(floor.from, floor.to, place.x) - place.y
-  floor.from.x <= place.x <= floor.to.x and @worst.y <= gap and (gap >= required or @flags(place.x))
+// The floor is over a point on the ground. The worst clearance is no more than the gap there, and
+// its place is flagged if that gap is too small.
+pub spec fn Clearance.allows_for(self, floor: Segment, point: Point, required: F64) -> Bool {
+  gap = terrain.height_between(floor.from, floor.to, point.x) - point.y
+  floor.from.x <= point.x <= floor.to.x and @worst.y <= gap and (gap >= required or @flags(point.x))
 }
 
 pub spec fn Clearance.flags(self, x: F64) -> Bool {
@@ -15,19 +15,20 @@ pub spec fn Clearance.flags(self, x: F64) -> Bool {
 
 pub proof fn no_survey_point_is_missed(
   found: Clearance,
-  line: Segment,
+  from_x: F64,
+  to_x: F64,
   ground: Ground,
   required: F64,
   at: Int,
 ) {
-  require is_surveyed(found.basis, line.from.x, line.to.x, ground), found.is_fair(required)
-  require 0 <= at < ground.points.size, line.from.x <= ground.points[at].x <= line.to.x
+  require is_surveyed(found.basis, from_x, to_x, ground), found.is_fair(required)
+  require 0 <= at < ground.points.size, from_x <= ground.points[at].x <= to_x
   claim any measured in found.basis {
     found.allows_for(measured.cell.floor, ground.points[at], required)
   }
 
   x = ground.points[at].x
-  terrain.has_no_hole(found.basis.map(measured => measured.cell.floor), line.from.x, line.to.x, x)
+  terrain.has_no_hole(found.basis.map(measured => measured.cell.floor), from_x, to_x, x)
   if found.basis.first_where(
     measured => measured.cell.floor.from.x <= x <= measured.cell.floor.to.x
   ) is some(measured) {
@@ -57,13 +58,14 @@ proof fn same_gap(floor: Segment, a: F64, b: F64, y: F64) {
 // flagged if the gap is too small at both of that piece's ends.
 pub proof fn no_place_is_missed(
   found: Clearance,
-  line: Segment,
+  from_x: F64,
+  to_x: F64,
   ground: Ground,
   required: F64,
   x: F64,
 ) {
-  require is_surveyed(found.basis, line.from.x, line.to.x, ground), found.is_fair(required)
-  require line.from.x <= x <= line.to.x
+  require is_surveyed(found.basis, from_x, to_x, ground), found.is_fair(required)
+  require from_x <= x <= to_x
   claim any measured in found.basis {
     any gap in measured.gaps {
       gap.from.x <= x <= gap.to.x
@@ -72,7 +74,7 @@ pub proof fn no_place_is_missed(
     }
   }
 
-  terrain.has_no_hole(found.basis.map(measured => measured.cell.floor), line.from.x, line.to.x, x)
+  terrain.has_no_hole(found.basis.map(measured => measured.cell.floor), from_x, to_x, x)
   if found.basis.first_where(
     measured => measured.cell.floor.from.x <= x <= measured.cell.floor.to.x
   ) is some(measured) {

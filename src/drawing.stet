@@ -97,7 +97,7 @@ fn raised(points: [Point], height: F64) -> List<Point> {
 }
 
 fn gaps_under(plan: Plan, points: [Point]) -> List<Point> {
-  pieces = terrain.segments(points).flat_map(line => plan.site.ground.gaps_under(line))
+  pieces = terrain.segments(points).flat_map(piece => plan.site.ground.gaps_under(piece))
   [pieces[0].from] + pieces.map(piece => piece.to)
 }
 
@@ -126,22 +126,22 @@ fn side_view(plan: Plan, side: Chart, ground: [Point]) -> List<Html> {
 
   var parts = side.grid()
   parts.push(Label("heading", margin, side_view_top - 8.0, heading).html())
-  parts.push(side.line("earth", ground + base))
+  parts.push(side.polyline("earth", ground + base))
   parts += low_bands(plan, side)
-  parts.push(side.line("ground", ground))
-  parts.push(side.line("limit", raised(ground, plan.site.clearance)))
+  parts.push(side.polyline("ground", ground))
+  parts.push(side.polyline("limit", raised(ground, plan.site.clearance)))
   for i, solved in plan.spans {
-    parts.push(side.line("empty", solved.outline.empty))
-    parts.push(side.line("lowest", solved.outline.lowest))
+    parts.push(side.polyline("empty", solved.outline.empty))
+    parts.push(side.polyline("lowest", solved.outline.lowest))
     if not plan.site.is_traveled(i) { continue }
-    parts.push(side.line("loaded", solved.outline.at_worst))
+    parts.push(side.polyline("loaded", solved.outline.at_worst))
     parts.push(side.dot("load", solved.clearance.shape.left.to))
   }
 
   for i, tower in plan.site.towers {
     post = if plan.supports[i].lifts_off() { "lifted" } else { "tower" }
     foot = Point { ..tower.top, y: tower.top.y - tower.height }
-    parts.push(side.line(post, [foot, tower.top]))
+    parts.push(side.polyline(post, [foot, tower.top]))
   }
 
   parts
@@ -168,10 +168,10 @@ fn clearance_graph(plan: Plan, graph: Chart, gaps: [Point]) -> List<Html> {
   heading = "Least clearance as the load travels, in meters, and the worst in each span"
   parts.push(Label("heading", margin, graph.top - 8.0, heading).html())
   for (kind, y) in [("ground", 0.0), ("limit", plan.site.clearance)] {
-    parts.push(graph.line(kind, [Point { x: graph.low.x, y }, Point { x: graph.high.x, y }]))
+    parts.push(graph.polyline(kind, [Point { x: graph.low.x, y }, Point { x: graph.high.x, y }]))
   }
 
-  parts.push(graph.line("lowest", gaps))
+  parts.push(graph.polyline("lowest", gaps))
   for i, solved in plan.spans {
     kind = if plan.site.is_traveled(i) { "load" } else { "span" }
     parts.push(graph.dot(kind, solved.clearance.mark()))

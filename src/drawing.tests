@@ -74,8 +74,8 @@ test "each curve is where the handbook puts it, read against the axes" {
   svg = drawing_of(mound)
   side = svg_reader.side_view(svg)
   gaps = svg_reader.clearance_graph(svg).find("polyline", "lowest")[0]
-  line = side.find("polyline", "ground")[0]
-  expect is_at(line, [(0.0, 0.0), (30.0, 2.0), (100.0, 0.0)])
+  ground = side.find("polyline", "ground")[0]
+  expect is_at(ground, [(0.0, 0.0), (30.0, 2.0), (100.0, 0.0)])
   expect is_at(side.find("polyline", "limit")[0], [(0.0, 4.0), (30.0, 6.0), (100.0, 4.0)])
 
   expect gaps.points[0].x.is_near(0.0, 0.01)
@@ -89,7 +89,7 @@ test "each curve is where the handbook puts it, read against the axes" {
   for step in 1..20 {
     x = 5.0 * F64(step)
     lowest = handbook_height(x, 4903.3, x)
-    expect gaps.height_at(x).is_near(lowest - line.height_at(x), 0.02)
+    expect gaps.height_at(x).is_near(lowest - ground.height_at(x), 0.02)
     for (kind, expected) in [
       ("empty", handbook_height(x, 0.0, x)),
       ("lowest", lowest),

@@ -38,12 +38,12 @@ test "however light the load is, a span's sweep costs no more than 300 shapes" (
   var rng = random.new(seed)
   heavy = model.random_span(edit rng)
   share = if rng.below(4) == 0 { 0.0 } else { 10.0.pow(-16.0 * rng.float()) }
-  line = Span { ..heavy, load: heavy.load * share }
+  span = Span { ..heavy, load: heavy.load * share }
 
   var for_sweep = FakeLibm {}, for_shapes = FakeLibm {}
-  with Libm = edit for_sweep { _ = Sweep.along(line) }
+  with Libm = edit for_sweep { _ = Sweep.along(span) }
   with Libm = edit for_shapes {
-    for i in 0..300 { _ = line.hang(line.to.x * F64(i) / 300.0) }
+    for i in 0..300 { _ = span.hang(span.to.x * F64(i) / 300.0) }
   }
 
   expect for_sweep.calls.all <= for_shapes.calls.all

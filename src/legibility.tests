@@ -105,20 +105,20 @@ fn expect_towers_told_apart(solved: Plan, marks: [Mark]) {
     (_, greatest) = solved.supports[i].range(total => total.magnitude())
     expect marks[at + 1].words.starts_with("{wording.kilonewtons(greatest)} kN")
     expect is_at(force, name.x, name.y + 16.0)
-    expect is_at(force, top.x, top.y - 30.0) or leaders.any(line => {
-      is_at(line[0], top.x, top.y) and is_at(line[line.size - 1], force.x, force.y + 4.0)
+    expect is_at(force, top.x, top.y - 30.0) or leaders.any(leader => {
+      is_at(leader[0], top.x, top.y) and is_at(leader[leader.size - 1], force.x, force.y + 4.0)
     })
   }
 
   // The leaders keep the towers' order, and none runs through any words.
-  expect leaders.map(line => line[line.size - 1].x).is_sorted()
+  expect leaders.map(leader => leader[leader.size - 1].x).is_sorted()
   inks = marks.filter(mark => mark.tag == "text").map(text => ink(text))
-  for line in leaders {
-    for i in 1..line.size {
+  for leader in leaders {
+    for i in 1..leader.size {
       for step in 0..=50 {
         share = F64(step) / 50.0
-        x = line[i - 1].x + share * (line[i].x - line[i - 1].x)
-        y = line[i - 1].y + share * (line[i].y - line[i - 1].y)
+        x = leader[i - 1].x + share * (leader[i].x - leader[i - 1].x)
+        y = leader[i - 1].y + share * (leader[i].y - leader[i - 1].y)
         expect inks.all(words => is_apart(words, Ink { left: x, right: x, top: y, bottom: y }))
       }
     }
@@ -134,12 +134,12 @@ fn expect_spans_told_apart(solved: Plan, marks: [Mark]) {
   expect figures.map(figure => figure.words)
     == solved.spans.map(span => "{wording.clearance(span.clearance.worst.y)} m")
   for i, figure in figures {
-    place = figure.points[0]
-    expect tops[i].x <= place.x <= tops[i + 1].x
+    spot = figure.points[0]
+    expect tops[i].x <= spot.x <= tops[i + 1].x
     Ink { left, right, .. } = ink(figure)
-    is_under_dot = place.y.is_near(dots[dots.size - figures.size + i].y + 19.0, 0.02)
+    is_under_dot = spot.y.is_near(dots[dots.size - figures.size + i].y + 19.0, 0.02)
     is_named = marks.any(mark => {
-      mark.words == "span {i + 1}-{i + 2}" and is_at(mark.points[0], right + 4.0, place.y)
+      mark.words == "span {i + 1}-{i + 2}" and is_at(mark.points[0], right + 4.0, spot.y)
     })
 
     expect is_named or (is_under_dot and right - left <= tops[i + 1].x - tops[i].x + 0.02)

@@ -4,7 +4,7 @@ import ./clearance { Clearance }
 import ./force { Force }
 import ./hyperbolic
 import ./site { Site }
-import ./span { Shape, Span }
+import ./span { Shape, Span, Trouble }
 import ./support { Loading, Side, Support }
 import ./sweep { TiedSpan, Sweep }
 import ./terrain { Point }
@@ -57,26 +57,28 @@ pub spec fn is_tie_of(tie: Tie?, site: Site) -> Bool {
   identical(site.stiffness, whole.stiffness)
     and whole.spans.size == site.towers.size - 1
     and whole.empty.size == whole.spans.size
-    and every i, line in whole.spans {
-      is_span_of(line, site, i) and line.is_empty_cable(whole.empty[i])
+    and every i, span in whole.spans {
+      is_span_of(span, site, i) and span.is_empty_cable(whole.empty[i])
     }
 }
 
-pub spec fn is_span_of(line: Span, site: Site, i: Int) -> Bool {
+pub spec fn is_span_of(span: Span, site: Site, i: Int) -> Bool {
   0 <= i < site.towers.size - 1
-    and identical(line.from, site.towers[i].top)
-    and identical(line.to, site.towers[i + 1].top)
-    and identical(line.from_tension, tension_at(site, i))
-    and identical(line.to_tension, tension_at(site, i + 1))
-    and identical(line.cable_weight, site.cable_weight)
-    and identical(line.load, load_between(site, i, i + 1))
+    and identical(span.from, site.towers[i].top)
+    and identical(span.to, site.towers[i + 1].top)
+    and identical(span.from_tension, tension_at(site, i))
+    and identical(span.to_tension, tension_at(site, i + 1))
+    and identical(span.cable_weight, site.cable_weight)
+    and identical(span.load, load_between(site, i, i + 1))
 }
 
 pub spec fn is_part_of(solved: SolvedSpan, tie: Tie?, site: Site, i: Int) -> Bool {
   whole = tie else return solved.sweep.tied is none
   identical(whole.empty.get(i), solved.empty)
     and if is_in_travel(site, i, i + 1) {
-      solved.sweep.tied is some(place) and identical(whole, place.tie) and place.index == i
+      solved.sweep.tied is some(tied_span)
+        and identical(whole, tied_span.tie)
+        and tied_span.index == i
     } else {
       solved.sweep.tied is none
     }
@@ -99,10 +101,10 @@ pub spec fn has_all(loadings: [Loading], tower: Int, spans: [SolvedSpan]) -> Boo
 
 // This is the site's span i, and its clearance is judged against the survey from tower to tower.
 pub spec fn is_judged(solved: SolvedSpan, site: Site, i: Int) -> Bool {
-  line = solved.sweep.span
-  is_span_of(line, site, i)
-    and line.is_empty_cable(solved.empty)
-    and clearance.is_surveyed(solved.clearance.basis, line.from.x, line.to.x, site.ground)
+  span = solved.sweep.span
+  is_span_of(span, site, i)
+    and span.is_empty_cable(solved.empty)
+    and clearance.is_surveyed(solved.clearance.basis, span.from.x, span.to.x, site.ground)
     and solved.clearance.is_fair(site.clearance)
 }
 
@@ -115,16 +117,16 @@ pub spec fn rests_on(solved: SolvedSpan, first: Support, second: Support) -> Boo
     and identical(second.empty.back, Force { x: -pull, y: -pull * end.sinh })
 }
 
-// The tension that's held, plus the weight of as much cable as tower i is above the place where it
-// is.
+// The tension that's given, plus the weight of as much cable as tower i is above the tower where
+// it's given.
 pub spec fn tension_at(site: Site, i: Int) -> F64 {
-  held = if site.tensioned_end is :first { 0 } else { site.towers.size - 1 }
+  tensioned = if site.tensioned_end is :first { 0 } else { site.towers.size - 1 }
   if not (0 <= i < site.towers.size) { return 0.0 }
-  site.tension + site.cable_weight * (site.towers[i].top.y - site.towers[held].top.y)
+  site.tension + site.cable_weight * (site.towers[i].top.y - site.towers[tensioned].top.y)
 }
 
 pub type Problem =
-  | span(index: Int, span.Trouble)
+  | span(index: Int, Trouble)
   | arithmetic(span_index: Int, hyperbolic.Fault)
   | unbalanced_tower(index: Int)
 
@@ -138,14 +140,14 @@ pub data Unsolved {
   is_held_limit: Bool = false,  // the line is tied off, and is refused for not solving when held
 }
 
-pub spec fn is_named(line: Span, problems: [Problem], site: Site) -> Bool {
-  any problem in problems { names(problem, line, site) }
+pub spec fn is_named(span: Span, problems: [Problem], site: Site) -> Bool {
+  any problem in problems { names(problem, span, site) }
 }
 
-pub spec fn names(problem: Problem, line: Span, site: Site) -> Bool {
+pub spec fn names(problem: Problem, span: Span, site: Site) -> Bool {
   match problem {
     :span(i, _) | :arithmetic(i, _) =>
-      0 <= i < site.towers.size - 1 and identical(line.from, site.towers[i].top)
+      0 <= i < site.towers.size - 1 and identical(span.from, site.towers[i].top)
     :unbalanced_tower(_) => false
   }
 }
@@ -159,8 +161,8 @@ pub fn solve(site: Site) -> Plan {
   claim site.stiffness is none or try_held.calls.size == site.towers.size - 1
   claim if try_held never failed { solve_span.calls.size == site.towers.size - 1 }
   claim if fails Unsolved { problems, .. } {
-    (every solve_span(line, _, _, _) failed _ { is_named(line, problems, site) })
-      and every try_held(line) failed _ { is_named(line, problems, site) }
+    (every solve_span(span, _, _, _) failed _ { is_named(span, problems, site) })
+      and every try_held(span) failed _ { is_named(span, problems, site) }
   }
 
   tensions = carry_tension(site)
@@ -216,7 +218,7 @@ fn tie_off(site: Site, tensions: [F64], stiffness: F64) -> Tie {
   claim succeeds == (try_held never failed)
   claim try_held.calls.size == site.towers.size - 1
   claim if fails Unsolved { problems, .. } {
-    every try_held(line) failed _ { is_named(line, problems, site) }
+    every try_held(span) failed _ { is_named(span, problems, site) }
   }
 
   var spans = List<Span>(), empty = List<Arc>(), problems = List<Problem>()
@@ -227,17 +229,17 @@ fn tie_off(site: Site, tensions: [F64], stiffness: F64) -> Tie {
       }
     }
 
-    line = span_after(site, tensions, i)
-    arc = try_held(line) catch failure {
+    span = span_after(site, tensions, i)
+    arc = try_held(span) catch failure {
       problems.push(match failure {
-        span.Trouble(trouble) => :span(i, trouble)
+        Trouble(trouble) => :span(i, trouble)
         hyperbolic.Fault(fault) => :arithmetic(i, fault)
       })
 
       continue
     }
 
-    spans.push(line)
+    spans.push(span)
     empty.push(arc)
   }
 
@@ -250,11 +252,11 @@ fn tie_off(site: Site, tensions: [F64], stiffness: F64) -> Tie {
 }
 
 // Returns the empty cable, if the span can carry its load all the way with its tension held.
-fn try_held(line: Span) -> Arc {
-  claim if succeeds { line.is_empty_cable(result) }
+fn try_held(span: Span) -> Arc {
+  claim if succeeds { span.is_empty_cable(result) }
 
-  empty = line.hang_empty()
-  _ = Sweep.along(line)
+  empty = span.hang_empty()
+  _ = Sweep.along(span)
   empty
 }
 
@@ -268,7 +270,7 @@ fn solve_spans(site: Site, tensions: [F64], tie: Tie?) -> List<SolvedSpan> {
 
   claim solve_span.calls.size == site.towers.size - 1
   claim if fails Unsolved { problems, .. } {
-    every solve_span(line, _, _, _) failed _ { is_named(line, problems, site) }
+    every solve_span(span, _, _, _) failed _ { is_named(span, problems, site) }
   }
 
   var spans = List<SolvedSpan>(), problems = List<Problem>()
@@ -279,13 +281,13 @@ fn solve_spans(site: Site, tensions: [F64], tie: Tie?) -> List<SolvedSpan> {
       }
     }
 
-    line = span_after(site, tensions, i)
+    span = span_after(site, tensions, i)
     tied = if tie is some(whole) { TiedSpan { tie: copy whole, index: i } } else { none }
 
     // The other spans are still tried, so that she hears of all that fail.
-    solved = solve_span(line, tied, site, site.is_traveled(i)) catch failure {
+    solved = solve_span(span, tied, site, site.is_traveled(i)) catch failure {
       problems.push(match failure {
-        span.Trouble(trouble) => :span(i, trouble)
+        Trouble(trouble) => :span(i, trouble)
         hyperbolic.Fault(fault) => :arithmetic(i, fault)
       })
 
@@ -333,43 +335,43 @@ fn tied_loadings(spans: [SolvedSpan], tower: Int) -> List<Loading> {
 // Returns the tension at each tower. Neither a tower nor a rolling load changes it, so it differs
 // only by the weight of as much cable as the difference in elevation.
 fn carry_tension(site: Site) -> List<F64> {
-  held = match site.tensioned_end {
-    :first => site.towers[0]
-    :last => site.towers[site.towers.size - 1]
-  }
-
-  site.towers.map(tower => site.tension + site.cable_weight * (tower.top.y - held.top.y))
+  tensioned = site.towers[site.tensioned_tower()]
+  site.towers.map(tower => site.tension + site.cable_weight * (tower.top.y - tensioned.top.y))
 }
 
-fn solve_span(line: Span, tied: TiedSpan?, site: Site, is_traveled: Bool) -> SolvedSpan {
-  proved require if tied is some(place) {
-    identical(place.tie.spans.get(place.index), line)
-      and place.tie.empty.get(place.index) is some(arc)
-      and line.is_empty_cable(arc)
+fn solve_span(span: Span, tied: TiedSpan?, site: Site, is_traveled: Bool) -> SolvedSpan {
+  proved require if tied is some(tied_span) {
+    identical(tied_span.tie.spans.get(tied_span.index), span)
+      and tied_span.tie.empty.get(tied_span.index) is some(arc)
+      and span.is_empty_cable(arc)
   }
 
   claim if succeeds {
     identical(result.sweep.tied, if is_traveled { tied } else { none })
   }
 
-  claim if succeeds and tied is some(place) {
-    identical(place.tie.empty.get(place.index), result.empty)
+  claim if succeeds and tied is some(tied_span) {
+    identical(tied_span.tie.empty.get(tied_span.index), result.empty)
   }
 
   claim if succeeds {
-    identical(result.sweep.span, line)
-      and line.is_empty_cable(result.empty)
-      and clearance.is_surveyed(result.clearance.basis, line.from.x, line.to.x, site.ground)
+    identical(result.sweep.span, span)
+      and span.is_empty_cable(result.empty)
+      and clearance.is_surveyed(result.clearance.basis, span.from.x, span.to.x, site.ground)
       and result.clearance.is_fair(site.clearance)
   }
 
-  empty = if tied is some(place) { place.tie.empty[place.index] } else { line.hang_empty() }
+  empty = if tied is some(tied_span) {
+    tied_span.tie.empty[tied_span.index]
+  } else {
+    span.hang_empty()
+  }
 
   // A load in another span of a tied-off line only tightens this one, so it's lowest when empty.
-  var sweep = if is_traveled and tied is some(place) {
-    Sweep.along_tied(place)
+  var sweep = if is_traveled and tied is some(tied_span) {
+    Sweep.along_tied(tied_span)
   } else {
-    Sweep.along(line)
+    Sweep.along(span)
   }
 
   var found = clearance.judge(edit sweep, site.ground, site.clearance)

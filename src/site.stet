@@ -49,6 +49,14 @@ pub data Site {
   travel: Travel? = none,  // without one, the load travels the whole line
 } where towers.size >= 2
 
+// Returns the index of the tower where the tension is given, whether the cable is held or tied off.
+pub fn Site.tensioned_tower(self) -> Size {
+  match @tensioned_end {
+    :first => 0
+    :last => @towers.size - 1
+  }
+}
+
 // Whether the load enters the span that starts at the tower with this index.
 pub fn Site.is_traveled(self, span: Int) -> Bool {
   travel = @travel else return true
@@ -151,8 +159,8 @@ fn Draft.read_line(edit self, words: [Str]) {
   match (keyword, words[1..]) {
     (:cable, [mass, "kg/m"]) =>
       @cable_weight = @number(mass, "the cable's weight", smallest_positive) * gravity
-    (:tension, [force, "kN", "at", place]) => {
-      end = End.from_name(place) else fail @mistake("the tension must be at first or at last")
+    (:tension, [force, "kN", "at", end_name]) => {
+      end = End.from_name(end_name) else fail @mistake("the tension must be at first or at last")
       @tension = (@number(force, "the tension", smallest_positive) * 1000.0, end)
     }
     (:load, [mass, "kg"]) => @load = @number(mass, "the load", 0.0) * gravity

@@ -17,7 +17,7 @@ pub fn Panel.find(self, tag: Str, style: Str) -> List<Mark> {
 // Returns the height of a polyline at a distance.
 pub fn Mark.height_at(self, x: F64) -> F64 {
   piece = terrain.segments(@points).first_where(piece => piece.from.x <= x < piece.to.x)
-    else panic("the line doesn't reach {x}")
+    else panic("the polyline doesn't reach {x}")
   piece.height_at(x)
 }
 

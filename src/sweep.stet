@@ -44,11 +44,11 @@ pub type Sweep {
   claim every position in @positions { is_solved(position, @span, @tied) }
 
 pub spec fn is_solved(position: Position, span: Span, tied: TiedSpan?) -> Bool {
-  place = tied else return identical(position.shape.span, span)
+  tied_span = tied else return identical(position.shape.span, span)
   position.line is some(line)
-    and place.tie.allows(line, place.index)
-    and place.index < line.shapes.size
-    and identical(position.shape, line.shapes[place.index])
+    and tied_span.tie.allows(line, tied_span.index)
+    and tied_span.index < line.shapes.size
+    and identical(position.shape, line.shapes[tied_span.index])
     and line.acts_as(position.loadings)
 }
 
@@ -118,9 +118,13 @@ fn solve(span: Span, tied: TiedSpan?, load_x: F64) -> Position {
   require span.from.x <= load_x <= span.to.x
   claim if succeeds { is_solved(result, span, tied) and result.load_x() == load_x }
 
-  place = tied else return Position { shape: span.hang(load_x) }
-  line = place.tie.hang(place.index, load_x)
-  Position { shape: line.shapes[place.index], loadings: line.loadings(), line: proof_only(line) }
+  tied_span = tied else return Position { shape: span.hang(load_x) }
+  line = tied_span.tie.hang(tied_span.index, load_x)
+  Position {
+    shape: line.shapes[tied_span.index],
+    loadings: line.loadings(),
+    line: proof_only(line),
+  }
 }
 
 // Sorts positions by the load's place, and keeps one for each place.
@@ -218,8 +222,8 @@ fn Sweep.cell(self, from_x: F64, to_x: F64, steepest_start: Size, steepest_end: 
     identical(result.floor.from.x, from_x) and identical(result.floor.to.x, to_x)
   }
 
-  left = line_under(@positions[steepest_start].shape.left, from_x, to_x)
-  right = line_under(@positions[steepest_end].shape.right, from_x, to_x)
+  left = tangent_under(@positions[steepest_start].shape.left, from_x, to_x)
+  right = tangent_under(@positions[steepest_end].shape.right, from_x, to_x)
   floor = floor_under(left, right)
   is_left_lower = left.from.y + left.to.y < right.from.y + right.to.y
   witness = if is_left_lower { steepest_start } else { steepest_end }
@@ -246,7 +250,7 @@ fn halfway(from_x: F64, to_x: F64) -> List<F64> {
 }
 
 // A catenary is convex, so it's above its tangent.
-fn line_under(arc: Arc, from_x: F64, to_x: F64) -> Segment {
+fn tangent_under(arc: Arc, from_x: F64, to_x: F64) -> Segment {
   middle = (from_x + to_x) / 2.0
   height = arc.height_at(middle)
   slope = arc.angle_at(middle).sinh

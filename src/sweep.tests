@@ -2,6 +2,7 @@ import random
 import ./hyperbolic { Estimates }
 import ./libm { Libm }
 import ./model { make_span, random_span }
+import ./span { Trouble }
 
 with Libm = Estimates {}
 
@@ -65,25 +66,23 @@ test "in a taut span, the lowest points are the load's own path" {
 
 test "a span that fails only between two steps doesn't solve" {
   // Halving finds the heaviest load that every step holds.
-  var held = 0.0, too_heavy = 2000.0
+  var heaviest = 0.0, too_heavy = 2000.0
   for _ in 0..25 {
-    load = (held + too_heavy) / 2.0
+    load = (heaviest + too_heavy) / 2.0
     if holds_at_steps(make_span(100.0, 37.0, 1000.0, 10.0, load)) {
-      held = load
+      heaviest = load
     } else {
       too_heavy = load
     }
   }
 
-  expect held > 0.0
-  expect Sweep.along(make_span(100.0, 37.0, 1000.0, 10.0, held)) fails span.Trouble.load_too_heavy(
-    _
-  )
+  expect heaviest > 0.0
+  expect Sweep.along(make_span(100.0, 37.0, 1000.0, 10.0, heaviest)) fails Trouble.load_too_heavy(_)
 }
 
-fn holds_at_steps(line: Span) -> Bool {
+fn holds_at_steps(span: Span) -> Bool {
   for i in 0..=first_steps {
-    _ = line.hang(line.to.x * F64(i) / F64(first_steps)) catch span.Trouble(_) { return false }
+    _ = span.hang(span.to.x * F64(i) / F64(first_steps)) catch Trouble(_) { return false }
   }
 
   true

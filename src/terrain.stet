@@ -84,25 +84,27 @@ pub fn Ground.between(self, from_x: F64, to_x: F64) -> List<Point> {
   points
 }
 
-// Returns how far `line` is above the ground, as a graph whose y is that gap. The graph bends at
+// Returns how far `floor` is above the ground, as a graph whose y is that gap. The graph bends at
 // each survey point and is straight in between, so its corners hold its least and greatest values.
-pub fn Ground.gaps_under(self, line: Segment) -> List<Segment> {
-  claim @is_graph_under(line, result)
+pub fn Ground.gaps_under(self, floor: Segment) -> List<Segment> {
+  claim @is_graph_under(floor, result)
 
-  below = @between(line.from.x, line.to.x)
-  segments(below.map(point => Point { x: point.x, y: line.height_at(point.x) - point.y }))
+  below = @between(floor.from.x, floor.to.x)
+  segments(below.map(point => Point { x: point.x, y: floor.height_at(point.x) - point.y }))
 }
 
-// The graph covers the whole line, skips no survey point, and has the true gap at each corner.
-pub spec fn Ground.is_graph_under(self, line: Segment, graph: [Segment]) -> Bool {
-  reaches(graph, line.from.x, line.to.x) and every piece in graph {
-    @is_straight(piece.from.x, piece.to.x) and @is_gap(line, piece.from) and @is_gap(line, piece.to)
+// The graph covers the whole floor, skips no survey point, and has the true gap at each corner.
+pub spec fn Ground.is_graph_under(self, floor: Segment, graph: [Segment]) -> Bool {
+  reaches(graph, floor.from.x, floor.to.x) and every piece in graph {
+    @is_straight(piece.from.x, piece.to.x)
+      and @is_gap(floor, piece.from)
+      and @is_gap(floor, piece.to)
   }
 }
 
-pub spec fn Ground.is_gap(self, line: Segment, corner: Point) -> Bool {
+pub spec fn Ground.is_gap(self, floor: Segment, corner: Point) -> Bool {
   @covers(corner.x)
-    and identical(corner.y, height_between(line.from, line.to, corner.x) - @height_at(corner.x))
+    and identical(corner.y, height_between(floor.from, floor.to, corner.x) - @height_at(corner.x))
 }
 
 // Joins each point to the next.
@@ -126,10 +128,10 @@ proof fn all_in_order(points: [Point]) {
   if points.size > 1 { all_in_order(points[..points.size - 1]) }
 }
 
-test "the gap under a line has a corner at each survey point" {
+test "the gap under a floor has a corner at each survey point" {
   ground = Ground { points: [0.0, 4.0, 6.0, 8.0].map(x => Point { x, y: x * x }) }
-  line = Segment { from: Point { x: 2.0, y: 50.0 }, to: Point { x: 6.0, y: 30.0 } }
-  expect ground.gaps_under(line)
+  floor = Segment { from: Point { x: 2.0, y: 50.0 }, to: Point { x: 6.0, y: 30.0 } }
+  expect ground.gaps_under(floor)
     == segments([Point { x: 2.0, y: 42.0 }, Point { x: 4.0, y: 24.0 }, Point { x: 6.0, y: -6.0 }])
 }
 

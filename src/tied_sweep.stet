@@ -18,16 +18,16 @@ pub data TiedSpan { tie: Tie, index: Size }
 
 // The positions also include those of the greatest scales, the greatest tension, and the least and
 // the greatest forces on every tower of the line.
-pub fn Sweep.along_tied(place: TiedSpan) -> Sweep {
-  require place.index < place.tie.spans.size
-  require place.tie.spans[place.index].from.x < place.tie.spans[place.index].to.x
+pub fn Sweep.along_tied(tied: TiedSpan) -> Sweep {
+  require tied.index < tied.tie.spans.size
+  require tied.tie.spans[tied.index].from.x < tied.tie.spans[tied.index].to.x
   claim if succeeds {
-    identical(result.span, place.tie.spans[place.index]) and identical(result.tied, place)
+    identical(result.span, tied.tie.spans[tied.index]) and identical(result.tied, tied)
   }
 
-  span = place.tie.spans[place.index]
-  ends: List<Position> = [solve(span, place, span.from.x), solve(span, place, span.to.x)]
-  var sweep = Sweep { span, tied: place, positions: ends }
+  span = tied.tie.spans[tied.index]
+  ends: List<Position> = [solve(span, tied, span.from.x), solve(span, tied, span.to.x)]
+  var sweep = Sweep { span, tied, positions: ends }
   extremes.explore(span.from.x, span.to.x, first_steps, x => {
     sweep.add([x])
     figures(sweep.positions[sweep.index_of(x)])
@@ -93,8 +93,8 @@ fn Bounds.of(positions: [Position]) -> Bounds {
   Bounds { levels }
 }
 
-// One of a bound's two catenaries, and a line that's under it across some cell.
-data Lead { level: Int, index: Int, is_left: Bool, line: Segment }
+// One of a bound's two catenaries, and a tangent that's under it across some cell.
+data Lead { level: Int, index: Int, is_left: Bool, tangent: Segment }
 
 fn Bounds.lead(self, level: Int, index: Int, is_left: Bool, from_x: F64, to_x: F64) -> Lead {
   bound = @levels[level][index]
@@ -102,7 +102,7 @@ fn Bounds.lead(self, level: Int, index: Int, is_left: Bool, from_x: F64, to_x: F
     level,
     index,
     is_left,
-    line: line_under(if is_left { bound.left } else { bound.right }, from_x, to_x),
+    tangent: tangent_under(if is_left { bound.left } else { bound.right }, from_x, to_x),
   }
 }
 
@@ -112,13 +112,13 @@ fn Bounds.lowest(self, own: Int, from_x: F64, to_x: F64) -> [Lead; 2] {
   var at_from = @lead(0, own, false, from_x, to_x), at_to = @lead(0, own, true, from_x, to_x)
   var leads = [true, false].map(is_left => @lead(@levels.size - 1, 0, is_left, from_x, to_x))
   while leads.pop() is some(lead) {
-    lowers_from = lead.line.from.y < at_from.line.from.y - height_tolerance
-    lowers_to = lead.line.to.y < at_to.line.to.y - height_tolerance
+    lowers_from = lead.tangent.from.y < at_from.tangent.from.y - height_tolerance
+    lowers_to = lead.tangent.to.y < at_to.tangent.to.y - height_tolerance
     if lead.level == 0 {
       if lowers_from { at_from = lead }
       if lowers_to { at_to = lead }
     } else if lowers_from or lowers_to {
-      leads += @halves(lead, own).sorted_by(half => -half.line.from.y)
+      leads += @halves(lead, own).sorted_by(half => -half.tangent.from.y)
     }
   }
 
@@ -133,7 +133,7 @@ fn Bounds.halves(self, whole: Lead, own: Int) -> List<Lead> {
   for index in 2 * whole.index..min(2 * whole.index + 2, @levels[level].size) {
     is_over = if whole.is_left { index >= (own >> level) } else { index <= (own >> level) }
     if is_over {
-      halves.push(@lead(level, index, whole.is_left, whole.line.from.x, whole.line.to.x))
+      halves.push(@lead(level, index, whole.is_left, whole.tangent.from.x, whole.tangent.to.x))
     }
   }
 
@@ -167,8 +167,8 @@ fn Sweep.tied_cell(self, bounds: Bounds, own: Int, from_x: F64, to_x: F64) -> Ce
 
   chosen = with Libm = Estimates {} { bounds.lowest(own, from_x, to_x) }
   floor = floor_under(
-    bounds.lead(0, chosen[0].index, chosen[0].is_left, from_x, to_x).line,
-    bounds.lead(0, chosen[1].index, chosen[1].is_left, from_x, to_x).line,
+    bounds.lead(0, chosen[0].index, chosen[0].is_left, from_x, to_x).tangent,
+    bounds.lead(0, chosen[1].index, chosen[1].is_left, from_x, to_x).tangent,
   )
 
   near = chosen.flat_map(lead => [lead.index, lead.index + 1])

@@ -42,12 +42,12 @@ fn random_hillside(edit rng: random.Rng) -> Hillside {
   }
 
   weight = 9.80665 * kg_per_meter
-  held_y = tops[if end == "first" { 0 } else { tops.size - 1 }].y
+  tensioned_y = tops[if end == "first" { 0 } else { tops.size - 1 }].y
   spans = List.filled_by(tops.size - 1, i => Span {
     from: tops[i],
     to: tops[i + 1],
-    from_tension: 1000.0 * kilonewtons + weight * (tops[i].y - held_y),
-    to_tension: 1000.0 * kilonewtons + weight * (tops[i + 1].y - held_y),
+    from_tension: 1000.0 * kilonewtons + weight * (tops[i].y - tensioned_y),
+    to_tension: 1000.0 * kilonewtons + weight * (tops[i + 1].y - tensioned_y),
     cable_weight: weight,
     load: 9.80665 * load_kg,
   })

@@ -35,14 +35,10 @@ pub fn assumptions(site: Site) -> List<Text> {
 }
 
 pub fn inputs(site: Site) -> Text {
-  held = match site.tensioned_end {
-    :first => 0
-    :last => site.towers.size - 1
-  }
-
   rigged = if site.stiffness is none { "held" } else { "tied off" }
+  tensioned = tower_name(site, site.tensioned_tower())
   var line = "Cable {plain(site.cable_weight / gravity)} kg/m, "
-    + "{rigged} at {plain(site.tension / 1000.0)} kN at tower {tower_name(site, held)}. "
+    + "{rigged} at {plain(site.tension / 1000.0)} kN at tower {tensioned}. "
     + "Load {plain(site.load / gravity)} kg. Clearance {plain(site.clearance)} m."
   if site.stiffness is some(stiffness) { line.add(" Stiffness {plain(stiffness / 1000.0)} kN.") }
   if site.strength is some(Strength { breaking, safety_factor }) {
