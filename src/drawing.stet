@@ -12,7 +12,7 @@ const style: Html = embed "drawing_style.html"
 
 // In pixels.
 const margin = 80.0
-const line_height = 19.0
+const sentence_spacing = 19.0
 const side_view_top = 120.0
 
 pub fn draw(plan: Plan) -> Text {
@@ -41,16 +41,16 @@ pub fn draw(plan: Plan) -> Text {
   var labels = [Label("", margin, 58.0, wording.inputs(plan.site))] + captions.labels + clearances
   var y = graph.bottom() + 32.0
   for figure in clearances { y = max(y, figure.y) }
-  for (kind, lines) in [
+  for (kind, sentences) in [
     ("bad", wording.warnings(plan)),
     ("", wording.notes(plan)),
     ("heading", ["Assumptions"]),
     ("", wording.assumptions(plan.site)),
   ] {
-    if not lines.is_empty() { y += 8.0 }
-    for line in lines {
-      y += line_height
-      labels.push(Label(kind, margin, y, line))
+    if not sentences.is_empty() { y += 8.0 }
+    for sentence in sentences {
+      y += sentence_spacing
+      labels.push(Label(kind, margin, y, sentence))
     }
   }
 

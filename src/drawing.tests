@@ -175,7 +175,7 @@ test "the drawing has each of the report's sentences, and all of them are on the
   solved = plan.solve(site.parse(sample_sites.troubled))
   svg = draw(solved)
   texts = svg_reader.marks(svg).filter(mark => mark.tag == "text")
-  sentences = report.write(solved).lines().filter(line => line.ends_with("."))
+  sentences = report.write(solved).lines().filter(text_line => text_line.ends_with("."))
   expect sentences.size == 2 + 7 + wording.assumptions(solved.site).size
   for sentence in sentences { expect texts.any(mark => mark.words == sentence) }
 

@@ -40,8 +40,8 @@ fn run(options: Options) -> Outcome {
     match failure {
       io.Error(error) => complain("{error}")
       site.Mistake(mistake) => {
-        place = if mistake.line is some(line) { "line {line}: " } else { "" }
-        complain("{place}{mistake.message}")
+        prefix = if mistake.line_number is some(number) { "line {number}: " } else { "" }
+        complain("{prefix}{mistake.message}")
       }
     }
 

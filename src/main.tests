@@ -298,7 +298,7 @@ test "whatever is wrong with the site file, one warning follows the message" wit
 
 test "a mistake in the load's travel is reported with its line" with scenarios {
   order = "line 9: travel must be from one tower to a later one, and they're 1 to 2"
-  (lines, message) = each(
+  (entries, message) = each(
     ("travel from tower 2 to tower 2", order),
     ("travel from tower 1 to tower 4", order),
     (
@@ -306,7 +306,7 @@ test "a mistake in the load's travel is reported with its line" with scenarios {
       "line 10: travel is given twice",
     ),
   )
-  with_site("{level}\n{lines}", () => {
+  with_site("{level}\n{entries}", () => {
     expect run_site()
       == CommandResult { exit_code: 2, stderr: "cableway: {message}\n{out_of_date}" }
   })
@@ -335,7 +335,7 @@ test "a tower's height in feet isn't taken for meters" with scenarios {
 }
 
 test "a unit after a tower's height is refused, whatever stands around it" with scenarios {
-  (towers, line) = each(
+  (towers, line_number) = each(
     ("tower 0 20 ft, Landing\ntower 100 20 ft, Knoll", 5),
     ("tower 0 6.1 Landing\ntower 100 20 (Foot)\u{a0}Knoll", 6),
     ("tower 0 20 meters 10\ntower 200 20 meters 10", 5),
@@ -344,7 +344,7 @@ test "a unit after a tower's height is refused, whatever stands around it" with 
   with_site(on_plateau(towers), () => {
     expect run_site() == CommandResult {
       exit_code: 2,
-      stderr: "cableway: line {line}: {wrong_unit}\n{out_of_date}",
+      stderr: "cableway: line {line_number}: {wrong_unit}\n{out_of_date}",
     }
 
     expect read_file("view.svg") is none
@@ -358,7 +358,7 @@ fn on_plateau(towers: Str) -> Text {
 }
 
 test "a stray number after a tower's height isn't taken for its name" with scenarios {
-  (towers, line) = each(
+  (towers, line_number) = each(
     ("tower 0 20 10\ntower 200 20 10", 5),
     ("tower 0 10 Landing\ntower 200 20 m 10m Ridge", 6),
     ("tower 0 10 -3.5\ntower 200 10", 5),
@@ -366,7 +366,7 @@ test "a stray number after a tower's height isn't taken for its name" with scena
   with_site(on_plateau(towers), () => {
     expect run_site() == CommandResult {
       exit_code: 2,
-      stderr: "cableway: line {line}: "
+      stderr: "cableway: line {line_number}: "
         + "a tower takes a distance and a height, and its name can't begin like a number\n{out_of_date}",
     }
 

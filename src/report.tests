@@ -62,7 +62,8 @@ fn row_over_rock(tension: Str, load_kg: F64, rock_x: F64, rock_y: F64) -> List<T
     ground {rock_x + 0.1} 0
     ground 100 0
     """)
-  row = printed.lines().first_where(line => line.starts_with("1-2")) else panic("there's no row")
+  row = printed.lines().first_where(text_line => text_line.starts_with("1-2"))
+    else panic("there's no row")
   row.words().map(word => Text(word))
 }
 

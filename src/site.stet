@@ -1,4 +1,5 @@
-// Reads the rigger's description of a site. README.md has the format.
+// Reads the rigger's description of a site. README.md has the format. Each line of the file
+// that isn't blank or a comment is an entry.
 import unicode
 import ./terrain { Ground, Point }
 
@@ -69,7 +70,7 @@ pub fn Site.is_reached(self, tower: Int) -> Bool {
   travel.from <= tower <= travel.to
 }
 
-pub data Mistake { line: Int?, message: Text }
+pub data Mistake { line_number: Int?, message: Text }
 
 table Keyword | example: Str {
   cable       | "cable 1.9 kg/m"
@@ -84,26 +85,26 @@ table Keyword | example: Str {
 }
 
 // A tower whose elevation isn't known yet, since the survey may come after it.
-type TowerLine { line: Int, x: F64, height: F64, name: Text }
+type TowerEntry { line_number: Int, x: F64, height: F64, name: Text }
   claim is_plain_name(@name) and not is_unit(first_word(@name))
 
 // A stiffness that isn't checked yet, since the tension may come after it.
-data TiedLine { line: Int, stiffness: F64 }
+data TiedEntry { line_number: Int, stiffness: F64 }
 
 // A travel that isn't checked against the towers yet, since they may come after it.
-data TravelLine { line: Int, travel: Travel }
+data TravelEntry { line_number: Int, travel: Travel }
 
 type Draft {
-  line: Int = 0,
+  line_number: Int = 0,
   points: List<Point> = [],
-  towers: List<TowerLine> = [],
+  towers: List<TowerEntry> = [],
   cable_weight: F64? = none,
   tension: (F64, End)? = none,
   load: F64? = none,
   clearance: F64? = none,
-  tied: TiedLine? = none,
+  tied: TiedEntry? = none,
   strength: Strength? = none,
-  travel: TravelLine? = none,
+  travel: TravelEntry? = none,
 }
 
 spec fn is_plain_name(name: Str) -> Bool {
@@ -127,11 +128,11 @@ pub fn parse(text: Str) -> Site {
   }
 
   var draft = Draft {}
-  for line in with_plain_endings(text.trim_prefix("\u{feff}")).lines() {
-    draft.line += 1
-    (content, _) = line.cut('#')
+  for text_line in with_plain_endings(text.trim_prefix("\u{feff}")).lines() {
+    draft.line_number += 1
+    (content, _) = text_line.cut('#')
     words = content.words().list()
-    if not words.is_empty() { draft.read_line(words) }
+    if not words.is_empty() { draft.read_entry(words) }
   }
 
   draft.finish()
@@ -147,7 +148,7 @@ fn with_plain_endings(text: Str) -> Text {
   plain
 }
 
-fn Draft.read_line(edit self, words: [Str]) {
+fn Draft.read_entry(edit self, words: [Str]) {
   keyword = Keyword.from_name(words[0]) else fail @mistake(
     "expected cable, tension, load, clearance, tower or ground (or tied, strength or travel)"
   )
@@ -165,16 +166,16 @@ fn Draft.read_line(edit self, words: [Str]) {
     }
     (:load, [mass, "kg"]) => @load = @number(mass, "the load", 0.0) * gravity
     (:clearance, [length, "m"]) => @clearance = @number(length, "the clearance", 0.0)
-    (:tied, ["with", "stiffness", force, "kN"]) => @tied = TiedLine {
-      line: @line,
+    (:tied, ["with", "stiffness", force, "kN"]) => @tied = TiedEntry {
+      line_number: @line_number,
       stiffness: @number(force, "the stiffness", smallest_positive) * 1000.0,
     }
     (:strength, [force, "kN", "factor", factor]) => @strength = Strength {
       breaking: @number(force, "the strength", smallest_positive) * 1000.0,
       safety_factor: @number(factor, "the safety factor", 1.0),
     }
-    (:travel, ["from", "tower", from, "to", "tower", to]) => @travel = TravelLine {
-      line: @line,
+    (:travel, ["from", "tower", from, "to", "tower", to]) => @travel = TravelEntry {
+      line_number: @line_number,
       travel: Travel { from: @tower_index(from), to: @tower_index(to) },
     }
     (:tower, [_, _, "'", ..]) => fail @mistake(wrong_unit)  // the sign for feet
@@ -211,7 +212,7 @@ fn Draft.add_tower(edit self, distance: Str, height: Str, name: Str) {
     fail @mistake("a tower takes a distance and a height, and its name can't begin like a number")
   }
 
-  @towers.push(TowerLine { line: @line, x, height: meters, name })
+  @towers.push(TowerEntry { line_number: @line_number, x, height: meters, name })
 }
 
 // Goes by the first character that shows, since a pasted number may follow a no-break space.
@@ -251,7 +252,7 @@ fn Draft.tower_index(self, word: Str) -> Int {
   number - 1
 }
 
-fn Draft.mistake(self, message: Str) -> Mistake { Mistake { line: @line, message } }
+fn Draft.mistake(self, message: Str) -> Mistake { Mistake { line_number: @line_number, message } }
 
 fn Draft.finish(self) -> Site {
   cable_weight = @cable_weight else fail missing(:cable)
@@ -259,23 +260,23 @@ fn Draft.finish(self) -> Site {
   load = @load else fail missing(:load)
   clearance = @clearance else fail missing(:clearance)
   if @points.size < 2 {
-    fail Mistake { line: none, message: "two ground points are needed" }
+    fail Mistake { line_number: none, message: "two ground points are needed" }
   }
 
   if @towers.size < 2 {
-    fail Mistake { line: none, message: "two towers are needed" }
+    fail Mistake { line_number: none, message: "two towers are needed" }
   }
 
   if @tied is some(tied) and exceeds(least_stiffness_ratio * tension, tied.stiffness) {
     fail Mistake {
-      line: tied.line,
+      line_number: tied.line_number,
       message: "the stiffness must be at least {least_stiffness_ratio} times the tension",
     }
   }
 
   if @travel is some(entry) and not (0 <= entry.travel.from < entry.travel.to < @towers.size) {
     fail Mistake {
-      line: entry.line,
+      line_number: entry.line_number,
       message: "travel must be from one tower to a later one, and they're 1 to {@towers.size}",
     }
   }
@@ -297,12 +298,12 @@ fn Draft.finish(self) -> Site {
 }
 
 fn missing(keyword: Keyword) -> Mistake {
-  Mistake { line: none, message: "a line is missing, like: {keyword.example}" }
+  Mistake { line_number: none, message: "a line is missing, like: {keyword.example}" }
 }
 
-fn TowerLine.stand_on(self, ground: Ground) -> Tower {
+fn TowerEntry.stand_on(self, ground: Ground) -> Tower {
   if not ground.covers(@x) {
-    fail Mistake { line: @line, message: "this tower is outside the ground survey" }
+    fail Mistake { line_number: @line_number, message: "this tower is outside the ground survey" }
   }
 
   Tower { name: @name, top: Point { x: @x, y: ground.height_at(@x) + @height }, height: @height }

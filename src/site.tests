@@ -33,14 +33,14 @@ fn with_mixed_endings(text: Str, seed: u32) -> Text {
   var rng = random.new(seed), mixed = ""
 
   // The space keeps a CR apart from the LF of a blank line after it.
-  for line in text.lines() { mixed.add("{line} {endings[rng.below(endings.size)]}") }
+  for text_line in text.lines() { mixed.add("{text_line} {endings[rng.below(endings.size)]}") }
   mixed
 }
 
 test "each line is read and counted, however it ends" (seed: u32) {
   expect parse(with_mixed_endings(sample, seed)) == parse(sample)
   expect parse(with_mixed_endings(sample + "\nground 0 0", seed)) fails Mistake {
-    line: some(10),
+    line_number: some(10),
     ..,
   }
 }
@@ -48,7 +48,11 @@ test "each line is read and counted, however it ends" (seed: u32) {
 // Returns what's said of the sample once `before` is replaced by `after`.
 fn complaint(before: Str, after: Str) -> Text {
   _ = parse(sample.replace(before, after)) catch mistake {
-    return if mistake.line is some(line) { "{line}: {mistake.message}" } else { mistake.message }
+    return if mistake.line_number is some(number) {
+      "{number}: {mistake.message}"
+    } else {
+      mistake.message
+    }
   }
 
   "accepted"
@@ -76,19 +80,19 @@ test "a line that's malformed, repeated or missing is refused" {
 }
 
 test "a tied-off cable is read once, and needs a stiffness of 20 times the tension" {
-  (lines, message) = each(
+  (entries, message) = each(
     ("tied with stiffness 1 kN", "1: the stiffness must be at least 20 times the tension"),
     ("tied with stiffness inf kN", "1: the stiffness must be a number from 0.001 to 1000000"),
     ("tied", "1: expected a line like: tied with stiffness 21000 kN"),
     ("tied with stiffness 21 MN", "1: expected a line like: tied with stiffness 21000 kN"),
     ("tied with stiffness 9000 kN\ntied", "2: tied with stiffness is given twice"),
   )
-  expect complaint("cable", "{lines}\ncable") == message
+  expect complaint("cable", "{entries}\ncable") == message
 }
 
 test "a stiffness of just 20 times the tension will do, whatever the decimals" (more: u16) {
   thousandths = 1 + Int(more)
-  others = sample.lines().filter(line => not line.contains("tension")).join("\n")
+  others = sample.lines().filter(text_line => not text_line.contains("tension")).join("\n")
   text = "{others}\ntension {thousandths}e-3 kN at first\ntied with stiffness"
   expect parse("{text} {20 * thousandths}e-3 kN").stiffness is some(stiffness)
     and stiffness.is_near(20.0 * F64(thousandths), 1e-6)
@@ -99,7 +103,7 @@ test "a strength is read once, and needs a force and a safety factor of at least
   expect parse(sample + "\nstrength 0.001 kN factor 1").strength
     == Strength { breaking: 1.0, safety_factor: 1.0 }
 
-  (lines, message) = each(
+  (entries, message) = each(
     ("strength 0.0009 kN factor 3", "1: the strength must be a number from 0.001 to 1000000"),
     ("strength nan kN factor 3", "1: the strength must be a number from 0.001 to 1000000"),
     ("strength 420 kN factor 0.5", "1: the safety factor must be a number from 1 to 1000000"),
@@ -107,16 +111,16 @@ test "a strength is read once, and needs a force and a safety factor of at least
     ("strength 42 t factor 3", "1: expected a line like: strength 420 kN factor 3"),
     ("strength 420 kN factor 3\nstrength 420 kN factor 3", "2: strength is given twice"),
   )
-  expect complaint("cable", "{lines}\ncable") == message
+  expect complaint("cable", "{entries}\ncable") == message
 }
 
 test "the load's travel is read wherever its line is" {
-  lines = (sample + "\ntower 70 12\ntower 90 12").lines().map(line => Text(line))
-  at = each(0..=lines.size)
+  entries = (sample + "\ntower 70 12\ntower 90 12").lines().map(text_line => Text(text_line))
+  at = each(0..=entries.size)
   (from, to) = each((1, 2), (2, 4), (1, 4))
-  text = (lines[..at] + ["travel from tower {from} to tower {to}"] + lines[at..]).join("\n")
+  text = (entries[..at] + ["travel from tower {from} to tower {to}"] + entries[at..]).join("\n")
   expect parse(text)
-    == Site { ..parse(lines.join("\n")), travel: Travel { from: from - 1, to: to - 1 } }
+    == Site { ..parse(entries.join("\n")), travel: Travel { from: from - 1, to: to - 1 } }
 }
 
 test "the load travels from a tower that exists to a later one" {
@@ -131,9 +135,9 @@ test "the load's travel is given once, by whole numbers" {
   expect complaint("cable", "travel from tower {towers}\ncable")
     == "1: travel takes whole numbers of towers"
 
-  line = "travel from tower 1 to tower 2"
-  expect complaint("cable", "{line}\n{line}\ncable") == "2: travel is given twice"
-  for malformed in ["travel", "travel from 1 to 2", "travel from tower 1", "{line} 3"] {
+  entry = "travel from tower 1 to tower 2"
+  expect complaint("cable", "{entry}\n{entry}\ncable") == "2: travel is given twice"
+  for malformed in ["travel", "travel from 1 to 2", "travel from tower 1", "{entry} 3"] {
     expect complaint("cable", "{malformed}\ncable")
       == "1: expected a line like: travel from tower 2 to tower 4"
   }
@@ -141,15 +145,15 @@ test "the load's travel is given once, by whole numbers" {
 
 test "a number that's followed by another unit of length is refused, on whichever line" {
   unit = each("ft", "Ft", "FT", "ft.", "feet", "'", "yd", "yds", "yards", "cm", "mm")
-  for i, line in sample.lines() {
-    words = line.words().map(word => Text(word))
+  for i, text_line in sample.lines() {
+    words = text_line.words().map(word => Text(word))
     for at, word in words {
       if word.to_float() is none { continue }
 
       // The unit goes before the next word, or in its place.
       for rest in [at + 1, min(at + 2, words.size)] {
         changed = (words[..=at] + [Text(unit)] + words[rest..]).join(" ")
-        expect complaint(line, changed).starts_with("{i + 1}: ")
+        expect complaint(text_line, changed).starts_with("{i + 1}: ")
       }
     }
   }
@@ -216,12 +220,12 @@ test "one number too many is refused, on whichever line and however it's written
   ]
   for choices in parts { extra.add(choices[rng.below(choices.size)]) }
 
-  for i, line in sample.lines() {
-    words = line.words().map(word => Text(word))
+  for i, text_line in sample.lines() {
+    words = text_line.words().map(word => Text(word))
     for at, word in words {
       if word.to_float() is none { continue }
       changed = (words[..=at] + [extra] + words[at + 1..]).join(" ")
-      expect complaint(line, changed).starts_with("{i + 1}: ")
+      expect complaint(text_line, changed).starts_with("{i + 1}: ")
     }
   }
 }

@@ -94,6 +94,6 @@ test "the first of the level towers is named" {
 
 test "an overload is told after the other warnings" {
   solved = plan.solve(site.parse(sample_sites.troubled + "\nstrength 50 kN factor 1"))
-  expect wording.warnings(solved).map(line => Text(line.cut(':').0))
+  expect wording.warnings(solved).map(warning => Text(warning.cut(':').0))
     == ["TOO LOW", "TOO LOW", "TOO LOW", "LIFT-OFF", "LIFT-OFF", "OVERLOADED"]
 }

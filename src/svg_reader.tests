@@ -28,7 +28,7 @@ pub fn page_size(svg: Str) -> Point {
 }
 
 // Returns every element, in pixels.
-pub fn marks(svg: Str) -> List<Mark> { svg.lines().filter_map(line => read_mark(line)) }
+pub fn marks(svg: Str) -> List<Mark> { svg.lines().filter_map(element => read_mark(element)) }
 
 // Returns what's between one heading and the next.
 fn panel_under(svg: Str, heading: Int) -> Panel {
@@ -54,27 +54,27 @@ fn meters(ticks: [(F64, F64)], pixel: F64) -> F64 {
   first.1 + (last.1 - first.1) * (pixel - first.0) / (last.0 - first.0)
 }
 
-fn read_mark(line: Str) -> Mark? {
-  style = try attribute(line, "class")
-  tag = line.trim_prefix("<").cut(' ').0
+fn read_mark(element: Str) -> Mark? {
+  style = try attribute(element, "class")
+  tag = element.trim_prefix("<").cut(' ').0
   points: List<Point> = match tag {
-    "polyline" => (try attribute(line, "points")).words().map(pair => read_point(pair))
-    "circle" => [try position(line, "cx", "cy")]
+    "polyline" => (try attribute(element, "points")).words().map(pair => read_point(pair))
+    "circle" => [try position(element, "cx", "cy")]
     "rect" => {
-      corner = try position(line, "x", "y")
-      [corner, Point { ..corner, x: corner.x + number(try attribute(line, "width")) }]
+      corner = try position(element, "x", "y")
+      [corner, Point { ..corner, x: corner.x + number(try attribute(element, "width")) }]
     }
-    else => [try position(line, "x", "y")]
+    else => [try position(element, "x", "y")]
   }
 
-  words = (try line.cut('>').1).trim_suffix("</text>").replace("&#39;", "'")
+  words = (try element.cut('>').1).trim_suffix("</text>").replace("&#39;", "'")
   Mark { tag, style, points, words }
 }
 
-fn attribute(line: Str, name: Str) -> Str? { (try line.cut_text(" {name}='").1).cut('\'').0 }
+fn attribute(element: Str, name: Str) -> Str? { (try element.cut_text(" {name}='").1).cut('\'').0 }
 
-fn position(line: Str, x: Str, y: Str) -> Point? {
-  Point { x: number(try attribute(line, x)), y: number(try attribute(line, y)) }
+fn position(element: Str, x: Str, y: Str) -> Point? {
+  Point { x: number(try attribute(element, x)), y: number(try attribute(element, y)) }
 }
 
 fn read_point(pair: Str) -> Point {

@@ -147,6 +147,7 @@ test "At and Load at both give the tower, though the ground hardly falls away fr
     ground 456 616.5
     """
   printed = report.write(plan.solve(site.parse(text)))
-  row = printed.lines().first_where(line => line.starts_with("2-3 ")) else panic("{printed}")
+  row = printed.lines().first_where(text_line => text_line.starts_with("2-3 "))
+    else panic("{printed}")
   expect row.words().list().join(" ") == "2-3 172.0 456.0 6.99 456.0 456.0 ok"
 }

@@ -7,7 +7,7 @@ import ./terrain { Point }
 
 // In pixels.
 const usual_rise = 30.0  // from a tower's top to its force's baseline
-const line_height = 16.0
+const label_spacing = 16.0
 const row_gap = 12.0
 
 // `top` is the tower's, in meters.
@@ -27,12 +27,12 @@ pub fn arrange(captions: [Caption], frame: Chart) -> Layout {
   // A leader goes straight up to the top of the chart, and slants from there to its caption. Each
   // climbs by at least 1 in 4, or they'd run together.
   middles = spread(crowded, frame)
-  var climb = line_height
+  var climb = label_spacing
   for i, caption in crowded {
     climb = max(climb, (middles[i] - frame.x(caption.top.x)).abs() / 4.0)
   }
 
-  baseline = frame.top + 2.0 * line_height
+  baseline = frame.top + 2.0 * label_spacing
   row_bottom = baseline + 4.0
   side = if crowded.is_empty() { frame } else { Chart { ..frame, top: row_bottom + climb.ceil() } }
 
@@ -91,7 +91,7 @@ fn spread(captions: [Caption], frame: Chart) -> List<F64> {
 }
 
 fn Caption.at(self, middle: F64, baseline: F64) -> List<Label> {
-  [Label(@style, middle, baseline - line_height, @name), Label(@style, middle, baseline, @force)]
+  [Label(@style, middle, baseline - label_spacing, @name), Label(@style, middle, baseline, @force)]
 }
 
 fn Caption.over_tower(self, side: Chart) -> List<Label> {
@@ -99,6 +99,6 @@ fn Caption.over_tower(self, side: Chart) -> List<Label> {
 }
 
 fn Caption.usual_area(self, side: Chart) -> Area {
-  lines = @over_tower(side)
-  lines[0].named_area().joined(lines[1].area())
+  labels = @over_tower(side)
+  labels[0].named_area().joined(labels[1].area())
 }

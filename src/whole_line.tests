@@ -55,18 +55,20 @@ fn random_hillside(edit rng: random.Rng) -> Hillside {
   Hillside { text, survey, spans, clearance }
 }
 
-fn Hillside.with_line(self, line: Str) -> Hillside { Hillside { ..self, text: "{@text}{line}\n" } }
+fn Hillside.with_entry(self, entry: Str) -> Hillside {
+  Hillside { ..self, text: "{@text}{entry}\n" }
+}
 
 // The load travels between the towers with these indexes.
 fn Hillside.with_travel(self, from: Int, to: Int) -> Hillside {
-  @with_line("travel from tower {from + 1} to tower {to + 1}")
+  @with_entry("travel from tower {from + 1} to tower {to + 1}")
 }
 
 fn Hillside.report(self) -> Text { report.write(plan.solve(site.parse(@text))) }
 
 // Returns the numbers in each line that starts with `start`, leaving that out.
 fn numbers_after(start: Str, printed: Str) -> List<List<F64>> {
-  rests = printed.lines().filter_map(line => line.strip_prefix(start))
+  rests = printed.lines().filter_map(text_line => text_line.strip_prefix(start))
   rests.map(rest => rest.words().filter_map(word => word.to_float()))
 }
 
@@ -317,7 +319,7 @@ test "a span that isn't traveled has the empty cable's clearance, and the others
 ) {
   set_time_limit(120s)
   var rng = random.new(seed), hill = random_hillside(edit rng)
-  if rng.below(2) == 0 { hill = hill.with_line("tied with stiffness 21000 kN") }
+  if rng.below(2) == 0 { hill = hill.with_entry("tied with stiffness 21000 kN") }
   (from, to) = random_travel(edit rng, hill)
   (printed, whole) = (hill.with_travel(from, to).report(), hill.report())
   for i, span in hill.spans {
@@ -347,7 +349,7 @@ test "tied off, no load in its travel does worse than the report says, in any sp
   stiffness = model.random_stiffness(edit rng, 100e3)
   (from, to) = random_travel(edit rng, hill)
   printed =
-    hill.with_travel(from, to).with_line("tied with stiffness {stiffness / 1000.0} kN").report()
+    hill.with_travel(from, to).with_entry("tied with stiffness {stiffness / 1000.0} kN").report()
 
   for loaded in from..to {
     span = hill.spans[loaded]
@@ -359,7 +361,7 @@ test "tied off, no load in its travel does worse than the report says, in any sp
 }
 
 test "a tied-off line isn't lifted off or overloaded by a load where it never goes" {
-  hill = dip_and_slope(800.0).with_line("strength 70 kN factor 1")
+  hill = dip_and_slope(800.0).with_entry("strength 70 kN factor 1")
   far = hill.with_travel(2, 3).report()
   expect far.contains("LIFT-OFF: the cable lifts off tower 2.") and far.contains("OVERLOADED")
 
@@ -374,7 +376,7 @@ test "a tied-off line isn't lifted off or overloaded by a load where it never go
 test "travel from the first tower to the last changes only the first sentence" (seed: u32) {
   set_time_limit(120s)
   var rng = random.new(seed), hill = random_hillside(edit rng)
-  if rng.below(2) == 0 { hill = hill.with_line("tied with stiffness 21000 kN") }
+  if rng.below(2) == 0 { hill = hill.with_entry("tied with stiffness 21000 kN") }
   plain = plan.solve(site.parse(hill.text))
   end_to_end = plan.solve(site.parse(hill.with_travel(0, hill.spans.size).text))
   sentence = " The load travels from tower 1 to tower {hill.spans.size + 1}."
@@ -391,15 +393,16 @@ test "travel from the first tower to the last changes only the first sentence" (
 test "every report and drawing says how a real line can do worse than the plan" (seed: u32) {
   var rng = random.new(seed)
   solved = plan.solve(site.parse(random_hillside(edit rng).text))
-  printed = report.write(solved).lines().map(line => Text(line))
+  printed = report.write(solved).lines().map(text_line => Text(text_line))
   drawn = svg_reader.marks(drawing.draw(solved)).map(mark => mark.words)
-  for lines in [printed, drawn] {
+  for text_lines in [printed, drawn] {
     for (assumption, caution) in [
       ("A cable that's tied off", "It can then lift off a tower that passes here."),
       ("One load rolls", "A load that grips the cable can hang lower than shown."),
     ] {
-      at = lines.find_where(line => line.starts_with(assumption)) else panic("{assumption} is gone")
-      expect lines[at + 1] == caution
+      at = text_lines.find_where(text_line => text_line.starts_with(assumption))
+        else panic("{assumption} is gone")
+      expect text_lines[at + 1] == caution
     }
   }
 }

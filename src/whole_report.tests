@@ -12,6 +12,9 @@ pub fn expect_report(text: Str, findings: Str, assumptions: Str) {
   expect report.write(solved) == "{findings}\n\nAssumptions\n{assumptions}\n"
 
   drawn = svg_reader.marks(drawing.draw(solved)).map(mark => mark.words)
-  for row in "{findings}\n{assumptions}".lines() { expect not row.ends_with(".") or drawn.has(row) }
+  for text_line in "{findings}\n{assumptions}".lines() {
+    expect not text_line.ends_with(".") or drawn.has(text_line)
+  }
+
   expect drawn.join("\n").contains("Assumptions\n{assumptions}")
 }

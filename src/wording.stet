@@ -37,21 +37,21 @@ pub fn assumptions(site: Site) -> List<Text> {
 pub fn inputs(site: Site) -> Text {
   rigged = if site.stiffness is none { "held" } else { "tied off" }
   tensioned = tower_name(site, site.tensioned_tower())
-  var line = "Cable {plain(site.cable_weight / gravity)} kg/m, "
+  var text = "Cable {plain(site.cable_weight / gravity)} kg/m, "
     + "{rigged} at {plain(site.tension / 1000.0)} kN at tower {tensioned}. "
     + "Load {plain(site.load / gravity)} kg. Clearance {plain(site.clearance)} m."
-  if site.stiffness is some(stiffness) { line.add(" Stiffness {plain(stiffness / 1000.0)} kN.") }
+  if site.stiffness is some(stiffness) { text.add(" Stiffness {plain(stiffness / 1000.0)} kN.") }
   if site.strength is some(Strength { breaking, safety_factor }) {
-    line.add(" Strength {plain(breaking / 1000.0)} kN, safety factor {plain(safety_factor)}.")
+    text.add(" Strength {plain(breaking / 1000.0)} kN, safety factor {plain(safety_factor)}.")
   }
 
   if site.travel is some(Travel { from, to }) {
-    line.add(
+    text.add(
       " The load travels from tower {tower_name(site, from)} to tower {tower_name(site, to)}."
     )
   }
 
-  line
+  text
 }
 
 pub fn verdict(plan: Plan) -> Str {
@@ -62,7 +62,7 @@ pub fn verdict(plan: Plan) -> Str {
   }
 }
 
-// Returns a line for each low stretch, for each tower that the cable lifts off, and for an
+// Returns a sentence for each low stretch, for each tower that the cable lifts off, and for an
 // overload.
 pub fn warnings(plan: Plan) -> List<Text> {
   claim every i, solved in plan.spans {
@@ -75,9 +75,9 @@ pub fn warnings(plan: Plan) -> List<Text> {
 
   claim plan.is_strong_enough() or result.has(overloaded)
 
-  var lines = warnings_of_places(plan)
-  if plan.is_overloaded() { lines.push(overloaded) }
-  lines
+  var sentences = warnings_of_places(plan)
+  if plan.is_overloaded() { sentences.push(overloaded) }
+  sentences
 }
 
 fn warnings_of_places(plan: Plan) -> List<Text> {
@@ -89,16 +89,16 @@ fn warnings_of_places(plan: Plan) -> List<Text> {
     tower.is_end or support.is_pressed_down(tower) or result.has(lift_off(plan, i))
   }
 
-  var lines = List<Text>()
+  var sentences = List<Text>()
   for i, solved in plan.spans {
-    for stretch in solved.clearance.low_stretches { lines.push(too_low(i, stretch)) }
+    for stretch in solved.clearance.low_stretches { sentences.push(too_low(i, stretch)) }
   }
 
   for i, tower in plan.supports {
-    if tower.lifts_off() { lines.push(lift_off(plan, i)) }
+    if tower.lifts_off() { sentences.push(lift_off(plan, i)) }
   }
 
-  lines
+  sentences
 }
 
 fn too_low(span_index: Int, stretch: Stretch) -> Text {
@@ -114,35 +114,35 @@ fn lift_off(plan: Plan, i: Int) -> Text {
     + "The figures assume that it's held down there, against {kilonewtons(uplift)} kN."
 }
 
-// Returns a line for each end tower that's pulled upward, which is usual at the foot of a hill,
+// Returns a sentence for each end tower that's pulled upward, which is usual at the foot of a hill,
 // and then one for the greatest tension if the site calls for it.
 pub fn notes(plan: Plan) -> List<Text> {
-  var lines = List<Text>()
+  var sentences = List<Text>()
   for i, tower in plan.supports {
     if not (tower.is_end and tower.is_pulled_up()) { continue }
     (_, uplift) = tower.range(force => force.y)
-    lines.push(
+    sentences.push(
       "Note: the cable pulls end tower {tower_name(plan.site, i)} "
         + "upward, by up to {kilonewtons(uplift)} kN."
     )
   }
 
   if plan.site.stiffness is not none or plan.site.strength is not none {
-    lines.push(greatest_tension(plan))
+    sentences.push(greatest_tension(plan))
   }
 
-  lines
+  sentences
 }
 
 fn greatest_tension(plan: Plan) -> Text {
   i = plan.highest_tower()
-  var line = "Greatest tension: {kilonewtons(plan.supports[i].greatest_tension())} kN "
+  var text = "Greatest tension: {kilonewtons(plan.supports[i].greatest_tension())} kN "
     + "at tower {tower_name(plan.site, i)}."
   if plan.site.strength is some(strength) {
-    line.add(" Allowed: {kilonewtons(strength.allowed())} kN.")
+    text.add(" Allowed: {kilonewtons(strength.allowed())} kN.")
   }
 
-  line
+  text
 }
 
 pub fn problem(site: Site, found: Problem) -> Text {
