@@ -127,13 +127,9 @@ pub fn is_balanced(span: Span, left: Arc, right: Arc) -> Bool {
     and left.to == right.from
     and right.to.x == span.to.x
     and right.to.y.is_near(span.to.y, miss_tolerance)
-    and has_tension(left.pull_on_start(), span.from_tension)
-    and has_tension(right.pull_on_end(), span.to_tension)
+    and left.pull_on_start().has_tension(span.from_tension)
+    and right.pull_on_end().has_tension(span.to_tension)
     and holds_load(left.pull_on_end(), right.pull_on_start(), span.load)
-}
-
-fn has_tension(pull: Force, tension: F64) -> Bool {
-  pull.magnitude().is_near(tension, balance_tolerance * tension)
 }
 
 // The haul rope pulls along the carriage's track, which bisects the cable's two directions, and

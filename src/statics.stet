@@ -1,6 +1,6 @@
 // What the claims mean by "the forces balance", and by a length of cable. This is written out from
-// plain numbers, and has to share no function or tolerance with the checks in span, support and
-// tie, or one slip would change both.
+// plain numbers, and has to share no function or tolerance with the checks in force, span,
+// support and tie, or one slip would change both.
 import ./catenary { Arc }
 import ./terrain { Point }
 

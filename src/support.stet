@@ -23,12 +23,9 @@ pub fn Loading.total(self) -> Force {
 // along the saddle balance only if each side has the tension that was carried to this tower.
 pub fn is_balanced(loading: Loading, tension: F64) -> Bool {
   risen = tension + loading.rise
-  has_tension(loading.back, risen) and has_tension(loading.onward, risen)
-}
-
-fn has_tension(side: Force?, tension: F64) -> Bool {
-  pull = side else return true
-  pull.magnitude().is_near(tension, balance_tolerance * tension)
+  if loading.back is some(pull) and not pull.has_tension(risen) { return false }
+  if loading.onward is some(pull) and not pull.has_tension(risen) { return false }
+  true
 }
 
 pub data Unbalanced {}

@@ -201,27 +201,33 @@ pub fn Sweep.cells(self) -> List<Cell> {
     terrain.reaches(result.map(cell => cell.floor), @span.from.x, @span.to.x)
   }
 
-  if @tied is not none { return @tied_cells() }
-  (starts, ends) = @steepest()
-  var cells = List<Cell>()
-  for i in 1..@positions.size {
-    invariant cells.size == i - 1
-    invariant every at, cell in cells {
-      cell.floor.from.x == @positions[at].load_x()
-        and cell.floor.to.x == @positions[at + 1].load_x()
-    }
-
-    cells.push(@cell(@positions[i - 1].load_x(), @positions[i].load_x(), starts[i - 1], ends[i]))
+  cells = if @tied is none {
+    (starts, ends) = @steepest()
+    List.filled_by(@positions.size - 1, i => @held_cell(i, starts[i], ends[i + 1]))
+  } else {
+    bounds = Bounds.of(@positions)
+    List.filled_by(@positions.size - 1, i => @tied_cell(i, bounds))
   }
 
+  prove every i, cell in cells { @is_over_cell(cell.floor, i) }
   cells
 }
 
-fn Sweep.cell(self, from_x: F64, to_x: F64, steepest_start: Size, steepest_end: Size) -> Cell {
-  claim if succeeds {
-    identical(result.floor.from.x, from_x) and identical(result.floor.to.x, to_x)
-  }
+spec fn Sweep.is_over_cell(self, floor: Segment, i: Int) -> Bool {
+  0 <= i < @positions.size - 1
+    and identical(floor.from.x, @positions[i].load_x())
+    and identical(floor.to.x, @positions[i + 1].load_x())
+}
 
+// Returns the places where cell i begins and ends.
+fn Sweep.cell_ends(self, i: Int) -> (F64, F64) {
+  (@positions[i].load_x(), @positions[i + 1].load_x())
+}
+
+fn Sweep.held_cell(self, own: Int, steepest_start: Size, steepest_end: Size) -> Cell {
+  claim if succeeds { @is_over_cell(result.floor, own) }
+
+  (from_x, to_x) = @cell_ends(own)
   left = tangent_under(@positions[steepest_start].shape.left, from_x, to_x)
   right = tangent_under(@positions[steepest_end].shape.right, from_x, to_x)
   floor = floor_under(left, right)

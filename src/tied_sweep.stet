@@ -140,31 +140,10 @@ fn Bounds.halves(self, whole: Lead, own: Int) -> List<Lead> {
   halves
 }
 
-fn Sweep.tied_cells(self) -> List<Cell> {
-  claim if succeeds {
-    terrain.reaches(result.map(cell => cell.floor), @span.from.x, @span.to.x)
-  }
+fn Sweep.tied_cell(self, own: Int, bounds: Bounds) -> Cell {
+  claim if succeeds { @is_over_cell(result.floor, own) }
 
-  bounds = Bounds.of(@positions)
-  var cells = List<Cell>()
-  for i in 0..@positions.size - 1 {
-    invariant cells.size == i
-    invariant every at, cell in cells {
-      cell.floor.from.x == @positions[at].load_x()
-        and cell.floor.to.x == @positions[at + 1].load_x()
-    }
-
-    cells.push(@tied_cell(bounds, i, @positions[i].load_x(), @positions[i + 1].load_x()))
-  }
-
-  cells
-}
-
-fn Sweep.tied_cell(self, bounds: Bounds, own: Int, from_x: F64, to_x: F64) -> Cell {
-  claim if succeeds {
-    identical(result.floor.from.x, from_x) and identical(result.floor.to.x, to_x)
-  }
-
+  (from_x, to_x) = @cell_ends(own)
   chosen = with Libm = Estimates {} { bounds.lowest(own, from_x, to_x) }
   floor = floor_under(
     bounds.lead(0, chosen[0].index, chosen[0].is_left, from_x, to_x).tangent,
@@ -177,9 +156,7 @@ fn Sweep.tied_cell(self, bounds: Bounds, own: Int, from_x: F64, to_x: F64) -> Ce
 
   // The doubt comes from the widths of this cell and of those that gave its floor, so the widest
   // are halved. Always halving this one would go on for as long as another is to blame.
-  sources = [own, chosen[0].index, chosen[1].index].map(
-    i => (@positions[i].load_x(), @positions[i + 1].load_x())
-  )
+  sources = [own, chosen[0].index, chosen[1].index].map(i => @cell_ends(i))
   widest = sources.map(((from, to)) => to - from).max() else panic("there's a source")
   wide = sources.filter(((from, to)) => to - from > widest / 3.0)
   Cell {
@@ -192,7 +169,7 @@ fn Sweep.tied_cell(self, bounds: Bounds, own: Int, from_x: F64, to_x: F64) -> Ce
 
 fn Sweep.tied_lowest_points(self) -> List<Point> {
   var points = @positions.map(position => position.shape.left.to)
-  for i, cell in @tied_cells() {
+  for i, cell in @cells() {
     for edit point in points[i..i + 2] {
       point.y = min(point.y, @positions[cell.witness].shape.height_at(point.x))
     }

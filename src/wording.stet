@@ -75,20 +75,6 @@ pub fn warnings(plan: Plan) -> List<Text> {
 
   claim plan.is_strong_enough() or result.has(overloaded)
 
-  var sentences = warnings_of_places(plan)
-  if plan.is_overloaded() { sentences.push(overloaded) }
-  sentences
-}
-
-fn warnings_of_places(plan: Plan) -> List<Text> {
-  claim every i, solved in plan.spans {
-    every stretch in solved.clearance.low_stretches { result.has(too_low(i, stretch)) }
-  }
-
-  claim every i, tower in plan.supports {
-    tower.is_end or support.is_pressed_down(tower) or result.has(lift_off(plan, i))
-  }
-
   var sentences = List<Text>()
   for i, solved in plan.spans {
     for stretch in solved.clearance.low_stretches { sentences.push(too_low(i, stretch)) }
@@ -98,6 +84,9 @@ fn warnings_of_places(plan: Plan) -> List<Text> {
     if tower.lifts_off() { sentences.push(lift_off(plan, i)) }
   }
 
+  spec earlier = sentences
+  if plan.is_overloaded() { sentences.push(overloaded) }
+  prove every sentence in earlier { sentences.has(sentence) }
   sentences
 }
 
