@@ -2,8 +2,9 @@
 import random
 import ./fake_libm { Damage, FakeLibm, calls_to_solve }
 import ./libm { Libm }
-import ./plan { Unsolved }
+import ./plan
 import ./site
+import ./unsolved { Unsolved }
 
 const one_span = """
   cable 1 kg/m

@@ -54,9 +54,9 @@ fn run(options: Options) -> Outcome {
     return :bad_file
   }
 
-  solved = plan.solve(layout) catch unsolved {
-    for problem in unsolved.problems { complain(wording.problem(layout, problem)) }
-    if unsolved.is_held_limit {
+  solved = plan.solve(layout) catch failure {
+    for problem in failure.problems { complain(wording.problem(layout, problem)) }
+    if failure.is_held_limit {
       complain("a tied-off line is only planned if it would also solve when held at that tension")
     }
 

@@ -1,7 +1,7 @@
 // Places each span's worst clearance under its dot on the graph, or further down if that's taken.
 import ./chart { Chart }
 import ./label { Area, Label }
-import ./plan { SolvedSpan }
+import ./solved_span { SolvedSpan }
 import ./wording
 
 // In pixels.

@@ -2,10 +2,11 @@
 import printf
 import ./flags { Stretch }
 import ./hyperbolic { Fault }
-import ./plan { Plan, Problem }
+import ./plan { Plan }
 import ./site { Site, Strength, Travel, gravity }
 import ./span { Trouble }
 import ./support
+import ./unsolved { Problem }
 
 const overloaded = "OVERLOADED: the tension is more than the cable's strength allows."
 
