@@ -49,7 +49,7 @@ pub spec fn Clearance.accounts_for(self, gap: Segment, required: F64) -> Bool {
 }
 
 pub fn judge(edit sweep: Sweep, ground: Ground, required: F64) -> Clearance {
-  claim identical(sweep.span, old sweep.span) and identical(sweep.tied, old sweep.tied)
+  claim identical(sweep.span, old sweep.span) and identical(sweep.kind, old sweep.kind)
   claim if succeeds {
     is_surveyed(result.basis, sweep.span.from.x, sweep.span.to.x, ground)
   }
@@ -59,11 +59,10 @@ pub fn judge(edit sweep: Sweep, ground: Ground, required: F64) -> Clearance {
   cells = refine(edit sweep, ground, required)
   gaps = cells.flat_map(measured => measured.gaps)
   worst = flags.lowest(gaps)
-  (at, shape) = if sweep.tied is none {
-    lowest_cell = cells.min_by(measured => measured.least) else panic("a span has a cell")
-    (worst.x, sweep.positions[lowest_cell.cell.witness].shape)
-  } else {
-    pinpoint(edit sweep, ground, cells, worst.y)
+  (at, shape) = match sweep.kind {
+    :held => (worst.x, lowest_shape(sweep, cells))
+    :tied(_) => pinpoint(edit sweep, ground, cells, worst.y)
+    :untraveled(empty) => (closest_place(empty, ground), lowest_shape(sweep, cells))
   }
 
   Clearance {
@@ -75,8 +74,14 @@ pub fn judge(edit sweep: Sweep, ground: Ground, required: F64) -> Clearance {
   }
 }
 
+// Returns the shape that comes near the floor, in the cell with the least gap.
+fn lowest_shape(sweep: Sweep, cells: [Measured]) -> Shape {
+  lowest = cells.min_by(measured => measured.least) else panic("a span has a cell")
+  sweep.positions[lowest.cell.witness].shape
+}
+
 fn refine(edit sweep: Sweep, ground: Ground, required: F64) -> List<Measured> {
-  claim identical(sweep.span, old sweep.span) and identical(sweep.tied, old sweep.tied)
+  claim identical(sweep.span, old sweep.span) and identical(sweep.kind, old sweep.kind)
   claim if succeeds {
     is_surveyed(result, sweep.span.from.x, sweep.span.to.x, ground)
   }

@@ -19,7 +19,7 @@ data Spot { x: F64, gap: F64, load_x: F64 }
 // Returns the place, and how the span hangs then. `cells` are the sweep's, and `least` is their
 // least gap.
 fn pinpoint(edit sweep: Sweep, ground: Ground, cells: [Measured], least: F64) -> (F64, Shape) {
-  claim identical(sweep.span, old sweep.span) and identical(sweep.tied, old sweep.tied)
+  claim identical(sweep.span, old sweep.span) and identical(sweep.kind, old sweep.kind)
 
   var witnessed = List<Spot>(), unsolved = List<Spot>()
   for i, measured in cells {
@@ -61,7 +61,7 @@ fn is_landmark(x: F64, sweep: Sweep, ground: Ground) -> Bool {
 }
 
 // Returns the first place where an empty cable is closest to the ground.
-pub fn closest_place(cable: Arc, ground: Ground) -> F64 {
+fn closest_place(cable: Arc, ground: Ground) -> F64 {
   pieces = terrain.segments(ground.between(cable.from.x, cable.to.x))
   gaps = with Libm = Estimates {} {
     pieces.map(piece => {

@@ -11,8 +11,8 @@ import ./span { Span }
 import ./support { Loading, Support }
 import ./tie { Tie }
 
-// Span i runs from tower i to tower i + 1. One that isn't traveled is solved as if it were held,
-// with a load of 0, so all of its shapes are the empty cable.
+// Span i runs from tower i to tower i + 1. One that isn't traveled is solved with a load of 0, so
+// all of its shapes are the empty cable.
 pub type Plan {
   pub readonly site: Site,
   pub readonly spans: List<SolvedSpan>,
@@ -68,15 +68,13 @@ pub spec fn is_span_of(span: Span, site: Site, i: Int) -> Bool {
     and identical(span.load, load_between(site, i, i + 1))
 }
 
+// Span i is solved as tied off just if it's traveled on a tied-off line, and then as part of `tie`.
 pub spec fn is_part_of(solved: SolvedSpan, tie: Tie?, site: Site, i: Int) -> Bool {
-  whole = tie else return solved.sweep.tied is none
-  identical(whole.empty.get(i), solved.empty)
-    and if is_in_travel(site, i, i + 1) {
-      solved.sweep.tied is some(tied_span)
-        and identical(whole, tied_span.tie)
-        and tied_span.index == i
-    } else {
-      solved.sweep.tied is none
+  (if tie is some(whole) { identical(whole.empty.get(i), solved.empty) })
+    and match solved.sweep.kind {
+      :held => is_in_travel(site, i, i + 1) and tie is none
+      :tied(tied) => is_in_travel(site, i, i + 1) and identical(tie, tied.tie) and tied.index == i
+      :untraveled(_) => not is_in_travel(site, i, i + 1)
     }
 }
 
@@ -88,7 +86,7 @@ pub spec fn bears_all(tower: Support, i: Int, spans: [SolvedSpan], is_tied: Bool
 
 pub spec fn has_all(loadings: [Loading], tower: Int, spans: [SolvedSpan]) -> Bool {
   every solved in spans {
-    solved.sweep.tied is none or every position in solved.sweep.positions {
+    solved.sweep.kind is not :tied(_) or every position in solved.sweep.positions {
       0 <= tower < position.loadings.size
         and support.has_loading(loadings, position.loadings[tower])
     }

@@ -3,7 +3,6 @@
 part of plan
 
 import ./hyperbolic
-import ./solved_span { solve_span }
 import ./span { Trouble }
 import ./sweep { Sweep, TiedSpan }
 import ./unsolved { Problem, Unsolved, is_named }
@@ -138,10 +137,9 @@ fn solve_spans(site: Site, tensions: [F64], tie: Tie?) -> List<SolvedSpan> {
     }
 
     span = span_after(site, tensions, i)
-    tied = if tie is some(whole) { TiedSpan { tie: copy whole, index: i } } else { none }
 
     // The other spans are still tried, so that she hears of all that fail.
-    solved = solve_span(span, tied, site, site.is_traveled(i)) catch failure {
+    solved = solve_span(span, i, tie, site) catch failure {
       problems.push(match failure {
         Trouble(trouble) => :span(i, trouble)
         hyperbolic.Fault(fault) => :arithmetic(i, fault)
@@ -158,6 +156,24 @@ fn solve_spans(site: Site, tensions: [F64], tie: Tie?) -> List<SolvedSpan> {
   }
 
   spans
+}
+
+fn solve_span(span: Span, i: Size, tie: Tie?, site: Site) -> SolvedSpan {
+  proved require is_span_of(span, site, i), is_tie_of(tie, site)
+  claim if succeeds {
+    is_judged(result, site, i) and is_part_of(result, tie, site, i)
+  }
+
+  empty = if tie is some(whole) { whole.empty[i] } else { span.hang_empty() }
+  sweep = if not site.is_traveled(i) {
+    Sweep.untraveled(span, empty)
+  } else if tie is some(whole) {
+    Sweep.along_tied(TiedSpan { tie: whole, index: i })
+  } else {
+    Sweep.along(span)
+  }
+
+  SolvedSpan.of(empty, sweep, site)
 }
 
 // A tension that reaches the stiffness is met while solving the span that has the load. This names
@@ -187,7 +203,7 @@ fn tied_loadings(spans: [SolvedSpan], tower: Int) -> List<Loading> {
   claim every loading in result { loading.weight == 0.0 }
 
   spans.flat_map(solved => {
-    if solved.sweep.tied is none { return [] }
+    if solved.sweep.kind is not :tied(_) { return [] }
     solved.sweep.positions.map(position => position.loadings[tower])
   })
 }

@@ -29,26 +29,32 @@ pub data Position {
 
 pub fn Position.load_x(self) -> F64 { @shape.load_x() }
 
+// What happens in the span as the load travels.
+pub type Kind =
+  | held                    // The load crosses it, and the tensions at its towers stay as they are.
+  | tied(TiedSpan)          // The load crosses it, and tightens the whole line.
+  | untraveled(empty: Arc)  // The load never enters it.
+
 // The load's positions in order, from one tower to the other. They include each one in which the
 // cable leaves a tower more steeply than it does with the load a little to either side, if the load
 // moves the cable at all. So between two neighbors, it's never steeper than in both.
 pub type Sweep {
   pub readonly span: Span,
-  pub readonly tied: TiedSpan?,
+  pub readonly kind: Kind,
   pub readonly positions: List<Position>,
 }
   claim @positions.size >= 2
   claim @positions[0].load_x() == @span.from.x
   claim @positions[@positions.size - 1].load_x() == @span.to.x
   claim every i in 1..@positions.size { @positions[i - 1].load_x() < @positions[i].load_x() }
-  claim every position in @positions { is_solved(position, @span, @tied) }
+  claim every position in @positions { is_solved(position, @span, @kind) }
 
-pub spec fn is_solved(position: Position, span: Span, tied: TiedSpan?) -> Bool {
-  tied_span = tied else return identical(position.shape.span, span)
+pub spec fn is_solved(position: Position, span: Span, kind: Kind) -> Bool {
+  :tied(tied) = kind else return identical(position.shape.span, span)
   position.line is some(line)
-    and tied_span.tie.allows(line, tied_span.index)
-    and tied_span.index < line.shapes.size
-    and identical(position.shape, line.shapes[tied_span.index])
+    and tied.tie.allows(line, tied.index)
+    and tied.index < line.shapes.size
+    and identical(position.shape, line.shapes[tied.index])
     and line.acts_as(position.loadings)
 }
 
@@ -62,7 +68,7 @@ pub data Cell {
 
 pub fn Sweep.along(span: Span) -> Sweep {
   require span.from.x < span.to.x
-  claim if succeeds { identical(result.span, span) and result.tied is none }
+  claim if succeeds { identical(result.span, span) and result.kind is :held }
 
   length = span.to.x - span.from.x
   var shapes: List<Shape> = [span.hang(span.from.x)]
@@ -73,7 +79,7 @@ pub fn Sweep.along(span: Span) -> Sweep {
   shapes.push(span.hang(span.to.x))
   var sweep = Sweep {
     span,
-    tied: none,
+    kind: :held,
     positions: in_order(shapes.map(shape => Position { shape })),
   }
 
@@ -85,6 +91,17 @@ pub fn Sweep.along(span: Span) -> Sweep {
   sweep
 }
 
+// A load in another span leaves this one alone, or on a tied-off line only tightens it. So it's
+// lowest when it's empty, and it's swept as if it were held, with the load of 0 that `span` has.
+pub fn Sweep.untraveled(span: Span, empty: Arc) -> Sweep {
+  require span.from.x < span.to.x
+  claim if succeeds {
+    identical(result.span, span) and result.kind is :untraveled(_)
+  }
+
+  Sweep { ..Sweep.along(span), kind: :untraveled(empty) }
+}
+
 // If the load is too light to move the cable, the shapes differ only by rounding, and any of them
 // can look like the steepest. The margin then covers the positions between them.
 fn Sweep.moves_cable(self) -> Bool {
@@ -94,37 +111,33 @@ fn Sweep.moves_cable(self) -> Bool {
 }
 
 pub fn Sweep.add(edit self, places: [F64]) {
-  claim identical(@span, old @span) and identical(@tied, old @tied)
+  claim identical(@span, old @span) and identical(@kind, old @kind)
 
-  added = solve_each(@span, @tied, places)
+  added = solve_each(@span, @kind, places)
   positions = replace(edit @positions, []) + added
   @positions = in_order(positions)
 }
 
-fn solve_each(span: Span, tied: TiedSpan?, places: [F64]) -> List<Position> {
+fn solve_each(span: Span, kind: Kind, places: [F64]) -> List<Position> {
   claim if succeeds {
     every position in result {
-      is_solved(position, span, tied) and span.from.x <= position.load_x() <= span.to.x
+      is_solved(position, span, kind) and span.from.x <= position.load_x() <= span.to.x
     }
   }
 
   var positions = List<Position>()
-  for x in places { positions.push(solve(span, tied, x)) }
+  for x in places { positions.push(solve(span, kind, x)) }
 
   positions
 }
 
-fn solve(span: Span, tied: TiedSpan?, load_x: F64) -> Position {
+fn solve(span: Span, kind: Kind, load_x: F64) -> Position {
   require span.from.x <= load_x <= span.to.x
-  claim if succeeds { is_solved(result, span, tied) and result.load_x() == load_x }
+  claim if succeeds { is_solved(result, span, kind) and result.load_x() == load_x }
 
-  tied_span = tied else return Position { shape: span.hang(load_x) }
-  line = tied_span.tie.hang(tied_span.index, load_x)
-  Position {
-    shape: line.shapes[tied_span.index],
-    loadings: line.loadings(),
-    line: proof_only(line),
-  }
+  :tied(tied) = kind else return Position { shape: span.hang(load_x) }
+  line = tied.tie.hang(tied.index, load_x)
+  Position { shape: line.shapes[tied.index], loadings: line.loadings(), line: proof_only(line) }
 }
 
 // Sorts positions by the load's place, and keeps one for each place.
@@ -185,7 +198,7 @@ fn Sweep.steepest(self) -> (List<Size>, List<Size>) {
 // Returns the lowest that the cable gets over each position of the load. This is for drawing, since
 // the cable can dip a little below a line through these points.
 pub fn Sweep.lowest_points(self) -> List<Point> {
-  if @tied is not none { return @tied_lowest_points() }
+  if @kind is :tied(_) { return @tied_lowest_points() }
   (starts, ends) = @steepest()
   List.filled_by(@positions.size, i => {
     x = @positions[i].load_x()
@@ -201,7 +214,7 @@ pub fn Sweep.cells(self) -> List<Cell> {
     terrain.reaches(result.map(cell => cell.floor), @span.from.x, @span.to.x)
   }
 
-  cells = if @tied is none {
+  cells = if @kind is not :tied(_) {
     (starts, ends) = @steepest()
     List.filled_by(@positions.size - 1, i => @held_cell(i, starts[i], ends[i + 1]))
   } else {

@@ -22,12 +22,13 @@ pub fn Sweep.along_tied(tied: TiedSpan) -> Sweep {
   require tied.index < tied.tie.spans.size
   require tied.tie.spans[tied.index].from.x < tied.tie.spans[tied.index].to.x
   claim if succeeds {
-    identical(result.span, tied.tie.spans[tied.index]) and identical(result.tied, tied)
+    identical(result.span, tied.tie.spans[tied.index]) and identical(result.kind, :tied(tied))
   }
 
   span = tied.tie.spans[tied.index]
-  ends: List<Position> = [solve(span, tied, span.from.x), solve(span, tied, span.to.x)]
-  var sweep = Sweep { span, tied, positions: ends }
+  kind = Kind.tied(tied)
+  ends: List<Position> = [solve(span, kind, span.from.x), solve(span, kind, span.to.x)]
+  var sweep = Sweep { span, kind, positions: ends }
   extremes.explore(span.from.x, span.to.x, first_steps, x => {
     sweep.add([x])
     figures(sweep.positions[sweep.index_of(x)])
