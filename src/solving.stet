@@ -2,10 +2,8 @@
 // forces on each tower.
 part of plan
 
-import ./hyperbolic
-import ./span { Trouble }
 import ./sweep { Sweep, TiedSpan }
-import ./unsolved { Problem, Unsolved, is_named }
+import ./unsolved { Unsolved, is_named }
 
 pub fn solve(site: Site) -> Plan {
   claim if succeeds {
@@ -15,94 +13,53 @@ pub fn solve(site: Site) -> Plan {
   // Every span is tried, and each one that won't solve is named.
   claim site.stiffness is none or try_held.calls.size == site.towers.size - 1
   claim if try_held never failed { solve_span.calls.size == site.towers.size - 1 }
-  claim if fails unsolved.Unsolved { problems, .. } {
-    (every solve_span(span, _, _, _) failed _ { unsolved.is_named(span, problems, site) })
-      and every try_held(span) failed _ { unsolved.is_named(span, problems, site) }
+  claim if fails Unsolved { problems, .. } {
+    (every solve_span(span, _, _, _) failed _ { is_named(span, problems, site) })
+      and every try_held(span) failed _ { is_named(span, problems, site) }
   }
 
-  tensions = carry_tension(site)
-  tie = if site.stiffness is some(stiffness) { tie_off(site, tensions, stiffness) } else { none }
-  spans = solve_spans(site, tensions, tie)
-
-  var supports = List<Support>()
-  for i in 0..site.towers.size {
-    invariant supports.size == i
-    invariant every at, tower in supports { bears_all(tower, at, spans, tie is not none) }
-    invariant every at, tower in supports {
-      tower.is_end == (at == 0 or at == spans.size)
-        and identical(tower.tension, tensions[at])
-        and (at == 0 or identical(tower.empty.back, spans[at - 1].empty.pull_on_end()))
-        and (at == spans.size or identical(tower.empty.onward, spans[at].empty.pull_on_start()))
-    }
-
-    before = if i > 0 { spans[i - 1].at_end() } else { none }
-    after = if i < spans.size { spans[i].at_start() } else { none }
-    tied = if tie is none { none } else { tied_loadings(spans, i) }
-    load = if site.is_reached(i) { site.load } else { 0.0 }
-    supports.push(Support.between(before, after, tensions[i], load, tied) catch _ {
-      fail unsolved.Unsolved { problems: [:unbalanced_tower(i)] }
-    })
-  }
-
+  tie = if site.stiffness is some(stiffness) { tie_off(site, stiffness) } else { none }
+  spans = solve_spans(site, tie)
+  prove spans.size + 1 == site.towers.size
+  supports = gather_forces(site, spans, tie is not none)
   Plan { site, spans, supports, tie }
 }
 
-spec fn is_carried(tensions: [F64], site: Site) -> Bool {
-  tensions.size == site.towers.size
-    and every i, tension in tensions { identical(tension, tension_at(site, i)) }
+// Returns the tension at tower i. Neither a tower nor a rolling load changes it, so it differs from
+// the given one only by the weight of as much cable as the difference in elevation.
+fn carry_tension(site: Site, i: Int) -> F64 {
+  claim identical(result, tension_at(site, i))
+
+  tensioned = site.towers[site.tensioned_tower()]
+  site.tension + site.cable_weight * (site.towers[i].top.y - tensioned.top.y)
 }
 
-fn span_after(site: Site, tensions: [F64], i: Int) -> Span {
-  proved require is_carried(tensions, site)
+fn span_after(site: Site, i: Int) -> Span {
   claim is_span_of(result, site, i)
 
   Span {
     from: site.towers[i].top,
     to: site.towers[i + 1].top,
-    from_tension: tensions[i],
-    to_tension: tensions[i + 1],
+    from_tension: carry_tension(site, i),
+    to_tension: carry_tension(site, i + 1),
     cable_weight: site.cable_weight,
     load: if site.is_traveled(i) { site.load } else { 0.0 },
   }
 }
 
 // A line that's tied off has to solve when held, since the search for its tension starts there.
-fn tie_off(site: Site, tensions: [F64], stiffness: F64) -> Tie {
-  proved require is_carried(tensions, site), identical(site.stiffness, stiffness)
+fn tie_off(site: Site, stiffness: F64) -> Tie {
+  proved require identical(site.stiffness, stiffness)
   claim if succeeds { is_tie_of(result, site) }
   claim succeeds == (try_held never failed)
   claim try_held.calls.size == site.towers.size - 1
-  claim if fails unsolved.Unsolved { problems, .. } {
-    every try_held(span) failed _ { unsolved.is_named(span, problems, site) }
+  claim if fails Unsolved { problems, .. } {
+    every try_held(span) failed _ { is_named(span, problems, site) }
   }
 
-  var spans = List<Span>(), empty = List<Arc>(), problems = List<unsolved.Problem>()
-  for i in 0..site.towers.size - 1 {
-    invariant if problems.is_empty() {
-      spans.size == i and empty.size == i and every at, done in spans {
-        is_span_of(done, site, at) and done.is_empty_cable(empty[at])
-      }
-    }
-
-    span = span_after(site, tensions, i)
-    arc = try_held(span) catch failure {
-      problems.push(match failure {
-        Trouble(trouble) => :span(i, trouble)
-        hyperbolic.Fault(fault) => :arithmetic(i, fault)
-      })
-
-      continue
-    }
-
-    spans.push(span)
-    empty.push(arc)
-  }
-
-  if not problems.is_empty() {
-    is_held_limit = problems.any(problem => not problem.is_wrong_answer())
-    fail unsolved.Unsolved { problems, is_held_limit }
-  }
-
+  spans = List.filled_by(site.towers.size - 1, i => span_after(site, i))
+  (empty, problems) = unsolved.try_each_span(spans.size, i => try_held(spans[i]))
+  if not problems.is_empty() { fail Unsolved.when_held(problems) }
   Tie { spans, empty, stiffness }
 }
 
@@ -115,8 +72,8 @@ fn try_held(span: Span) -> Arc {
   empty
 }
 
-fn solve_spans(site: Site, tensions: [F64], tie: Tie?) -> List<SolvedSpan> {
-  proved require is_carried(tensions, site), is_tie_of(tie, site)
+fn solve_spans(site: Site, tie: Tie?) -> List<SolvedSpan> {
+  proved require is_tie_of(tie, site)
   claim if succeeds {
     solve_span never failed and result.size == site.towers.size - 1 and every i, solved in result {
       is_judged(solved, site, i) and is_part_of(solved, tie, site, i)
@@ -124,37 +81,13 @@ fn solve_spans(site: Site, tensions: [F64], tie: Tie?) -> List<SolvedSpan> {
   }
 
   claim solve_span.calls.size == site.towers.size - 1
-  claim if fails unsolved.Unsolved { problems, .. } {
-    every solve_span(span, _, _, _) failed _ { unsolved.is_named(span, problems, site) }
+  claim if fails Unsolved { problems, .. } {
+    every solve_span(span, _, _, _) failed _ { is_named(span, problems, site) }
   }
 
-  var spans = List<SolvedSpan>(), problems = List<unsolved.Problem>()
-  for i in 0..site.towers.size - 1 {
-    invariant if problems.is_empty() {
-      spans.size == i and every at, solved in spans {
-        is_judged(solved, site, at) and is_part_of(solved, tie, site, at)
-      }
-    }
-
-    span = span_after(site, tensions, i)
-
-    // The other spans are still tried, so that she hears of all that fail.
-    solved = solve_span(span, i, tie, site) catch failure {
-      problems.push(match failure {
-        Trouble(trouble) => :span(i, trouble)
-        hyperbolic.Fault(fault) => :arithmetic(i, fault)
-      })
-
-      continue
-    }
-
-    spans.push(solved)
-  }
-
-  if not problems.is_empty() {
-    fail unsolved.Unsolved { problems: problems + overstretched_tails(site, tensions, problems) }
-  }
-
+  (spans, problems) =
+    unsolved.try_each_span(site.towers.size - 1, i => solve_span(span_after(site, i), i, tie, site))
+  if not problems.is_empty() { fail Unsolved.when_rigged(problems, site, tie) }
   spans
 }
 
@@ -176,25 +109,30 @@ fn solve_span(span: Span, i: Size, tie: Tie?, site: Site) -> SolvedSpan {
   SolvedSpan.of(empty, sweep, site)
 }
 
-// A tension that reaches the stiffness is met while solving the span that has the load. This names
-// the spans that it's in, if they aren't traveled and so never have their own turn with the load.
-fn overstretched_tails(
-  site: Site,
-  tensions: [F64],
-  problems: [unsolved.Problem],
-) -> List<unsolved.Problem> {
-  some(:span(_, trouble)) =
-    problems.first_where(problem => problem is :span(_, :overstretched(_))) else return []
-  stiffness = site.stiffness else panic("only a tied-off cable stretches")
-  greatest = tensions.max() else panic("there's a tower")
-  var tails = List<unsolved.Problem>()
-  for i in 0..tensions.size - 1 {
-    if not site.is_traveled(i) and max(tensions[i], tensions[i + 1]) >= min(greatest, stiffness) {
-      tails.push(:span(i, trouble))
+// Gathers the forces on each tower, and checks that they balance.
+fn gather_forces(site: Site, spans: [SolvedSpan], is_tied: Bool) -> List<Support> {
+  claim if succeeds { result.size == site.towers.size }
+  claim if succeeds {
+    every i, tower in result {
+      i <= spans.size
+        and tower.is_end == (i == 0 or i == spans.size)
+        and identical(tower.tension, tension_at(site, i))
+        and (i == 0 or identical(tower.empty.back, spans[i - 1].empty.pull_on_end()))
+        and (i == spans.size or identical(tower.empty.onward, spans[i].empty.pull_on_start()))
+        and bears_all(tower, i, spans, is_tied)
+        and support.bears(tower, load_between(site, i, i))
     }
   }
 
-  tails
+  List.filled_by(site.towers.size, i => {
+    before = if i > 0 { spans[i - 1].at_end() } else { none }
+    after = if i < spans.size { spans[i].at_start() } else { none }
+    tied = if is_tied { tied_loadings(spans, i) } else { none }
+    load = if site.is_reached(i) { site.load } else { 0.0 }
+    Support.between(before, after, carry_tension(site, i), load, tied) catch _ {
+      fail Unsolved { problems: [:unbalanced_tower(i)] }
+    }
+  })
 }
 
 // Returns what acts on a tower of a tied-off line, for each position of the load in its travel.
@@ -206,11 +144,4 @@ fn tied_loadings(spans: [SolvedSpan], tower: Int) -> List<Loading> {
     if solved.sweep.kind is not :tied(_) { return [] }
     solved.sweep.positions.map(position => position.loadings[tower])
   })
-}
-
-// Returns the tension at each tower. Neither a tower nor a rolling load changes it, so it differs
-// only by the weight of as much cable as the difference in elevation.
-fn carry_tension(site: Site) -> List<F64> {
-  tensioned = site.towers[site.tensioned_tower()]
-  site.towers.map(tower => site.tension + site.cable_weight * (tower.top.y - tensioned.top.y))
 }

@@ -23,6 +23,9 @@ pub data Span {
   load: F64,
 }
 
+// The tension grows with elevation, so it's greatest at the higher tower.
+pub fn Span.greatest_tension(self) -> F64 { max(@from_tension, @to_tension) }
+
 pub type Trouble =
   | no_tension
   | cable_too_heavy

@@ -134,8 +134,7 @@ fn Tie.tightened(self, i: Int, rise: F64, loaded: Size, load_x: F64) -> (Span, F
 
 // The tighter the line is, the less cable it holds, so only one rise will do.
 fn Tie.propose(self, loaded: Size, load_x: F64) -> Line {
-  greatest =
-    @spans.map(span => max(span.from_tension, span.to_tension)).max() else panic("there's a span")
+  greatest = @greatest_empty_tension()
   tolerance = search_tolerance * @spans.sum(span => distance(span.from, span.to))
   empty_slack = @empty.sum(arc => @slack([arc]))
   rise = search.rising_root(greatest, @stiffness - greatest, tolerance, tried => {
@@ -144,6 +143,23 @@ fn Tie.propose(self, loaded: Size, load_x: F64) -> Line {
   }) else fail Trouble.overstretched(load_x)
 
   Line { rise, shapes: @hang_with_rise(rise, loaded, load_x) }
+}
+
+fn Tie.greatest_empty_tension(self) -> F64 {
+  @spans.map(span => span.greatest_tension()).max() else panic("there's a span")
+}
+
+// Returns the indexes of the spans where the tension reaches the stiffness, given that it does
+// somewhere. If the empty cable's does, those are the spans where it's that great. If it takes the
+// load, every tension rises alike, so it first gets there where the empty cable's is greatest.
+pub fn Tie.overstretched_spans(self) -> List<Int> {
+  least_to_reach = min(@stiffness, @greatest_empty_tension())
+  var indexes = List<Int>()
+  for i, span in @spans {
+    if span.greatest_tension() >= least_to_reach { indexes.push(i) }
+  }
+
+  indexes
 }
 
 fn Tie.hang_with_rise(self, rise: F64, loaded: Size, load_x: F64) -> List<Shape> {
