@@ -1,7 +1,7 @@
 // Reads the rigger's description of a site. README.md has the format. Each line of the file
 // that isn't blank or a comment is an entry.
-import unicode
 import ./terrain { Ground, Point }
+import ./tower_names
 
 // Standard gravity, in newtons per kilogram.
 pub const gravity = 9.80665
@@ -12,15 +12,6 @@ const smallest_positive = 0.001
 
 // The stiffness has to be at least this many times the tension.
 const least_stiffness_ratio = 20.0
-
-// After a tower's height, these would be taken for its name. Yard is left free to be one.
-const units: List<Text> = [
-  "ft", "foot", "feet", "in", "inch", "inches", "yd", "yds", "yards",
-  "cm", "mm", "meter", "meters", "metre", "metres",
-]
-
-const wrong_unit =
-  "the height must be in meters, with m or no unit, and a name can't begin with a unit"
 
 pub type End = first | last
 
@@ -86,7 +77,7 @@ table Keyword | example: Str {
 
 // A tower whose elevation isn't known yet, since the survey may come after it.
 type TowerEntry { line_number: Int, x: F64, height: F64, name: Text }
-  claim is_plain_name(@name) and not is_unit(first_word(@name))
+  claim tower_names.is_allowed(@name)
 
 // A stiffness that isn't checked yet, since the tension may come after it.
 data TiedEntry { line_number: Int, stiffness: F64 }
@@ -107,20 +98,9 @@ type Draft {
   travel: TravelEntry? = none,
 }
 
-spec fn is_plain_name(name: Str) -> Bool {
-  name.is_empty() or name[0] is not '0'..='9' | '+' | '-' | '.'
-}
-
-spec fn is_unit(word: Str) -> Bool {
-  word is "ft" | "foot" | "feet" | "in" | "inch" | "inches" | "yd" | "yds" | "yards"
-    or word is "cm" | "mm" | "meter" | "meters" | "metre" | "metres"
-}
-
 pub fn parse(text: Str) -> Site {
   claim if succeeds {
-    every tower in result.towers {
-      is_plain_name(tower.name) and not is_unit(first_word(tower.name))
-    }
+    every tower in result.towers { tower_names.is_allowed(tower.name) }
   }
 
   claim if succeeds and result.travel is some(travel) {
@@ -178,9 +158,7 @@ fn Draft.read_entry(edit self, words: [Str]) {
       line_number: @line_number,
       travel: Travel { from: @tower_index(from), to: @tower_index(to) },
     }
-    (:tower, [_, _, "'", ..]) => fail @mistake(wrong_unit)  // the sign for feet
-    (:tower, [distance, height, "m", ..]) => @add_tower(distance, height, words[4..].join(" "))
-    (:tower, [distance, height, ..]) => @add_tower(distance, height, words[3..].join(" "))
+    (:tower, [distance, height, ..]) => @add_tower(distance, height, words[3..])
     (:ground, [distance, elevation]) => @add_point(distance, elevation)
     else => fail @mistake("expected a line like: {keyword.example}")
   }
@@ -199,38 +177,24 @@ fn Draft.has_setting(self, keyword: Keyword) -> Bool {
   }
 }
 
-// Lines that are out of order are refused and not sorted, since the usual cause is a typing slip.
-fn Draft.add_tower(edit self, distance: Str, height: Str, name: Str) {
-  if units.has(first_word(name)) { fail @mistake(wrong_unit) }
+fn Draft.add_tower(edit self, distance: Str, height: Str, after_height: [Str]) {
+  name = tower_names.read(after_height) catch flaw {
+    if not flaw.comes_first { _ = @tower_numbers(distance, height) }
+    fail @mistake(flaw.message)
+  }
+
+  (x, meters) = @tower_numbers(distance, height)
+  @towers.push(TowerEntry { line_number: @line_number, x, height: meters, name })
+}
+
+// Entries that are out of order are refused and not sorted, since the usual cause is a typing slip.
+fn Draft.tower_numbers(self, distance: Str, height: Str) -> (F64, F64) {
   x = @number(distance, "the distance")
   if @towers.last() is some(previous) and x <= previous.x {
     fail @mistake("each tower must be further along than the one before")
   }
 
-  meters = @number(height, "the height", 0.0)
-  if begins_like_number(name) {
-    fail @mistake("a tower takes a distance and a height, and its name can't begin like a number")
-  }
-
-  @towers.push(TowerEntry { line_number: @line_number, x, height: meters, name })
-}
-
-// Goes by the first character that shows, since a pasted number may follow a no-break space.
-fn begins_like_number(name: Str) -> Bool {
-  for c in name.chars {
-    if c is '0'..='9' | '+' | '-' | '.' { return true }
-    if not (c.is_space() or unicode.is_default_ignorable(c)) { return false }
-  }
-
-  false
-}
-
-// Returns the first run of letters or digits, with A to Z in lowercase. An accent that was typed
-// apart from its letter is joined to it first, so that Iñigo doesn't end after In.
-fn first_word(name: Str) -> Text {
-  runs =
-    unicode.split_where(unicode.nfc(name), c => not (unicode.is_letter(c) or unicode.is_digit(c)))
-  (runs.first_where(run => not run.is_empty()) else "").lower_ascii()
+  (x, @number(height, "the height", 0.0))
 }
 
 fn Draft.add_point(edit self, distance: Str, elevation: Str) {

@@ -1,4 +1,5 @@
 import random
+import unicode
 
 const sample = """
   cable 2 kg/m
@@ -193,6 +194,16 @@ test "a name is refused if its first word is a unit, however it's set off" (seed
 test "a unit is named as the mistake, though it starts like a number or is only a sign" {
   name = each("Foot of the hill", "-ft", "m .cm", "'", "' Landing")
   expect complaint("50 12", "50 12 {name}") == "7: {unit_complaint}"
+}
+
+test "a unit is reported ahead of a mistake in the tower's numbers, and a stray number after one" {
+  (numbers, mistake) = each(
+    ("x 12", "the distance must be a number from -1000000 to 1000000"),
+    ("0 12", "each tower must be further along than the one before"),
+    ("50 -1", "the height must be a number from 0 to 1000000"),
+  )
+  expect complaint("50 12", "{numbers} {each("ft", "'")}") == "7: {unit_complaint}"
+  expect complaint("50 12", "{numbers} 10") == "7: {mistake}"
 }
 
 test "a name is accepted if a unit is only part of its first word, or comes later" (seed: u32) {
