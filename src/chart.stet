@@ -44,8 +44,8 @@ pub fn Chart.grid(self) -> List<Html> {
 }
 
 pub fn Chart.axis_numbers(self) -> List<Label> {
-  @x_ticks().map(x => Label("tick middle", @x(x), @bottom() + 16.0, wording.plain(x)))
-    + @y_ticks().map(y => Label("tick end", @left - 10.0, @y(y) + 4.0, wording.plain(y)))
+  @x_ticks().map(x => Label.figure("tick middle", @x(x), @bottom() + 16.0, wording.plain(x)))
+    + @y_ticks().map(y => Label.figure("tick end", @left - 10.0, @y(y) + 4.0, wording.plain(y)))
 }
 
 fn Chart.x_ticks(self) -> List<F64> { ticks(@low.x, @high.x, @width / 80.0) }

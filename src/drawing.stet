@@ -54,12 +54,8 @@ pub fn draw(plan: Plan) -> Text {
     }
   }
 
-  var page_width = width + 2.0 * margin
-  for words in labels {
-    parts.push(words.html())
-    page_width = max(page_width, words.named_area().right.ceil() + 10.0)
-  }
-
+  parts += labels.map(words => words.html())
+  page_width = max(width + 2.0 * margin, label.right_edge(labels).ceil() + 10.0)
   page_height = y + 30.0
   picture: Html = """
     <svg xmlns="http://www.w3.org/2000/svg" width="{page_width}" height="{page_height}" viewBox="0 0 {page_width} {page_height}">

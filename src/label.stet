@@ -1,88 +1,68 @@
 // Words on the drawing, and the room that they take. Everything here is in pixels.
 import markup
-
-// This is the usual size in drawing_style.html. The axes' numbers are smaller, so they get some
-// room to spare.
-const font_size = 13.0
-
-const usual_width = 0.6 * font_size  // of a character
-
-// The room that these characters take in DejaVu Sans at that size. Each is rounded up to half a
-// pixel, and allows for the pairs that the font spreads apart, such as AA.
-const regular_widths: List<(F64, Text)> = [
-  (4.0, "'IJijl"),
-  (4.5, " ,./:"),
-  (5.0, "f"),
-  (5.5, "()rt"),
-  (6.0, "-"),
-  (7.0, "sz"),
-  (7.5, "Fc"),
-  (8.0, "LPTYaekvxy"),
-  (8.5, "0123456789ESbdghnopqu"),
-  (9.0, "BKVXZ"),
-  (9.5, "ACR"),
-  (10.0, "HNU"),
-  (10.5, "DG"),
-  (11.0, "OQw"),
-  (11.5, "M"),
-  (13.0, "Wm"),
-]
-
-const bold_widths: List<(F64, Text)> = [
-  (4.0, "'"),
-  (4.5, "ijl"),
-  (5.0, " ,./IJ"),
-  (5.5, "-:"),
-  (6.0, "()f"),
-  (6.5, "rt"),
-  (8.0, "csz"),
-  (8.5, "Lvxy"),
-  (9.0, "EFaeko"),
-  (9.5, "0123456789STYZbdghnpqu"),
-  (10.0, "BCP"),
-  (10.5, "AKRVX"),
-  (11.0, "GHNU"),
-  (11.5, "DOQ"),
-  (12.5, "w"),
-  (13.0, "M"),
-  (14.0, "m"),
-  (14.5, "W"),
-]
-
-// Words that come closer than this run together.
-const least_gap = 2.0
+import ./font
 
 // `y` is the baseline, and `x` is the start, unless the style has the class middle or end.
-pub data Label { style: Text, x: F64, y: F64, words: Text }
+pub type Label {
+  pub readonly style: Text,
+  pub readonly x: F64,
+  pub readonly y: F64,
+  pub readonly words: Text,
+  is_figure: Bool,
+}
 
-pub data Area { left: F64, right: F64, top: F64, bottom: F64 }
+// For any words, which may hold a tower's name. Its letters can be far wider than usual.
+pub fn Label.new(style: Str, x: F64, y: F64, words: Str) -> Label {
+  Label { style, x, y, words, is_figure: false }
+}
 
-pub fn Label.new(style: Str, x: F64, y: F64, words: Str) -> Label { Label { style, x, y, words } }
+// For a number, and a word or two of the drawing's own. The usual width will do for those.
+pub fn Label.figure(style: Str, x: F64, y: F64, words: Str) -> Label {
+  Label { style, x, y, words, is_figure: true }
+}
+
+pub fn Label.lowered(self, drop: F64) -> Label { Label { ..self, y: @y + drop } }
 
 pub fn Label.html(self) -> Html {
   "<text class='{@style}' x='{@x.round_to(2)}' y='{@y.round_to(2)}'>{@words}</text>\n"
 }
 
-// This will do for figures, and for the drawing's own words.
-pub fn Label.area(self) -> Area { @area_of(usual_width * F64(@words.char_count())) }
+// Returns the room that it needs. This is at the font's usual size, so the axes' numbers, which are
+// smaller, get some to spare. The verdict is larger, but it has a row to itself and fits any page.
+pub fn Label.area(self) -> Area {
+  if @is_figure { @usual_area() } else { @widest_area() }
+}
 
-// For words that may hold a tower's name, whose letters can be far wider than usual.
-pub fn Label.named_area(self) -> Area {
-  widths = if @style.words().has("bad") { bold_widths } else { regular_widths }
-  var width = 0.0
-  for c in @words.chars {
-    width += widths.first_where(row => row.1.contains("{c}"))?.0 else usual_width
-  }
+// Returns how far to the right the page has to reach to hold these. That allows for the measured
+// width of a figure too, which is a little more than the usual one if it has many digits.
+pub fn right_edge(labels: [Label]) -> F64 {
+  var right = 0.0
+  for label in labels { right = max(right, label.widest_area().right) }
+  right
+}
 
-  @area().joined(@area_of(width))
+// These are all of the classes that drawing_style.html makes bold.
+const bold_classes: List<Text> = ["verdict", "heading", "bad"]
+
+fn Label.usual_area(self) -> Area { @area_of(font.usual_width(@words)) }
+
+fn Label.widest_area(self) -> Area {
+  is_bold = bold_classes.any(class => @has_class(class))
+  @usual_area().joined(@area_of(font.measured_width(@words, is_bold)))
 }
 
 fn Label.area_of(self, width: F64) -> Area {
-  classes = @style.words().list()
-  share_before = if classes.has("middle") { 0.5 } else if classes.has("end") { 1.0 } else { 0.0 }
+  share_before = if @has_class("middle") { 0.5 } else if @has_class("end") { 1.0 } else { 0.0 }
   left = @x - share_before * width
-  Area { left, right: left + width, top: @y - font_size, bottom: @y }
+  Area { left, right: left + width, top: @y - font.size, bottom: @y }
 }
+
+fn Label.has_class(self, class: Str) -> Bool { @style.words().has(class) }
+
+pub data Area { left: F64, right: F64, top: F64, bottom: F64 }
+
+// Words that come closer than this run together.
+const least_gap = 2.0
 
 pub fn Area.width(self) -> F64 { @right - @left }
 

@@ -29,11 +29,11 @@ pub fn arrange(spans: [SolvedSpan], graph: Chart) -> List<Label> {
     }
 
     // Its place isn't enough to show whose it is, so its span is named beside it.
-    name = Label("span", areas[i].right + spacing, figure.y, "span {wording.span_name(i)}")
+    name = Label.figure("span", areas[i].right + spacing, figure.y, "span {wording.span_name(i)}")
     wanted = areas[i].joined(name.area())
     drop = drop_to_clear(wanted, taken)
     taken.push(wanted.lowered(drop))
-    labels += [figure, name].map(words => Label { ..words, y: words.y + drop })
+    labels += [figure, name].map(words => words.lowered(drop))
   }
 
   labels
@@ -51,7 +51,7 @@ fn under_dot(solved: SolvedSpan, graph: Chart) -> Label {
   (left, right) = ends(solved, graph)
   inset = min(30.0, (right - left) / 2.0)
   x = graph.x(worst.x).clamp(left + inset, right - inset)
-  Label(style, x, graph.y(worst.y) + 19.0, "{wording.clearance(worst.y)} m")
+  Label.figure(style, x, graph.y(worst.y) + 19.0, "{wording.clearance(worst.y)} m")
 }
 
 // Returns how far down an area has to go to find room. Going from the top down, it can't be pushed

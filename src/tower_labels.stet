@@ -91,7 +91,10 @@ fn spread(captions: [Caption], frame: Chart) -> List<F64> {
 }
 
 fn Caption.at(self, middle: F64, baseline: F64) -> List<Label> {
-  [Label(@style, middle, baseline - label_spacing, @name), Label(@style, middle, baseline, @force)]
+  [
+    Label(@style, middle, baseline - label_spacing, @name),
+    Label.figure(@style, middle, baseline, @force),
+  ]
 }
 
 fn Caption.over_tower(self, side: Chart) -> List<Label> {
@@ -100,5 +103,5 @@ fn Caption.over_tower(self, side: Chart) -> List<Label> {
 
 fn Caption.usual_area(self, side: Chart) -> Area {
   labels = @over_tower(side)
-  labels[0].named_area().joined(labels[1].area())
+  labels[0].area().joined(labels[1].area())
 }
