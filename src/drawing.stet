@@ -10,10 +10,38 @@ import ./wording
 
 const style: Html = embed "drawing_style.html"
 
-// In pixels.
-const margin = 80.0
-const sentence_spacing = 19.0
+// The page, from its top down, in pixels. Text is placed by its baseline.
+const verdict_y = 36.0
+const inputs_y = 58.0
+const legend_y = 84.0
 const side_view_top = 120.0
+const side_view_height = 440.0
+const between_charts = 60.0
+const graph_height = 170.0
+const under_graph = 32.0  // room for its axis's numbers
+const paragraph_gap = 8.0
+const sentence_spacing = 19.0
+const bottom_margin = 30.0
+
+const over_chart = 8.0  // from a chart's top to its heading
+
+// Across the page, in pixels.
+const margin = 80.0
+const least_chart_width = 1040.0
+const width_per_span = 130.0
+const beside_end_towers = 45.0  // room for their labels
+const after_longest_label = 10.0
+
+// The room above what a chart shows, as a share of its height. The towers' labels need more.
+const side_view_headroom = 0.18
+const graph_headroom = 0.1
+
+// An item of the legend is a sample, and then its meaning. These are in pixels.
+const item_width = 210.0
+const sample_width = 28.0
+const sample_rise = 4.0  // from the baseline to the sample's middle
+const shaded_sample_height = 14.0
+const meaning_indent = 36.0
 
 pub fn draw(plan: Plan) -> Text {
   towers = plan.site.towers
@@ -21,25 +49,25 @@ pub fn draw(plan: Plan) -> Text {
   cable = plan.spans.flat_map(solved => solved.outline.lowest)
   gaps = plan.spans.flat_map(solved => gaps_under(plan, solved.outline.lowest))
 
-  // The room above the towers is for their labels, and a line of many towers needs more width.
-  width = max(1040.0, 130.0 * F64(plan.spans.size))
+  width = max(least_chart_width, width_per_span * F64(plan.spans.size))
   everything = ground + raised(ground, plan.site.clearance) + cable
-  frame = fit(everything, 0.18, Chart { ..blank(width), top: side_view_top, height: 440.0 })
+  frame = fit(everything, side_view_headroom, blank(side_view_top, width, side_view_height))
   captions = tower_labels.arrange(List.filled_by(towers.size, i => caption(plan, i)), frame)
   side = captions.side
   levels = [0.0, plan.site.clearance].map(y => Point { x: ground[0].x, y })
-  graph =
-    fit(gaps + levels, 0.1, Chart { ..blank(width), top: side.bottom() + 60.0, height: 170.0 })
+  graph_top = side.bottom() + between_charts
+  graph = fit(gaps + levels, graph_headroom, blank(graph_top, width, graph_height))
   clearances = span_labels.arrange(plan.spans, graph)
 
   verdict_style = if plan.passes() { "verdict" } else { "verdict bad" }
-  var parts: List<Html> = [Label(verdict_style, margin, 36.0, wording.verdict(plan)).html()]
-  parts += legend(84.0) + side_view(plan, side, ground) + clearance_graph(plan, graph, gaps)
+  var parts: List<Html> = [Label(verdict_style, margin, verdict_y, wording.verdict(plan)).html()]
+  parts += legend() + side_view(plan, side, ground) + clearance_graph(plan, graph, gaps)
   parts += captions.leaders
 
   // These vary in length and place, and the page grows to hold them.
-  var labels = [Label("", margin, 58.0, wording.inputs(plan.site))] + captions.labels + clearances
-  var y = graph.bottom() + 32.0
+  var labels =
+    [Label("", margin, inputs_y, wording.inputs(plan.site))] + captions.labels + clearances
+  var y = graph.bottom() + under_graph
   for figure in clearances { y = max(y, figure.y) }
   for (kind, sentences) in [
     ("bad", wording.warnings(plan)),
@@ -47,7 +75,7 @@ pub fn draw(plan: Plan) -> Text {
     ("heading", ["Assumptions"]),
     ("", wording.assumptions(plan.site)),
   ] {
-    if not sentences.is_empty() { y += 8.0 }
+    if not sentences.is_empty() { y += paragraph_gap }
     for sentence in sentences {
       y += sentence_spacing
       labels.push(Label(kind, margin, y, sentence))
@@ -55,8 +83,8 @@ pub fn draw(plan: Plan) -> Text {
   }
 
   parts += labels.map(words => words.html())
-  page_width = max(width + 2.0 * margin, label.right_edge(labels).ceil() + 10.0)
-  page_height = y + 30.0
+  page_width = max(width + 2.0 * margin, label.right_edge(labels).ceil() + after_longest_label)
+  page_height = y + bottom_margin
   picture: Html = """
     <svg xmlns="http://www.w3.org/2000/svg" width="{page_width}" height="{page_height}" viewBox="0 0 {page_width} {page_height}">
     {style}<rect width="100%" height="100%" fill="white"/>
@@ -66,9 +94,9 @@ pub fn draw(plan: Plan) -> Text {
   picture.xml()
 }
 
-fn blank(width: F64) -> Chart {
+fn blank(top: F64, width: F64, height: F64) -> Chart {
   origin = Point { x: 0.0, y: 0.0 }
-  Chart { low: origin, high: origin, left: margin, top: 0.0, width, height: 0.0 }
+  Chart { low: origin, high: origin, left: margin, top, width, height }
 }
 
 // Sets a chart's range to hold the points, with a share of their height to spare above.
@@ -80,7 +108,7 @@ fn fit(points: [Point], headroom: F64, frame: Chart) -> Chart {
   }
 
   range = max(high.y - low.y, 1.0)
-  beside = (high.x - low.x) * 45.0 / frame.width  // room for the end towers' labels
+  beside = (high.x - low.x) * beside_end_towers / frame.width
   Chart {
     ..frame,
     low: Point { x: low.x - beside, y: low.y - 0.05 * range },
@@ -97,7 +125,8 @@ fn gaps_under(plan: Plan, points: [Point]) -> List<Point> {
   [pieces[0].from] + pieces.map(piece => piece.to)
 }
 
-fn legend(y: F64) -> List<Html> {
+fn legend() -> List<Html> {
+  middle = legend_y - sample_rise
   var parts = List<Html>(), x = margin
   for (kind, meaning) in [
     ("empty", "empty cable"),
@@ -105,13 +134,14 @@ fn legend(y: F64) -> List<Html> {
     ("loaded", "load at its worst place"),
     ("limit", "clearance needed"),
   ] {
-    parts.push("<polyline class='{kind}' points='{x},{y - 4.0} {x + 28.0},{y - 4.0}'/>\n")
-    parts.push(Label("", x + 36.0, y, meaning).html())
-    x += 210.0
+    parts.push("<polyline class='{kind}' points='{x},{middle} {x + sample_width},{middle}'/>\n")
+    parts.push(Label("", x + meaning_indent, legend_y, meaning).html())
+    x += item_width
   }
 
-  parts.push("<rect class='low' x='{x}' y='{y - 11.0}' width='28' height='14'/>\n")
-  parts + [Label("", x + 36.0, y, "too low").html()]
+  (top, height) = (middle - shaded_sample_height / 2.0, shaded_sample_height)
+  parts.push("<rect class='low' x='{x}' y='{top}' width='{sample_width}' height='{height}'/>\n")
+  parts + [Label("", x + meaning_indent, legend_y, "too low").html()]
 }
 
 fn side_view(plan: Plan, side: Chart, ground: [Point]) -> List<Html> {
@@ -121,7 +151,7 @@ fn side_view(plan: Plan, side: Chart, ground: [Point]) -> List<Html> {
   base = [ground[ground.size - 1].x, ground[0].x].map(x => Point { x, y: side.low.y })
 
   var parts = side.grid()
-  parts.push(Label("heading", margin, side_view_top - 8.0, heading).html())
+  parts.push(Label("heading", margin, side_view_top - over_chart, heading).html())
   parts.push(side.polyline("earth", ground + base))
   parts += low_bands(plan, side)
   parts.push(side.polyline("ground", ground))
@@ -162,7 +192,7 @@ fn caption(plan: Plan, i: Int) -> Caption {
 fn clearance_graph(plan: Plan, graph: Chart, gaps: [Point]) -> List<Html> {
   var parts = graph.grid() + low_bands(plan, graph)
   heading = "Least clearance as the load travels, in meters, and the worst in each span"
-  parts.push(Label("heading", margin, graph.top - 8.0, heading).html())
+  parts.push(Label("heading", margin, graph.top - over_chart, heading).html())
   for (kind, y) in [("ground", 0.0), ("limit", plan.site.clearance)] {
     parts.push(graph.polyline(kind, [Point { x: graph.low.x, y }, Point { x: graph.high.x, y }]))
   }
