@@ -138,15 +138,15 @@ DejaVu fonts. Other characters, and other fonts, may be wider, and can then over
 run off the page.
 
 ## How long it takes
-These times were measured on one machine. A slower one can take about twice as long: the first line
-has taken 7 seconds elsewhere.
+These times were measured on one machine, and another may be slower. The 10 km held line takes about
+7 seconds on the owner's.
 
 | Line | Time | Memory |
 |-|-|-|
-| 10 km with 51 towers and 200,000 survey points, held | 4 seconds | 45 MB |
+| 10 km with 51 towers and 200,000 survey points, held | 4 to 6 seconds | 45 MB |
 | The same, tied off | 30 seconds | 110 MB |
 | Ten towers 200 m apart, tied off | 2 seconds | |
-| Ten towers 1,000 m apart on a 30% slope, tied off, with a heavy load | 16 to 22 seconds | |
+| Ten towers 1,000 m apart on a 30% slope, tied off, with a heavy load | 16 to 24 seconds | |
 
 Very long spans take longer, and so does a load that outweighs the tension. The slowest case is
 ground that's shaped to the load's own path, so that every place is within millimeters of the worst
